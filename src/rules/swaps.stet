@@ -1,0 +1,52 @@
+// Which machine may close which leased unit.
+import json { Json }
+import sql { Row }
+import ./equipment { Equipment }
+
+pub type MachineId = distinct Int
+pub type UnitId = distinct Int
+
+// What a lease accepts back.
+pub type Terms = same_serial | equal_or_better
+pub Terms is Json
+pub Terms is Row
+
+// `terms` are those of the lease that the machine came on.
+pub data Machine { id: MachineId, terms: Terms, contents: Equipment }
+
+// One of a line's places, which is owed a machine. `original` is the one that was delivered for it.
+pub data Unit { id: UnitId, original: MachineId, terms: Terms, minimums: Equipment }
+
+pub type Refusal = wrong_kind | line_demands_original | machine_is_demanded_back | below_minimums
+
+// Returns why the machine can't close the unit, or none if it can.
+pub fn refusal(machine: Machine, unit: Unit) -> Refusal? {
+  claim (result is none) == is_permitted(machine, unit)
+
+  // A machine that's owed by its serial number goes nowhere else, and nothing else goes there.
+  claim if result is none and (machine.terms is :same_serial or unit.terms is :same_serial) {
+    machine.id == unit.original
+  }
+
+  // A machine can go home whatever it has lost, so missing parts never keep its rent running.
+  claim if machine.id == unit.original and machine.contents.is_same_kind(unit.minimums) {
+    result is none
+  }
+
+  if not machine.contents.is_same_kind(unit.minimums) { return :wrong_kind }
+  if machine.id == unit.original { return none }
+  if unit.terms is :same_serial { return :line_demands_original }
+  if machine.terms is :same_serial { return :machine_is_demanded_back }
+  if not machine.contents.meets(unit.minimums) { return :below_minimums }
+  none
+}
+
+pub spec fn is_permitted(machine: Machine, unit: Unit) -> Bool {
+  if machine.id == unit.original {
+    machine.contents.is_same_kind(unit.minimums)
+  } else {
+    unit.terms is :equal_or_better
+      and machine.terms is :equal_or_better
+      and machine.contents.meets(unit.minimums)
+  }
+}
