@@ -1,12 +1,15 @@
 // Who is calling, and which tables they may write. A statement takes each table from one of these
 // functions, so a handler can't write to one without the caller that the function asks for.
 
+import error
 import json { Json }
 import keys
 import sql { Row }
 import server/auth
-import server/http { Staff }
+import server/http { SignedIn, Staff }
+import server/row_ids
 import server/tables
+import server/verbs { Caller, NoDatabase }
 
 // ## Callers
 
@@ -37,7 +40,22 @@ pub fn sign_in(request: http.SignInRequest, admin_token: keys.Key) -> auth.SignI
   })
 }
 
+fn allow_only(caller: SignedIn<Text>, roles: [Role]) {
+  if not roles.any(role => Int(role) == caller.role) { fail error.forbidden() }
+}
+
+pub check Finance {}
+
+pub Finance is Caller<Text> {
+  checks = ["not a lessor", "not a technician", "not an admin"]
+  fn admit(take by: SignedIn<Text>, _given: (), edit _tx: NoDatabase) -> Finance {
+    allow_only(by, [:finance])
+    Finance {}
+  }
+}
+
 // ## Tables
+// The studio's rows have no single owner. A route's caller decides whether it may read them.
 
 pub type Accounts {}
 
@@ -49,3 +67,32 @@ Accounts is tables.OfMember {
 pub fn accounts_for(admin: Staff<Text>) -> sql.Writable<Accounts, sql.Everyone> {
   Accounts.whole().for_staff(admin)
 }
+
+pub type Leases {}
+Leases is tables.Shared { name = "lease" }
+
+pub Leases is row_ids.Table {
+  Key = Int
+  fn column() -> row_ids.Column { Leases.whole().ids_in("id") }
+}
+
+pub fn leases() -> sql.Rows<Leases> { Leases.rows().read_only() }
+pub fn leases_for(_: Finance) -> sql.Writable<Leases, sql.Everyone> { Leases.rows() }
+
+pub type Lines {}
+Lines is tables.Shared { name = "line" }
+
+pub fn lines() -> sql.Rows<Lines> { Lines.rows().read_only() }
+pub fn lines_for(_: Finance) -> sql.Writable<Lines, sql.Everyone> { Lines.rows() }
+
+pub type Units {}
+Units is tables.Shared { name = "unit" }
+
+pub fn units() -> sql.Rows<Units> { Units.rows().read_only() }
+pub fn units_for(_: Finance) -> sql.Writable<Units, sql.Everyone> { Units.rows() }
+
+pub type Machines {}
+Machines is tables.Shared { name = "machine" }
+
+pub fn machines() -> sql.Rows<Machines> { Machines.rows().read_only() }
+pub fn machines_for(_: Finance) -> sql.Writable<Machines, sql.Everyone> { Machines.rows() }

@@ -23,5 +23,33 @@ pub Migrations is db.Schema {
         insert into account (name, role) values ('admin', 'admin')
         """,
     ),
+    db.step(
+      "create_leases",
+      """
+        create table lease (
+          id bigserial primary key,
+          reference text not null unique,
+          terms text not null check (terms in ('same_serial', 'equal_or_better')),
+          starts_on date not null,
+          due_on date not null,
+          check (starts_on <= due_on));
+        create table line (
+          id bigserial primary key,
+          lease_id bigint not null references lease,
+          description text not null,
+          minimums jsonb not null,
+          daily_rent numeric(8, 2) not null check (daily_rent >= 0),
+          overdue_daily_rent numeric(8, 2) not null check (overdue_daily_rent >= 0),
+          part_prices jsonb not null);
+        create index line_by_lease on line (lease_id);
+        create table machine (id bigserial primary key, serial text not null);
+        create unique index machine_by_serial on machine (serial);
+        create table unit (
+          id bigserial primary key,
+          line_id bigint not null references line,
+          machine_id bigint not null unique references machine);
+        create index unit_by_line on unit (line_id)
+        """,
+    ),
   ]
 }

@@ -3,7 +3,7 @@
 import json
 import keys { FakeKeys }
 import server/db { Schema }
-import server/scenarios { TestClient, as_user }
+import server/scenarios { Reply, TestClient, as_user }
 import server/test_db
 import ./database
 import ./main
@@ -27,4 +27,54 @@ pub fn new_user(name: Str, role: Str) -> TestClient {
   body = json.object().text("name", name).text("role", role).finish()
   id = admin().post("/accounts", body).int_at("id")
   with_token(name, admin().post("/accounts/{id}/token", "").text_at("token"))
+}
+
+pub data People { finance: TestClient, technician: TestClient, lessor: TestClient }
+
+pub fn with_people(scene: fn(People)) {
+  with_server(() => scene(People {
+    finance: new_user("fay", "finance"),
+    technician: new_user("tom", "technician"),
+    lessor: new_user("lee", "lessor"),
+  }))
+}
+
+pub fn tower(memory_gb: Int, graphics_memory_gb: Int = 24) -> Text {
+  json.object()
+    .put("kind", "workstation")
+    .put("cpu_cores", 16)
+    .put("memory_gb", memory_gb)
+    .put("storage_gb", 1000)
+    .put("graphics_memory_gb", graphics_memory_gb)
+    .finish()
+}
+
+// A lease of one line of workstations. Missing memory is 4.00 a GB, and a graphics card 900.00.
+pub data TestLease {
+  serials: List<Text>,
+  terms: Text = "equal_or_better",
+  due_on: Text = "2027-02-01",
+  memory_gb: Int = 64,
+  overdue_daily_rent: Int = 15,
+}
+
+pub fn TestLease.body(self) -> Text {
+  """
+    \{"reference": "L-{@serials.first() else "empty"}", "terms": "{@terms}",
+    "starts_on": "2026-01-01", "due_on": "{@due_on}",
+    "lines": [\{"description": "Towers", "minimums": {tower(@memory_gb)},
+    "daily_rent": 10, "overdue_daily_rent": {@overdue_daily_rent},
+    "part_prices": \{"memory_gb": 4, "graphics_card": 900}, "serials": {json.encode(@serials)}}]}
+    """
+}
+
+// Returns the ids of its units, in the order of their serial numbers.
+pub fn People.enter(self, lease: TestLease) -> List<Int> {
+  id = @finance.post("/leases", lease.body()).int_at("id")
+  shown = @finance.get("/leases/{id}")
+  List.filled_by(lease.serials.size, i => shown.int_at("units.{i}.id"))
+}
+
+pub fn is_refused(reply: Reply, code: Str) -> Bool {
+  reply.status() == 409 and reply.text_at("code") == code
 }

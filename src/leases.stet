@@ -1,0 +1,133 @@
+// Finance enters each lease, with its lines and the serial numbers that were delivered on them.
+import error
+import format
+import json { AsText, Json }
+import sql { Row }
+import time { Date }
+import server/db { Page, Tx }
+import server/http { Created }
+import server/owned
+import server/row
+import server/row_ids { Id }
+import server/verbs { Verbs }
+import ./access { Finance, Leases }
+import ./rules/equipment { Equipment, PartPrices }
+import ./rules/money { Price }
+import ./rules/swaps { MachineId, Terms, UnitId }
+import ./serials { Serial }
+
+pub fn add_routes(edit router: http.Router<Text>) {
+  router.with(http.Options { max_body: 1 << 20 }, group => group.change("POST /leases", add_lease))
+  router.read("GET /leases", list_leases)
+  router.query("GET /leases/:id", show_lease)
+}
+
+type Label = Text where 1 <= it.char_count() <= 200
+
+data NewLease is Json {
+  reference: Label,
+  terms: Terms,
+  starts_on: Date,
+  due_on: Date,
+  lines: List<NewLine>,
+}
+
+data NewLine {
+  description: Label,
+  minimums: Equipment,
+  daily_rent: Price,
+  overdue_daily_rent: Price? = none,  // If it's left out, the daily rent carries on.
+  part_prices: PartPrices = PartPrices {},
+  serials: List<Serial>,
+}
+
+data Lease is Json, Row {
+  id: Id<Leases>,
+  reference: Text,
+  terms: Terms,
+  starts_on: Date,
+  due_on: Date,
+}
+
+data Line is Row {
+  id: Int,
+  description: Text,
+  minimums: AsText<Equipment>,
+  daily_rent: Price,
+  overdue_daily_rent: Price,
+  part_prices: AsText<PartPrices>,
+}
+
+data Unit is Row { id: UnitId, line_id: Int, serial: Serial }
+data LeaseDetails is Json { lease: format.Flat<Lease>, lines: List<Line>, units: List<Unit> }
+
+data NewUnit is Row { line_id: Int, machine_id: MachineId }
+
+fn add_lease(finance: Finance, edit tx: Tx, new: NewLease) -> Created<Lease> {
+  error.check(new.starts_on <= new.due_on, "a lease can't be due before it starts")
+  error.check(not new.lines.is_empty(), "a lease needs a line")
+  error.check(new.lines.all(line => not line.serials.is_empty()), "a line needs a serial number")
+
+  lease = tx.execute_one<Lease>("""
+    insert into {access.leases_for(finance)} (reference, terms, starts_on, due_on)
+    values ({new.reference}, {new.terms}, {new.starts_on}, {new.due_on})
+    on conflict (reference) do nothing returning *
+    """)
+    else fail error.conflict("a lease has that reference already", code: "reference_taken")
+  for at, line in new.lines {
+    line_id = add_line(finance, edit tx, lease.id, line)
+    machine_ids = add_machines(finance, edit tx, line.serials, "lines[{at}].serials")
+    units = machine_ids.map(machine_id => NewUnit { line_id, machine_id })
+    _ = tx.insert_all(access.units_for(finance), units)
+  }
+
+  Created(lease)
+}
+
+fn add_line(finance: Finance, edit tx: Tx, lease_id: Id<Leases>, new: NewLine) -> Int {
+  row.required(tx.execute_one<Int>("""
+    insert into {access.lines_for(finance)}
+      (lease_id, description, minimums, daily_rent, overdue_daily_rent, part_prices)
+    values ({lease_id}, {new.description}, {AsText(new.minimums)}, {new.daily_rent},
+      {new.overdue_daily_rent else new.daily_rent}, {AsText(new.part_prices)})
+    returning id
+    """))
+}
+
+data AddedMachine is Row { id: MachineId, serial: Serial }
+
+// `field` is where the serial numbers are in the request, so that a refusal can point to one.
+fn add_machines(finance: Finance, edit tx: Tx, serials: [Serial], field: Str) -> List<MachineId> {
+  added = tx.execute_all<AddedMachine>("""
+    insert into {access.machines_for(finance)} (serial) select unnest({serials}::text[])
+    on conflict do nothing returning id, serial
+    """)
+
+  // A serial number that wasn't added is one that the studio has, or that's listed twice.
+  var unclaimed = Set.of(added.map(machine => machine.serial.text()))
+  for at, serial in serials {
+    if not unclaimed.swap_remove(serial.text()) {
+      taken = error.conflict("has been entered already", code: "serial_taken")
+      fail error.with_field(taken, "{field}[{at}]")
+    }
+  }
+
+  added.map(machine => machine.id)
+}
+
+fn list_leases(_: Finance, paging: owned.Wanted<100>) -> Page<Lease> {
+  db.page<Lease>(access.leases(), "id", paging.page())
+}
+
+fn show_lease(_: Finance, edit tx: Tx, id: Int) -> LeaseDetails {
+  lease = error.found(tx.find<Lease>(access.leases(), id))
+  lines = tx.all<Line>("select * from {access.lines()} where lease_id = {id} order by id")
+  units = tx.all<Unit>("""
+    select unit.id, unit.line_id, machine.serial
+    from {access.units()}
+    join {access.lines()} on line.id = unit.line_id
+    join {access.machines()} on machine.id = unit.machine_id
+    where line.lease_id = {id} order by unit.id
+    """)
+  LeaseDetails { lease: format.Flat(lease), lines, units }
+}

@@ -1,0 +1,57 @@
+import keys
+import tasks
+import server/scenarios
+import ./scenes { TestLease, is_refused, test_keys, tower, with_people }
+
+with scenarios, Keys, keys.KeyChecks = test_keys()
+
+test "a lease is shown as it was entered, with a unit for each serial number" {
+  with_people(people => {
+    _ = people.enter(TestLease { serials: ["ws-1", "WS-2"] })
+    shown = people.finance.get("/leases/1")
+    expect shown.text_at("terms") == "equal_or_better" and shown.text_at("due_on") == "2027-02-01"
+    expect shown.json_at("lines.0.minimums") == tower(64)
+    expect shown.json_at("lines.0.overdue_daily_rent") == "15.00"
+    expect shown.text_at("units.0.serial") == "WS-1" and shown.int_at("units.size") == 2
+    expect people.finance.get("/leases").int_at("items.size") == 1
+  })
+}
+
+test "a lease that doesn't make sense is refused" {
+  with_people(people => {
+    for lease in [
+      TestLease { serials: [] },
+      TestLease { serials: ["not a serial"] },
+      TestLease { serials: ["A"], due_on: "2025-12-31" },
+      TestLease { serials: ["A"], overdue_daily_rent: -1 },
+      TestLease { serials: ["A"], memory_gb: -1 },
+      TestLease { serials: ["A"], terms: "any" },
+    ] {
+      expect people.finance.post("/leases", lease.body()).status() == 400
+    }
+  })
+}
+
+test "a machine is on one line, however its serial number is spelled" {
+  with_people(people => {
+    _ = people.enter(TestLease { serials: ["A"] })
+    enter_again = people.finance.post("/leases", TestLease { serials: ["A"] }.body())
+    expect is_refused(enter_again, "reference_taken")
+    for lease in [TestLease { serials: ["B", "a"] }, TestLease { serials: ["B", "b"] }] {
+      reply = people.finance.post("/leases", lease.body())
+      expect is_refused(reply, "serial_taken") and reply.text_at("field") == "lines[0].serials[1]"
+    }
+
+    expect people.finance.get("/leases").int_at("items.size") == 1
+  })
+}
+
+test "of two leases that name a machine at once, one is saved" {
+  with_people(people => {
+    statuses = tasks.map_index(2, i => {
+      people.finance.post("/leases", TestLease { serials: ["OWN-{i}", "BOTH"] }.body()).status()
+    })
+
+    expect statuses.sorted() == [201, 409]
+  })
+}
