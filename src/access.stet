@@ -2,7 +2,7 @@
 // functions, so a handler can't write to one without the caller that the function asks for.
 
 import error
-import json { Json }
+import json { AsText, Json }
 import keys
 import sql { Row }
 import server/auth
@@ -10,6 +10,8 @@ import server/http { SignedIn, Staff }
 import server/row_ids
 import server/tables
 import server/verbs { Caller, NoDatabase }
+import ./rules/equipment { Equipment }
+import ./rules/swaps { MachineId }
 
 // ## Callers
 
@@ -51,6 +53,26 @@ pub Finance is Caller<Text> {
   fn admit(take by: SignedIn<Text>, _given: (), edit _tx: NoDatabase) -> Finance {
     allow_only(by, [:finance])
     Finance {}
+  }
+}
+
+pub check Technician {}
+
+pub Technician is Caller<Text> {
+  checks = ["not a lessor", "not finance", "not an admin"]
+  fn admit(take by: SignedIn<Text>, _given: (), edit _tx: NoDatabase) -> Technician {
+    allow_only(by, [:technician])
+    Technician {}
+  }
+}
+
+pub check Studio {}
+
+pub Studio is Caller<Text> {
+  checks = ["not a lessor", "not an admin"]
+  fn admit(take by: SignedIn<Text>, _given: (), edit _tx: NoDatabase) -> Studio {
+    allow_only(by, [:technician, :finance])
+    Studio {}
   }
 }
 
@@ -96,3 +118,16 @@ Machines is tables.Shared { name = "machine" }
 
 pub fn machines() -> sql.Rows<Machines> { Machines.rows().read_only() }
 pub fn machines_for(_: Finance) -> sql.Writable<Machines, sql.Everyone> { Machines.rows() }
+
+pub fn record_contents(
+  _: Technician,
+  id: MachineId,
+  contents: Equipment,
+  is_ready: Bool,
+) -> sql.Statement {
+  """
+    update {Machines.rows()}
+    set contents = {AsText(contents)}, is_ready = {is_ready}, recorded_at = now()
+    where id = {id}
+    """
+}

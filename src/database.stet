@@ -51,5 +51,15 @@ pub Migrations is db.Schema {
         create index unit_by_line on unit (line_id)
         """,
     ),
+    db.step(
+      "record_contents",
+      """
+        alter table machine
+          add column contents jsonb,
+          add column recorded_at timestamptz,
+          add column is_ready boolean not null default false,
+          add constraint ready_once_recorded check (contents is not null or not is_ready)
+        """,
+    ),
   ]
 }

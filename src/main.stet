@@ -11,11 +11,13 @@ import server/http
 import ./access { Role }
 import ./accounts
 import ./database
+import ./machines
 import ./leases
 
 fn add_routes(edit router: http.Router<Text>) {
   accounts.add_routes(edit router)
   leases.add_routes(edit router)
+  machines.add_routes(edit router)
   router.health("/healthz", () => true)
 }
 

@@ -49,6 +49,9 @@ pub fn tower(memory_gb: Int, graphics_memory_gb: Int = 24) -> Text {
     .finish()
 }
 
+pub const panel: Str =
+  `{"kind":"monitor","screen_inches":27.0,"width_px":3840,"height_px":2160,"has_stand":true}`
+
 // A lease of one line of workstations. Missing memory is 4.00 a GB, and a graphics card 900.00.
 pub data TestLease {
   serials: List<Text>,
@@ -73,6 +76,10 @@ pub fn People.enter(self, lease: TestLease) -> List<Int> {
   id = @finance.post("/leases", lease.body()).int_at("id")
   shown = @finance.get("/leases/{id}")
   List.filled_by(lease.serials.size, i => shown.int_at("units.{i}.id"))
+}
+
+pub fn People.record(self, serial: Str, contents: Str, is_ready: Bool = true) -> Reply {
+  @technician.put("/machines/{serial}", "\{\"contents\": {contents}, \"is_ready\": {is_ready}}")
 }
 
 pub fn is_refused(reply: Reply, code: Str) -> Bool {
