@@ -6,12 +6,13 @@ import json { AsText, Json }
 import keys
 import sql { Row }
 import server/auth
+import server/db { Tx }
 import server/http { SignedIn, Staff }
 import server/row_ids
 import server/tables
 import server/verbs { Caller, NoDatabase }
 import ./rules/equipment { Equipment }
-import ./rules/swaps { MachineId }
+import ./rules/swaps { MachineId, Pairing, UnitId }
 
 // ## Callers
 
@@ -76,6 +77,16 @@ pub Studio is Caller<Text> {
   }
 }
 
+pub check StudioOrLessor {}
+
+pub StudioOrLessor is Caller<Text> {
+  checks = ["not an admin"]
+  fn admit(take by: SignedIn<Text>, _given: (), edit _tx: NoDatabase) -> StudioOrLessor {
+    allow_only(by, [:lessor, :technician, :finance])
+    StudioOrLessor {}
+  }
+}
+
 // ## Tables
 // The studio's rows have no single owner. A route's caller decides whether it may read them.
 
@@ -130,4 +141,38 @@ pub fn record_contents(
     set contents = {AsText(contents)}, is_ready = {is_ready}, recorded_at = now()
     where id = {id}
     """
+}
+
+pub type Returns {}
+
+Returns is tables.Shared {
+  name = "machine_return"
+  fixed = ["machine_id", "unit_id", "declared"]
+}
+
+pub Returns is row_ids.Table {
+  Key = Int
+  fn column() -> row_ids.Column { Returns.whole().ids_in("id") }
+}
+
+pub fn returns() -> sql.Rows<Returns> { Returns.rows().read_only() }
+
+// A machine has at most one of these, and so does a unit.
+pub fn standing_returns() -> sql.Rows<Returns> { returns().where("status <> 'rejected'") }
+
+data NewReturn is Row { machine_id: MachineId, unit_id: UnitId, declared: AsText<Equipment> }
+
+// This is the only way to add a return, so each has passed the rule on swaps.
+pub fn book_returns(_: Finance, edit tx: Tx, pairings: [Pairing]) {
+  rows = pairings.map(pairing => NewReturn {
+    machine_id: pairing.machine.id,
+    unit_id: pairing.unit.id,
+    declared: AsText(pairing.machine.contents),
+  })
+
+  _ = tx.insert_all(Returns.rows(), rows)
+}
+
+pub fn cancel_return(_: Studio, id: Int) -> sql.Statement {
+  "delete from {Returns.rows()} where id = {id} and status = 'booked'"
 }

@@ -1,5 +1,6 @@
 // The tables. Every statement in the program is checked against them.
 import server/db
+import server/db_rules
 import server/idempotency_sql
 
 pub type Migrations {}
@@ -59,6 +60,43 @@ pub Migrations is db.Schema {
           add column recorded_at timestamptz,
           add column is_ready boolean not null default false,
           add constraint ready_once_recorded check (contents is not null or not is_ready)
+        """,
+    ),
+    db.step(
+      "create_returns",
+      """
+        create table machine_return (
+          id bigserial primary key,
+          machine_id bigint not null references machine,
+          unit_id bigint not null references unit,
+          status text not null default 'booked'
+            check (status in ('booked', 'arrived', 'accepted', 'rejected')),
+          declared jsonb not null);
+        create unique index machine_closes_one_unit on machine_return (machine_id)
+          where status <> 'rejected';
+        create unique index unit_takes_one_machine on machine_return (unit_id)
+          where status <> 'rejected';
+        create index return_by_machine on machine_return (machine_id);
+        create index return_by_unit on machine_return (unit_id)
+        """,
+    ),
+    // Unless the machine goes home, neither its own lease nor the unit's may demand serial numbers.
+    db_rules.on_insert(
+      "serial_numbers_are_honored",
+      "machine_return",
+      """
+        not exists (
+          select 1 from unit
+          join line on line.id = unit.line_id
+          join lease on lease.id = line.lease_id
+          where unit.id = new.unit_id and unit.machine_id <> new.machine_id
+            and lease.terms = 'same_serial')
+        and not exists (
+          select 1 from unit
+          join line on line.id = unit.line_id
+          join lease on lease.id = line.lease_id
+          where unit.machine_id = new.machine_id and unit.id <> new.unit_id
+            and lease.terms = 'same_serial')
         """,
     ),
   ]

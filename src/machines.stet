@@ -27,6 +27,7 @@ pub data Machine is Row {
   contents: AsText<Equipment>?,
   recorded_at: Moment?,
   is_ready: Bool,
+  return_id: Int?,
 }
 
 pub Machine is Json { writes_null = true }
@@ -34,15 +35,22 @@ pub Machine is Json { writes_null = true }
 pub fn all() -> sql.Rows<Machine> {
   """
     select machine.id, machine.serial, unit.id as unit_id, lease.terms, line.minimums,
-      machine.contents, machine.recorded_at, machine.is_ready
+      machine.contents, machine.recorded_at, machine.is_ready, machine_return.id as return_id
     from {access.machines()}
     join {access.units()} on unit.machine_id = machine.id
     join {access.lines()} on line.id = unit.line_id
     join {access.leases()} on lease.id = line.lease_id
+    left join {access.standing_returns()} on machine_return.machine_id = machine.id
     """
 }
 
-pub fn find(edit tx: Tx, serial: Serial) -> Machine? {
+pub fn Machine.if_ready(self) -> swaps.Machine? {
+  if not @is_ready { return none }
+  contents = @contents else panic("a constraint says that a ready machine has been recorded")
+  swaps.Machine { id: @id, terms: @terms, contents: contents.value }
+}
+
+fn find(edit tx: Tx, serial: Serial) -> Machine? {
   tx.one<Machine>("select * from {all().where("serial = {serial}")}")
 }
 
@@ -63,6 +71,12 @@ data Record is Json { contents: Equipment, is_ready: Bool }
 
 fn record_contents(technician: Technician, edit tx: Tx, serial: Serial, record: Record) {
   machine = error.found(find(edit tx, serial))
+
+  // Its return was checked against the last record.
+  if machine.return_id is not none {
+    fail error.conflict("it's booked on a return, so cancel that first", code: "machine_taken")
+  }
+
   if not record.contents.is_same_kind(machine.minimums.value) {
     fail error.conflict("it was leased as another kind of machine", code: "wrong_kind")
   }

@@ -82,6 +82,12 @@ pub fn People.record(self, serial: Str, contents: Str, is_ready: Bool = true) ->
   @technician.put("/machines/{serial}", "\{\"contents\": {contents}, \"is_ready\": {is_ready}}")
 }
 
+pub fn People.book(self, wanted: [(Str, Int)]) -> Reply {
+  items =
+    wanted.map(((serial, id)) => json.object().put("serial", serial).put("unit_id", id).finish())
+  @finance.post("/returns", "\{\"returns\": [{items.join(",")}]}")
+}
+
 pub fn is_refused(reply: Reply, code: Str) -> Bool {
   reply.status() == 409 and reply.text_at("code") == code
 }

@@ -50,3 +50,15 @@ pub spec fn is_permitted(machine: Machine, unit: Unit) -> Bool {
       and machine.contents.meets(unit.minimums)
   }
 }
+
+// A machine and a unit that it may close. Returns are only booked and proposed as these.
+pub type Pairing { pub readonly machine: Machine, pub readonly unit: Unit }
+  claim is_permitted(@machine, @unit)
+
+pub fn pair(machine: Machine, unit: Unit) -> Pairing {
+  claim succeeds == is_permitted(machine, unit)
+  claim if succeeds { result.machine == machine and result.unit == unit }
+
+  if refusal(machine, unit) is some(reason) { fail reason }
+  Pairing { machine, unit }
+}

@@ -1,0 +1,134 @@
+// A return sends one machine to close one unit. Finance books it, from a proposal or by hand.
+import error
+import json { AsText, Json }
+import sql { Row }
+import server/db { Page, Tx }
+import server/http { Created }
+import server/owned
+import server/row_ids { Id }
+import server/verbs { Verbs }
+import ./access { Finance, Returns, Studio, StudioOrLessor }
+import ./machines { Machine }
+import ./rules/equipment { Equipment }
+import ./rules/swaps { Pairing, UnitId }
+import ./serials { Serial }
+import ./units { Unit }
+
+pub fn add_routes(edit router: http.Router<Text>) {
+  router.with(http.Options { max_body: 1 << 20 }, group => group.change("POST /returns", book))
+  router.read("GET /returns", list_returns)
+  router.read("GET /returns/:id", show_return)
+  router.change("DELETE /returns/:id", cancel)
+}
+
+pub type Status = booked | arrived | accepted | rejected
+pub Status is Json
+pub Status is Row
+
+// The lessor is shown all of this.
+pub data Return {
+  id: Id<Returns>,
+  status: Status,
+  serial: Serial,
+  unit_id: UnitId,
+  original_serial: Serial,
+  reference: Text,
+  minimums: AsText<Equipment>,
+  declared: AsText<Equipment>,  // The technician's record, when it was booked.
+}
+
+pub Return is Row
+pub Return is Json { writes_null = true }
+
+pub fn all() -> sql.Rows<Return> {
+  """
+    select machine_return.*, machine.serial, units.original_serial, units.reference, units.minimums
+    from {access.returns()}
+    join {access.machines()} on machine.id = machine_return.machine_id
+    join {units.all()} units on units.id = machine_return.unit_id
+    """
+}
+
+data Wanted { serial: Serial, unit_id: UnitId }
+data Booking is Json { returns: List<Wanted> }
+data Booked is Json { returns: List<Return> }
+
+// It books all of them or none, since half of a swap can leave a machine with nowhere to go.
+fn book(finance: Finance, edit tx: Tx, booking: Booking) -> Created<Booked> {
+  serials = booking.returns.map(wanted => wanted.serial)
+  unit_ids = booking.returns.map(wanted => wanted.unit_id)
+  error.check(
+    Set.of(serials.map(serial => serial.text())).size == serials.size,
+    "a machine is listed twice",
+  )
+  error.check(Set.of(unit_ids).size == unit_ids.size, "a unit is listed twice")
+
+  machine_rows = tx.all<Machine>("select * from {machines.all().where("serial = any({serials})")}")
+  unit_rows = tx.all<Unit>("select * from {units.all().where("id = any({unit_ids})")}")
+  by_serial = Map.of(machine_rows, machine => (machine.serial.text(), machine))
+  by_id = Map.of(unit_rows, unit => (unit.id, unit))
+
+  var pairings = List<Pairing>()
+  for at, wanted in booking.returns {
+    pairing = {
+      machine = by_serial.get(wanted.serial.text())
+        else fail error.conflict("the studio has no such machine", code: "unknown_machine")
+      unit = by_id.get(wanted.unit_id)
+        else fail error.conflict("there's no such unit", code: "unknown_unit")
+      pair(machine, unit)
+    } catch e {
+      fail error.with_field(e, "returns[{at}]")
+    }
+
+    pairings.push(pairing)
+  }
+
+  access.book_returns(finance, edit tx, pairings)
+  booked = all().where("status = 'booked' and unit_id = any({unit_ids})")
+  Created(Booked { returns: tx.all<Return>("select * from {booked} order by id") })
+}
+
+fn pair(machine: Machine, unit: Unit) -> Pairing {
+  if machine.return_id is not none {
+    fail error.conflict("the machine is on another return", code: "machine_taken")
+  }
+
+  if unit.return_id is not none {
+    fail error.conflict("the unit has another return", code: "unit_taken")
+  }
+
+  ready = machine.if_ready()
+    else fail error.conflict("no technician has marked the machine ready", code: "not_ready")
+  swaps.pair(ready, unit.for_swaps()) catch reason { fail explain(reason) }
+}
+
+fn explain(reason: swaps.Refusal) -> error.Error {
+  match reason {
+    :wrong_kind => error.conflict("the line is for another kind of machine", code: "wrong_kind")
+    :line_demands_original =>
+      error.conflict("the unit's lease demands its original machine", code: "line_demands_original")
+    :machine_is_demanded_back =>
+      error.conflict("the machine's own lease demands it back", code: "machine_is_demanded_back")
+    :below_minimums =>
+      error.conflict("the machine doesn't meet the line's minimums", code: "below_minimums")
+  }
+}
+
+data Filter is http.Query { status: Status? = none, serial: Serial? = none }
+
+fn list_returns(_: StudioOrLessor, filter: Filter, paging: owned.Wanted<500>) -> Page<Return> {
+  var rows = all()
+  if filter.status is some(status) { rows = rows.where("status = {status}") }
+  if filter.serial is some(serial) { rows = rows.where("serial = {serial}") }
+  db.page<Return>(rows, "id", paging.page())
+}
+
+fn show_return(_: StudioOrLessor, id: Int) -> Return { error.found(db.find<Return>(all(), id)) }
+
+fn cancel(studio: Studio, edit tx: Tx, id: Int) {
+  if error.found(tx.find<Return>(all(), id)).status is not :booked {
+    fail error.conflict("the machine has arrived", code: "already_arrived")
+  }
+
+  tx.must_change(access.cancel_return(studio, id))
+}
