@@ -5,12 +5,14 @@ import error
 import json { AsText, Json }
 import keys
 import sql { Row }
+import time { Date }
 import server/auth
 import server/db { Tx }
 import server/http { SignedIn, Staff }
 import server/row_ids
 import server/tables
 import server/verbs { Caller, NoDatabase }
+import ./rules/arrivals { Side }
 import ./rules/equipment { Equipment }
 import ./rules/swaps { MachineId, Pairing, UnitId }
 
@@ -84,6 +86,16 @@ pub StudioOrLessor is Caller<Text> {
   fn admit(take by: SignedIn<Text>, _given: (), edit _tx: NoDatabase) -> StudioOrLessor {
     allow_only(by, [:lessor, :technician, :finance])
     StudioOrLessor {}
+  }
+}
+
+pub check FinanceOrLessor { pub side: Side }
+
+pub FinanceOrLessor is Caller<Text> {
+  checks = ["not a technician", "not an admin"]
+  fn admit(take by: SignedIn<Text>, _given: (), edit _tx: NoDatabase) -> FinanceOrLessor {
+    allow_only(by, [:lessor, :finance])
+    FinanceOrLessor { side: if by.role == Int(Role.lessor) { :lessor } else { :studio } }
   }
 }
 
@@ -175,4 +187,19 @@ pub fn book_returns(_: Finance, edit tx: Tx, pairings: [Pairing]) {
 
 pub fn cancel_return(_: Studio, id: Int) -> sql.Statement {
   "delete from {Returns.rows()} where id = {id} and status = 'booked'"
+}
+
+pub fn record_arrival(_: FinanceOrLessor, id: Int, arrived_on: Date) -> sql.Statement {
+  """
+    update {Returns.rows()}
+    set arrived_on = {arrived_on}, status = case status when 'booked' then 'arrived' else status end
+    where id = {id}
+    """
+}
+
+pub fn withdraw_arrival(_: Finance, id: Int) -> sql.Statement {
+  """
+    update {Returns.rows()} set arrived_on = null, status = 'booked'
+    where id = {id} and status = 'arrived'
+    """
 }

@@ -99,5 +99,14 @@ pub Migrations is db.Schema {
             and lease.terms = 'same_serial')
         """,
     ),
+    db.step(
+      "record_arrivals",
+      """
+        alter table machine_return
+          add column arrived_on date,
+          add constraint dated_on_arrival check ((status = 'booked') = (arrived_on is null))
+        """,
+    ),
+    db_rules.on_delete("arrivals_are_kept", "machine_return", "old.status = 'booked'"),
   ]
 }

@@ -11,6 +11,7 @@ import server/http
 import ./access { Role }
 import ./accounts
 import ./database
+import ./receiving
 import ./returns
 import ./machines
 import ./leases
@@ -20,6 +21,7 @@ fn add_routes(edit router: http.Router<Text>) {
   leases.add_routes(edit router)
   machines.add_routes(edit router)
   returns.add_routes(edit router)
+  receiving.add_routes(edit router)
   router.health("/healthz", () => true)
 }
 

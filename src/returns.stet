@@ -2,6 +2,7 @@
 import error
 import json { AsText, Json }
 import sql { Row }
+import time { Date }
 import server/db { Page, Tx }
 import server/http { Created }
 import server/owned
@@ -35,6 +36,7 @@ pub data Return {
   reference: Text,
   minimums: AsText<Equipment>,
   declared: AsText<Equipment>,  // The technician's record, when it was booked.
+  arrived_on: Date?,
 }
 
 pub Return is Row
@@ -48,6 +50,8 @@ pub fn all() -> sql.Rows<Return> {
     join {units.all()} units on units.id = machine_return.unit_id
     """
 }
+
+pub fn find(edit tx: Tx, id: Int) -> Return { error.found(tx.find<Return>(all(), id)) }
 
 data Wanted { serial: Serial, unit_id: UnitId }
 data Booking is Json { returns: List<Wanted> }
@@ -126,7 +130,7 @@ fn list_returns(_: StudioOrLessor, filter: Filter, paging: owned.Wanted<500>) ->
 fn show_return(_: StudioOrLessor, id: Int) -> Return { error.found(db.find<Return>(all(), id)) }
 
 fn cancel(studio: Studio, edit tx: Tx, id: Int) {
-  if error.found(tx.find<Return>(all(), id)).status is not :booked {
+  if find(edit tx, id).status is not :booked {
     fail error.conflict("the machine has arrived", code: "already_arrived")
   }
 

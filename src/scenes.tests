@@ -88,6 +88,10 @@ pub fn People.book(self, wanted: [(Str, Int)]) -> Reply {
   @finance.post("/returns", "\{\"returns\": [{items.join(",")}]}")
 }
 
+pub fn arrive(client: TestClient, id: Int, on: Str) -> Reply {
+  client.put("/returns/{id}/arrival", json.object().put("arrived_on", on).finish())
+}
+
 pub fn is_refused(reply: Reply, code: Str) -> Bool {
   reply.status() == 409 and reply.text_at("code") == code
 }

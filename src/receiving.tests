@@ -1,0 +1,67 @@
+import keys
+import tasks
+import server/scenarios
+import ./scenes { People, TestLease, arrive, is_refused, test_keys, tower, with_people }
+
+with scenarios, Keys, keys.KeyChecks = test_keys()
+
+// Return 1 sends A home to unit 1, and return 2 sends B as a substitute for C, which is unit 3.
+fn with_returns(scene: fn(People)) {
+  with_people(people => {
+    _ = people.enter(TestLease { serials: ["A", "B", "C"] })
+    for serial in ["A", "B", "C"] { _ = people.record(serial, tower(64)) }
+    expect people.book([("A", 1), ("B", 3)]).status() == 201
+    scene(people)
+  })
+}
+
+test "the lessor records an arrival, and the return can then no longer be canceled" {
+  with_returns(people => {
+    expect arrive(people.finance, 1, "2027-02-10").status() == 403
+    expect arrive(people.lessor, 9, "2027-02-10").status() == 404
+
+    arrived = arrive(people.lessor, 1, "2027-02-10")
+    expect arrived.text_at("status") == "arrived" and arrived.text_at("arrived_on") == "2027-02-10"
+    expect is_refused(people.finance.delete("/returns/1"), "already_arrived")
+  })
+}
+
+test "an arrival is neither before the lease nor on a day that hasn't begun anywhere" {
+  with_returns(people => {
+    expect arrive(people.lessor, 1, "2025-12-31").status() == 400
+    expect arrive(people.lessor, 1, "2027-03-02").status() == 400
+    scenarios.wait(1h)  // It's now past 10:00 UTC.
+    expect arrive(people.lessor, 1, "2027-03-02").status() == 200
+  })
+}
+
+test "each side can only correct the date at its own cost" {
+  with_returns(people => {
+    _ = arrive(people.lessor, 1, "2027-02-10")
+    expect arrive(people.lessor, 1, "2027-02-10").status() == 200
+    expect is_refused(arrive(people.lessor, 1, "2027-02-11"), "in_own_favor")
+    expect is_refused(arrive(people.finance, 1, "2027-02-09"), "in_own_favor")
+    expect arrive(people.lessor, 1, "2027-02-01").text_at("arrived_on") == "2027-02-01"
+    expect arrive(people.finance, 1, "2027-02-20").text_at("arrived_on") == "2027-02-20"
+  })
+}
+
+test "finance can withdraw an arrival that was recorded by mistake" {
+  with_returns(people => {
+    expect is_refused(people.finance.delete("/returns/1/arrival"), "not_awaiting_inspection")
+    _ = arrive(people.lessor, 1, "2027-02-10")
+    expect people.finance.delete("/returns/1/arrival").status() == 204
+    expect people.finance.get("/returns/1").text_at("status") == "booked"
+  })
+}
+
+test "a return that's canceled as it arrives is one or the other" {
+  with_returns(people => {
+    statuses = tasks.map_index(2, i => {
+      if i == 0 { return arrive(people.lessor, 1, "2027-02-10").status() }
+      people.finance.delete("/returns/1").status()
+    })
+
+    expect statuses == [200, 409] or statuses == [404, 204]
+  })
+}
