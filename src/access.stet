@@ -69,6 +69,16 @@ pub Technician is Caller<Text> {
   }
 }
 
+pub check Lessor {}
+
+pub Lessor is Caller<Text> {
+  checks = ["not a technician", "not finance", "not an admin"]
+  fn admit(take by: SignedIn<Text>, _given: (), edit _tx: NoDatabase) -> Lessor {
+    allow_only(by, [:lessor])
+    Lessor {}
+  }
+}
+
 pub check Studio {}
 
 pub Studio is Caller<Text> {
@@ -201,5 +211,30 @@ pub fn withdraw_arrival(_: Finance, id: Int) -> sql.Statement {
   """
     update {Returns.rows()} set arrived_on = null, status = 'booked'
     where id = {id} and status = 'arrived'
+    """
+}
+
+// `inspected_at` stays at the first inspection, when that's corrected.
+pub fn record_inspection(_: Lessor, id: Int, found: Equipment, is_accepted: Bool) -> sql.Statement {
+  """
+    update {Returns.rows()}
+    set found = {AsText(found)}, inspected_at = coalesce(inspected_at, now()),
+      status = case when {is_accepted} then 'accepted' else 'rejected' end
+    where id = {id}
+    """
+}
+
+// A machine that's rejected is the studio's again, and a technician has to look at it afresh.
+pub fn settle_machine(
+  _: Lessor,
+  id: MachineId,
+  found: Equipment,
+  is_accepted: Bool,
+) -> sql.Statement {
+  """
+    update {Machines.rows()}
+    set contents = {AsText(found)}, recorded_at = now(), is_ready = false,
+      is_returned = {is_accepted}
+    where id = {id}
     """
 }

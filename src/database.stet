@@ -108,5 +108,28 @@ pub Migrations is db.Schema {
         """,
     ),
     db_rules.on_delete("arrivals_are_kept", "machine_return", "old.status = 'booked'"),
+    db.step(
+      "record_inspections",
+      """
+        alter table machine_return
+          add column found jsonb,
+          add column inspected_at timestamptz,
+          add constraint judged_on_inspection
+            check ((status in ('accepted', 'rejected')) = (found is not null));
+        alter table machine add column is_returned boolean not null default false;
+        drop index machine_by_serial;
+        create unique index machine_by_serial on machine (serial) where not is_returned
+        """,
+    ),
+    db_rules.on_update(
+      "inspection_keeps_the_date",
+      "machine_return",
+      "new.found is not distinct from old.found or new.arrived_on = old.arrived_on",
+    ),
+    db_rules.on_update(
+      "verdict_is_final",
+      "machine_return",
+      "old.found is null or new.status = old.status",
+    ),
   ]
 }

@@ -32,6 +32,7 @@ pub data Machine is Row {
 
 pub Machine is Json { writes_null = true }
 
+// A machine that the lessor has accepted is left out, so its serial number can be leased again.
 pub fn all() -> sql.Rows<Machine> {
   """
     select machine.id, machine.serial, unit.id as unit_id, lease.terms, line.minimums,
@@ -41,6 +42,7 @@ pub fn all() -> sql.Rows<Machine> {
     join {access.lines()} on line.id = unit.line_id
     join {access.leases()} on lease.id = line.lease_id
     left join {access.standing_returns()} on machine_return.machine_id = machine.id
+    where not machine.is_returned
     """
 }
 

@@ -1,4 +1,4 @@
-// The lessor records what arrives.
+// The lessor records what arrives, and later what its inspection finds.
 import error
 import json { Json }
 import time { Date }
@@ -6,14 +6,17 @@ import server/db { Tx }
 import server/http
 import server/row
 import server/verbs { Verbs }
-import ./access { Finance, FinanceOrLessor }
+import ./access { Finance, FinanceOrLessor, Lessor }
 import ./returns { Return }
 import ./rules/arrivals
+import ./rules/equipment { Equipment }
+import ./rules/swaps
 import ./units { Unit }
 
 pub fn add_routes(edit router: http.Router<Text>) {
   router.change("PUT /returns/:id/arrival", record_arrival)
   router.change("DELETE /returns/:id/arrival", withdraw_arrival)
+  router.change("PUT /returns/:id/inspection", record_inspection)
 }
 
 data Arrival is Json { arrived_on: Date }
@@ -28,9 +31,10 @@ fn record_arrival(caller: FinanceOrLessor, edit tx: Tx, id: Int, arrival: Arriva
   }
 
   unit = row.required(tx.find<Unit>(units.all(), sent.unit_id))
-  latest = arrivals.latest_date_at(row.required(tx.one<Moment>("select now()")))
+  now = row.required(tx.one<Moment>("select now()"))
+  latest = arrivals.latest_date_at(sent.inspected_at else now)
   error.check(arrival.arrived_on >= unit.starts_on, "that's before the lease started")
-  error.check(arrival.arrived_on <= latest, "that's in the future")
+  error.check(arrival.arrived_on <= latest, "that's in the future, or after the inspection")
 
   tx.must_change(access.record_arrival(caller, id, arrival.arrived_on))
   returns.find(edit tx, id)
@@ -44,4 +48,30 @@ fn withdraw_arrival(finance: Finance, edit tx: Tx, id: Int) {
   }
 
   tx.must_change(access.withdraw_arrival(finance, id))
+}
+
+data Inspection is Json { found: Equipment }
+
+// It may be sent again to correct what was found. The verdict is final, since the studio acts on
+// it.
+fn record_inspection(lessor: Lessor, edit tx: Tx, id: Int, inspection: Inspection) -> Return {
+  sent = returns.find(edit tx, id)
+  if sent.status is :booked {
+    fail error.conflict("record its arrival first", code: "not_arrived")
+  }
+
+  unit = row.required(tx.find<Unit>(units.all(), sent.unit_id)).for_swaps()
+  if not inspection.found.is_same_kind(unit.minimums) {
+    fail error.conflict("it was sent as another kind of machine", code: "wrong_kind")
+  }
+
+  is_accepted = swaps.passes_inspection(sent.machine_id, inspection.found, unit)
+  if sent.status is :arrived {
+    tx.must_change(access.settle_machine(lessor, sent.machine_id, inspection.found, is_accepted))
+  } else if is_accepted != (sent.status is :accepted) {
+    fail error.conflict("that would change the verdict", code: "verdict_is_final")
+  }
+
+  tx.must_change(access.record_inspection(lessor, id, inspection.found, is_accepted))
+  returns.find(edit tx, id)
 }

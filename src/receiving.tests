@@ -1,7 +1,10 @@
 import keys
+import sql
 import tasks
+import server/db { Db }
 import server/scenarios
-import ./scenes { People, TestLease, arrive, is_refused, test_keys, tower, with_people }
+import server/test_db
+import ./scenes { People, TestLease, arrive, is_refused, panel, test_keys, tower, with_people }
 
 with scenarios, Keys, keys.KeyChecks = test_keys()
 
@@ -63,5 +66,74 @@ test "a return that's canceled as it arrives is one or the other" {
     })
 
     expect statuses == [200, 409] or statuses == [404, 204]
+  })
+}
+
+test "an inspection follows the arrival, and leaves its date alone however late it is" {
+  with_returns(people => {
+    expect is_refused(people.inspect(1, tower(64)), "not_arrived")
+    _ = arrive(people.lessor, 1, "2027-02-10")
+
+    scenarios.kill()
+    scenarios.wait(scenarios.day * 200)
+    scenarios.start([])
+    expect is_refused(people.inspect(1, panel), "wrong_kind")
+    inspected = people.inspect(1, tower(0, 0))
+    expect inspected.text_at("status") == "accepted"
+    expect inspected.text_at("arrived_on") == "2027-02-10"
+    expect is_refused(people.finance.delete("/returns/1/arrival"), "not_awaiting_inspection")
+  })
+}
+
+test "a substitute that's found short closes nothing, and goes back to the technicians" {
+  with_returns(people => {
+    _ = arrive(people.lessor, 2, "2027-02-10")
+    expect people.inspect(2, tower(32)).text_at("status") == "rejected"
+    expect people.technician.get("/machines/B").json_at("contents") == tower(32)
+    expect is_refused(people.book([("B", 2)]), "not_ready")
+
+    _ = people.record("B", tower(32))
+    expect people.book([("B", 2), ("C", 3)]).status() == 201
+  })
+}
+
+test "an inspection can be corrected, but not so as to change its verdict" {
+  with_returns(people => {
+    _ = arrive(people.lessor, 2, "2027-02-10")
+    (first, same_verdict, other_verdict) = each((64, 128, 32), (32, 16, 64))
+    _ = people.inspect(2, tower(first))
+    expect people.inspect(2, tower(same_verdict)).json_at("found") == tower(same_verdict)
+    expect is_refused(people.inspect(2, tower(other_verdict)), "verdict_is_final")
+  })
+}
+
+test "an accepted machine is gone, until it's delivered on a new lease" {
+  with_returns(people => {
+    _ = arrive(people.lessor, 2, "2027-02-10")
+    _ = people.inspect(2, tower(64))
+    expect is_refused(people.book([("B", 2)]), "unknown_machine")
+
+    units = people.enter(TestLease { serials: ["D", "B"], terms: "same_serial" })
+    _ = people.record("B", tower(64))
+    expect is_refused(people.book([("B", 2)]), "machine_is_demanded_back")
+    expect people.book([("B", units[1])]).status() == 201
+  })
+}
+
+fn is_saved(statement: sql.Statement) -> Bool {
+  with db.Pool = db.new_pool(), Db = test_db.of_scene() {
+    _ = db.execute(statement) catch _ { return false }
+    true
+  }
+}
+
+test "the database itself keeps an arrival and a verdict" {
+  with_returns(people => {
+    _ = arrive(people.lessor, 1, "2027-02-10")
+    _ = people.inspect(1, tower(64))
+    expect not is_saved("delete from machine_return where id = 1")
+    expect not is_saved("update machine_return set status = 'rejected' where id = 1")
+    expect not is_saved("update machine_return set found = '1', arrived_on = now() where id = 1")
+    expect is_saved("update machine_return set found = '1' where id = 1")
   })
 }

@@ -11,7 +11,7 @@ import server/verbs { Verbs }
 import ./access { Finance, Returns, Studio, StudioOrLessor }
 import ./machines { Machine }
 import ./rules/equipment { Equipment }
-import ./rules/swaps { Pairing, UnitId }
+import ./rules/swaps { MachineId, Pairing, UnitId }
 import ./serials { Serial }
 import ./units { Unit }
 
@@ -30,6 +30,7 @@ pub Status is Row
 pub data Return {
   id: Id<Returns>,
   status: Status,
+  machine_id: MachineId,
   serial: Serial,
   unit_id: UnitId,
   original_serial: Serial,
@@ -37,6 +38,8 @@ pub data Return {
   minimums: AsText<Equipment>,
   declared: AsText<Equipment>,  // The technician's record, when it was booked.
   arrived_on: Date?,
+  found: AsText<Equipment>?,  // What the lessor's inspection found.
+  inspected_at: Moment?,
 }
 
 pub Return is Row

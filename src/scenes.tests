@@ -88,6 +88,10 @@ pub fn People.book(self, wanted: [(Str, Int)]) -> Reply {
   @finance.post("/returns", "\{\"returns\": [{items.join(",")}]}")
 }
 
+pub fn People.inspect(self, id: Int, found: Str) -> Reply {
+  @lessor.put("/returns/{id}/inspection", "\{\"found\": {found}}")
+}
+
 pub fn arrive(client: TestClient, id: Int, on: Str) -> Reply {
   client.put("/returns/{id}/arrival", json.object().put("arrived_on", on).finish())
 }
