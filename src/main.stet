@@ -11,6 +11,7 @@ import server/http
 import ./access { Role }
 import ./accounts
 import ./database
+import ./statements
 import ./receiving
 import ./returns
 import ./machines
@@ -22,6 +23,7 @@ fn add_routes(edit router: http.Router<Text>) {
   machines.add_routes(edit router)
   returns.add_routes(edit router)
   receiving.add_routes(edit router)
+  statements.add_routes(edit router)
   router.health("/healthz", () => true)
 }
 

@@ -5,6 +5,7 @@ import time { Date }
 import ./access
 import ./rules/equipment { Equipment, PartPrices }
 import ./rules/money { Price }
+import ./rules/rent { Schedule }
 import ./rules/swaps { MachineId, Terms, UnitId }
 import ./serials { Serial }
 
@@ -43,4 +44,13 @@ pub fn all() -> sql.Rows<Unit> {
 
 pub fn Unit.for_swaps(self) -> swaps.Unit {
   swaps.Unit { id: @id, original: @original_id, terms: @terms, minimums: @minimums.value }
+}
+
+pub fn Unit.schedule(self) -> Schedule {
+  Schedule {
+    starts_on: @starts_on,
+    due_on: @due_on,
+    daily_rent: @daily_rent,
+    overdue_daily_rent: @overdue_daily_rent,
+  }
 }

@@ -1,0 +1,116 @@
+// Shows finance the rent that's left and the charges for missing parts.
+import error
+import format { Flat }
+import json { AsText, Json }
+import sql { Row }
+import time { Date }
+import server/db { Tx }
+import server/http
+import server/verbs { Verbs }
+import ./access { Finance }
+import ./returns { Status }
+import ./rules/equipment { Equipment, Shortfall }
+import ./rules/figures { Figures, PartsCharge }
+import ./rules/swaps { UnitId }
+import ./serials { Serial }
+import ./units { Unit }
+
+pub fn add_routes(edit router: http.Router<Text>) {
+  router.read("GET /statement", show_totals)
+  router.query("GET /leases/:id/statement", show_lease)
+}
+
+data Entry is Row {
+  unit: Unit,
+  status: Status?,
+  returned_serial: Serial?,
+  arrived_on: Date?,
+  // The best that's known about the machine that closes the unit: the inspection, or else the
+  // booking. An open unit has its original's record, unless that has gone to another unit.
+  contents: AsText<Equipment>?,
+}
+
+fn entries() -> sql.Rows<Entry> {
+  """
+    select units.*, closing.status, returned.serial as returned_serial, closing.arrived_on,
+      coalesce(closing.found, closing.declared, original.contents) as contents
+    from {units.all()} units
+    left join {access.returns()} closing on closing.id = units.return_id
+    left join {access.machines()} returned on returned.id = closing.machine_id
+    left join {access.standing_returns()} leaving on leaving.machine_id = units.original_id
+    left join {access.machines()} original on original.id = units.original_id and leaving.id is null
+    """
+}
+
+fn Entry.figures_on(self, on: Date) -> Figures {
+  figures.of_unit(@unit.schedule(), on, @arrived_on, @parts_charge())
+}
+
+fn Entry.parts_charge(self) -> PartsCharge {
+  contents = @contents else return :unknown
+  charge = equipment.parts_charge(contents.value, @unit.minimums.value, @unit.part_prices.value)
+  if @status is some(:accepted) { :inspected(charge) } else { :expected(charge) }
+}
+
+data When is http.Query { on: Date? = none }
+
+fn When.date(self) -> Date { @on else time.date(Clock.now()) }
+
+data LeaseTotal { lease_id: Int, reference: Text, figures: Flat<Figures> }
+data Totals is Json { on: Date, total: Figures, leases: List<LeaseTotal> }
+
+fn show_totals(_: Finance, when: When) -> Totals {
+  on = when.date()
+  var total = Figures {}, leases = Map<Int, LeaseTotal>()
+  db.each_batch<Entry>("select * from {entries()} order by lease_id", batch => {
+    for entry in batch {
+      edit lease = leases.get_or_insert_by(entry.unit.lease_id, () => LeaseTotal {
+        lease_id: entry.unit.lease_id,
+        reference: entry.unit.reference,
+        figures: Flat(Figures {}),
+      })
+
+      of_unit = entry.figures_on(on)
+      lease.figures.value.add(of_unit)
+      total.add(of_unit)
+    }
+  })
+
+  Totals { on, total, leases: leases.values() }
+}
+
+data UnitLine {
+  unit_id: UnitId,
+  original_serial: Serial,
+  returned_serial: Serial?,
+  return_status: Status?,
+  arrived_on: Date?,
+  missing: Shortfall?,
+  figures: Flat<Figures>,
+}
+
+UnitLine is Json { writes_null = true }
+
+data LeaseStatement is Json { on: Date, total: Figures, units: List<UnitLine> }
+
+fn show_lease(_: Finance, edit tx: Tx, id: Int, when: When) -> LeaseStatement {
+  found = tx.all<Entry>("select * from {entries().where("lease_id = {id}")} order by id")
+  if found.is_empty() { fail error.not_found() }  // Every lease has a unit.
+
+  on = when.date()
+  lines = found.map(entry => UnitLine {
+    unit_id: entry.unit.id,
+    original_serial: entry.unit.original_serial,
+    returned_serial: entry.returned_serial,
+    return_status: entry.status,
+    arrived_on: entry.arrived_on,
+    missing: entry.contents.map(
+      contents => equipment.shortfall(contents.value, entry.unit.minimums.value)
+    ),
+    figures: Flat(entry.figures_on(on)),
+  })
+
+  var total = Figures {}
+  for line in lines { total.add(line.figures.value) }
+  LeaseStatement { on, total, units: lines }
+}

@@ -1,0 +1,81 @@
+import keys
+import server/scenarios
+import ./scenes { People, TestLease, arrive, test_keys, tower, with_people }
+
+with scenarios, Keys, keys.KeyChecks = test_keys()
+
+fn People.total(self, name: Str) -> Text { @finance.get("/statement").json_at("total.{name}") }
+
+test "the statement adds up the rent of each lease, today or on another day" {
+  with_people(people => {
+    _ = people.enter(TestLease { serials: ["A", "B"] })  // They're 28 days overdue.
+    _ = people.enter(TestLease { serials: ["C"], due_on: "2027-03-11" })
+
+    today = people.finance.get("/statement")
+    expect today.text_at("on") == "2027-03-01" and today.int_at("total.units_out") == 3
+    expect today.json_at("total.daily_rent") == "40.00"
+    expect today.json_at("leases.0.overdue_rent") == "840.00"
+    expect today.json_at("leases.1.remaining_rent") == "100.00"
+
+    later = people.finance.get("/leases/2/statement?on=2027-03-13")
+    expect later.json_at("total.remaining_rent") == "0.00"
+    expect later.json_at("units.0.overdue_rent") == "30.00"
+    expect later.json_at("units.0.missing") == "null"
+    expect people.finance.get("/leases/3/statement").status() == 404
+  })
+}
+
+test "rent stops on the arrival date, and not at the booking or the inspection" {
+  with_people(people => {
+    _ = people.enter(TestLease { serials: ["A"] })
+    _ = people.record("A", tower(64))
+    _ = people.book([("A", 1)])
+    expect people.total("overdue_rent") == "420.00"
+
+    _ = arrive(people.lessor, 1, "2027-02-11")
+    expect people.total("overdue_rent") == "150.00" and people.total("daily_rent") == "0.00"
+
+    scenarios.kill()
+    scenarios.wait(scenarios.day * 90)
+    scenarios.start([])
+    expect people.total("overdue_rent") == "150.00"
+    _ = people.inspect(1, tower(32))
+    expect people.total("overdue_rent") == "150.00" and people.total("units_out") == "0"
+  })
+}
+
+test "the technician's record gives an estimate, which the inspection replaces" {
+  with_people(people => {
+    _ = people.enter(TestLease { serials: ["A"] })
+    _ = people.record("A", tower(32))
+    expect people.total("expected_parts_charge") == "128.00"
+
+    _ = people.book([("A", 1)])
+    _ = arrive(people.lessor, 1, "2027-02-11")
+    expect people.total("expected_parts_charge") == "128.00"
+
+    _ = people.inspect(1, tower(48, 0))
+    expect people.total("expected_parts_charge") == "0.00"
+    expect people.total("inspected_parts_charge") == "964.00"
+    shown = people.finance.get("/leases/1/statement")
+    expect shown.int_at("units.0.missing.memory_gb") == 16
+    expect shown.int_at("units.0.missing.graphics_card") == 1
+  })
+}
+
+test "a substitute stops the rent of the unit that it closes, unless it's rejected" {
+  with_people(people => {
+    _ = people.enter(TestLease { serials: ["A"], memory_gb: 128 })
+    _ = people.enter(TestLease { serials: ["B"], overdue_daily_rent: 50 })
+    _ = people.record("A", tower(64))
+    _ = people.book([("A", 2)])
+    _ = arrive(people.lessor, 1, "2027-02-11")
+    expect people.total("daily_rent") == "15.00" and people.total("overdue_rent") == "920.00"
+    expect people.total("expected_parts_charge") == "0.00"
+    expect people.finance.get("/leases/2/statement").text_at("units.0.returned_serial") == "A"
+
+    _ = people.inspect(1, tower(32))
+    expect people.total("daily_rent") == "65.00" and people.total("overdue_rent") == "1820.00"
+    expect people.total("inspected_parts_charge") == "0.00"
+  })
+}
