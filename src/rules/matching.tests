@@ -1,0 +1,53 @@
+import random
+
+// Tries every way to match the rows from `row` on.
+fn least_total(skip_costs: [Cost], costs: [List<Cost?>], row: Int, taken: [Int]) -> Cost {
+  if row == skip_costs.size { return Cost {} }
+  var least = skip_costs[row].plus(least_total(skip_costs, costs, row + 1, taken))
+  for column, entry in costs[row] {
+    cost = entry else continue
+    if taken.has(column) { continue }
+    least = min(least, cost.plus(least_total(skip_costs, costs, row + 1, taken + [column])))
+  }
+
+  least
+}
+
+// Small numbers make many ties.
+fn random_cost(edit rng: random.Rng) -> Cost {
+  Cost { first: rng.below(3), second: rng.below(2), third: rng.below(20), fourth: rng.below(2) }
+}
+
+test "no other matching is cheaper" {
+  var rng = random.new(1)
+  for _ in 0..3_000 {
+    (rows, columns) = (rng.below(7), rng.below(6))
+    skip_costs = List.filled_by(rows, _ => random_cost(edit rng).plus(Cost { first: 1 }))
+    costs: List<List<Cost?>> = List.filled_by(rows, _ => {
+      List.filled_by(columns, _ => if rng.below(3) == 0 {
+        none
+      } else {
+        some(random_cost(edit rng))
+      })
+    })
+
+    var total = Cost {}, taken = Set<Int>()
+    for row, chosen in cheapest(skip_costs, columns, (row, column) => costs[row][column]) {
+      if chosen is some(column) {
+        expect not taken.has(column)
+        taken.add(column)
+        total = total.plus(costs[row][column] else panic("that pair is forbidden"))
+      } else {
+        total = total.plus(skip_costs[row])
+      }
+    }
+
+    expect total == least_total(skip_costs, costs, 0, [])
+  }
+}
+
+test "a row moves over, at any lesser cost, to let another in" {
+  costs: [[Cost?; 2]; 2] = [[Cost {}, Cost { second: 1_000_000 }], [Cost {}, none]]
+  chosen = cheapest([Cost { first: 2 }, Cost { first: 1 }], 2, (row, column) => costs[row][column])
+  expect chosen == [some(1), some(0)]
+}
