@@ -11,6 +11,7 @@ import server/http
 import ./access { Role }
 import ./accounts
 import ./database
+import ./proposals
 import ./statements
 import ./receiving
 import ./returns
@@ -24,6 +25,7 @@ fn add_routes(edit router: http.Router<Text>) {
   returns.add_routes(edit router)
   receiving.add_routes(edit router)
   statements.add_routes(edit router)
+  proposals.add_routes(edit router)
   router.health("/healthz", () => true)
 }
 
