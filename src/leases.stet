@@ -20,6 +20,7 @@ pub fn add_routes(edit router: http.Router<Text>) {
   router.with(http.Options { max_body: 1 << 20 }, group => group.change("POST /leases", add_lease))
   router.read("GET /leases", list_leases)
   router.query("GET /leases/:id", show_lease)
+  router.change("DELETE /leases/:id", delete_lease)
 }
 
 type Label = Text where 1 <= it.char_count() <= 200
@@ -130,4 +131,25 @@ fn show_lease(_: Finance, edit tx: Tx, id: Int) -> LeaseDetails {
     where line.lease_id = {id} order by unit.id
     """)
   LeaseDetails { lease: format.Flat(lease), lines, units }
+}
+
+data UnitIds is Row { id: UnitId, machine_id: MachineId }
+
+// This is how to mend a lease that was entered wrongly. A return relies on the terms of both of its
+// leases, so neither can go once it's booked.
+fn delete_lease(finance: Finance, edit tx: Tx, id: Int) {
+  line_ids = tx.all<Int>("select id from {access.lines()} where lease_id = {id}")
+  units =
+    tx.all<UnitIds>("select id, machine_id from {access.units()} where line_id = any({line_ids})")
+  (unit_ids, machine_ids) = (units.map(unit => unit.id), units.map(unit => unit.machine_id))
+  in_use = tx.one<Int>("""
+    select id from {access.returns()}
+    where unit_id = any({unit_ids}) or machine_id = any({machine_ids}) limit 1
+    """)
+  if in_use is not none { fail error.conflict("it has returns", code: "has_returns") }
+
+  tx.execute("delete from {access.units_for(finance)} where id = any({unit_ids})")
+  tx.execute("delete from {access.machines_for(finance)} where id = any({machine_ids})")
+  tx.execute("delete from {access.lines_for(finance)} where lease_id = {id}")
+  tx.must_change("delete from {access.leases_for(finance)} where id = {id}")
 }

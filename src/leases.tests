@@ -55,3 +55,20 @@ test "of two leases that name a machine at once, one is saved" {
     expect statuses.sorted() == [201, 409]
   })
 }
+
+test "a lease can be deleted and entered again, until a return relies on it" {
+  with_people(people => {
+    for serial in ["A", "B"] { _ = people.enter(TestLease { serials: [serial] }) }
+    _ = people.record("A", tower(64))
+    _ = people.book([("A", 2)])
+    for id in [1, 2] {
+      expect is_refused(people.finance.delete("/leases/{id}"), "has_returns")
+    }
+
+    _ = people.finance.delete("/returns/1")
+    expect people.finance.delete("/leases/1").status() == 204
+    expect people.finance.delete("/leases/1").status() == 404
+    expect people.finance.get("/machines").int_at("items.size") == 1
+    expect people.enter(TestLease { serials: ["A"], terms: "same_serial" }).size == 1
+  })
+}
