@@ -17,11 +17,14 @@ import ./rules/swaps { MachineId, Terms, UnitId }
 import ./serials { Serial }
 
 pub fn add_routes(edit router: http.Router<Text>) {
-  router.with(http.Options { max_body: 1 << 20 }, group => group.change("POST /leases", add_lease))
+  router.with(http.Options { max_body: 8 << 20 }, group => group.change("POST /leases", add_lease))
   router.read("GET /leases", list_leases)
   router.query("GET /leases/:id", show_lease)
   router.change("DELETE /leases/:id", delete_lease)
 }
+
+// A proposal's time grows with the cube of this, and is a few seconds at worst.
+const max_machines = 3_000
 
 type Label = Text where 1 <= it.char_count() <= 200
 
@@ -68,6 +71,11 @@ fn add_lease(finance: Finance, edit tx: Tx, new: NewLease) -> Created<Lease> {
   error.check(new.starts_on <= new.due_on, "a lease can't be due before it starts")
   error.check(not new.lines.is_empty(), "a lease needs a line")
   error.check(new.lines.all(line => not line.serials.is_empty()), "a line needs a serial number")
+
+  held = row.required(tx.one<Int>("select count(*) from {access.machines()} where not is_returned"))
+  if held + new.lines.sum(line => line.serials.size) > max_machines {
+    fail error.conflict("the studio can hold {max_machines} machines", code: "too_many_machines")
+  }
 
   lease = tx.execute_one<Lease>("""
     insert into {access.leases_for(finance)} (reference, terms, starts_on, due_on)

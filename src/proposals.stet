@@ -14,7 +14,9 @@ import ./rules/swaps { UnitId }
 import ./serials { Serial }
 import ./units { Unit }
 
-pub fn add_routes(edit router: http.Router<Text>) { router.read("GET /proposal", propose) }
+pub fn add_routes(edit router: http.Router<Text>) {
+  router.with(http.Options { slow: :finish }, group => group.read("GET /proposal", propose))
+}
 
 type Days = Int where it >= 0
 data Wanted is http.Query { on: Date? = none, within_days: Days = 30 }

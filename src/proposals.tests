@@ -1,6 +1,6 @@
 import keys
 import server/scenarios
-import ./scenes { People, TestLease, arrive, is_refused, test_keys, tower, with_people }
+import ./scenes { People, TestLease, arrive, is_refused, panel, test_keys, tower, with_people }
 
 with scenarios, Keys, keys.KeyChecks = test_keys()
 
@@ -72,5 +72,24 @@ test "a proposal looks 30 days ahead, unless it's asked otherwise" {
     for days in [-1, Int.max_value()] {
       expect people.finance.get("/proposal?within_days={days}").status() == 400
     }
+  })
+}
+
+test "monitors are matched with monitors, and a missing stand is charged" {
+  with_people(people => {
+    monitors = TestLease { serials: ["M1", "M2"] }.body()
+      .replace(tower(64), panel)
+      .replace(`"graphics_card": 900`, `"stand": 35`)
+    expect people.finance.post("/leases", monitors).status() == 201
+    _ = people.enter(TestLease { serials: ["W"], due_on: "2028-01-01" })
+    _ = people.record("W", tower(64))
+    _ = people.record("M1", panel.replace("true", "false"))
+
+    proposal = people.finance.get("/proposal")
+    expect proposal.int_at("returns.size") == 1 and proposal.json_at("parts_charge") == "35.00"
+    expect people.finance.post("/returns", proposal.body).status() == 201
+    _ = arrive(people.lessor, 1, "2027-02-11")
+    expect people.inspect(1, panel).text_at("status") == "accepted"
+    expect people.finance.get("/statement").json_at("total.inspected_parts_charge") == "0.00"
   })
 }
