@@ -7,6 +7,7 @@ import subprocess
 import time
 import urllib.error
 import urllib.request
+from concurrent.futures import ThreadPoolExecutor
 from decimal import Decimal
 
 MACHINES = 3000
@@ -32,6 +33,11 @@ def call(token, method, path, body=None, status=200):
     slowest[route] = max(slowest.get(route, 0), time.monotonic() - began)
     assert reply.status == status, (method, path, reply.status, text[:300])
     return json.loads(text, parse_float=Decimal) if text else None
+
+
+def at_once(items, work):
+    with ThreadPoolExecutor(8) as people:
+        list(people.map(work, items))
 
 
 def wait_for_server():
@@ -78,9 +84,8 @@ def run():
     assert len(call(finance, "GET", "/leases/1")["units"]) == MACHINES
 
     ready = [number for number in range(MACHINES) if number % 10 != 0]
-    for number in ready:
-        record = {"contents": tower(rng.randrange(MACHINES)), "is_ready": True}
-        call(technician, "PUT", "/machines/" + serial(number), record, 204)
+    records = {n: {"contents": tower(rng.randrange(MACHINES)), "is_ready": True} for n in ready}
+    at_once(ready, lambda n: call(technician, "PUT", "/machines/" + serial(n), records[n], 204))
     assert len(call(technician, "GET", "/machines")["items"]) == 500
 
     # Each machine can at least go home, so a plan that leaves one behind isn't the best.
@@ -89,11 +94,13 @@ def run():
     booked = call(finance, "POST", "/returns", proposal, 201)["returns"]
     assert len(call(lessor, "GET", "/returns")["items"]) == 500
 
-    for each in booked:
+    def receive(each):
         path = f"/returns/{each['id']}"
         call(lessor, "PUT", path + "/arrival", {"arrived_on": "2021-01-11"})
         inspected = call(lessor, "PUT", path + "/inspection", {"found": each["declared"]})
         assert inspected["status"] == "accepted"
+
+    at_once(booked, receive)
 
     # What was proposed is what finance ends up paying.
     total = call(finance, "GET", "/statement?on=2021-01-21")["total"]
