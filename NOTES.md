@@ -7,6 +7,8 @@ SPEC.md is silent on these. Each says what the program does until the owner deci
 - **Is the day of arrival charged?** No. Rent stops on that date even if the lease isn't due yet, with no fee for ending early.
 - **Is there more than one lessor?** One is assumed. Every lessor account sees every return, and a machine may be swapped between any two leases that allow it.
 - **May a substitute come from a lease that isn't due yet?** Yes, if a technician has marked it ready. Its own unit then needs another machine later, and there may be none that's good enough.
+- **How does a unit end if no leased machine can close it,** as when its own is lost? It stays open, and its rent runs. There are no buy-outs, and the studio can't send machines of its own.
+- **Can a lease be extended or repriced?** No. It can only be deleted and entered again, until a return relies on it.
 - **What is "most expensive"?** The highest overdue rent per day, and not the most that has built up, since a return only stops the rent that's still to come.
 
 ## What must always hold
@@ -17,3 +19,19 @@ SPEC.md is silent on these. Each says what the program does until the owner deci
 5. A proposal never leaves dearer overdue rent running in order to stop cheaper rent.
 6. We're only charged for parts that are missing, at the line's prices.
 7. Only the lessor says what arrived, and the lessor sees neither our stock nor our figures.
+
+## Other rules
+- A unit's original closes it whatever it has lost, and the missing parts are charged. A substitute is never charged for parts, since it can't lack any.
+- Missing parts are measured against the line's minimums. A processor, graphics card or screen that's too weak is charged as a missing one. A part that the line doesn't price is free, and extra parts earn no credit.
+- A line with no `overdue_daily_rent` goes on at its `daily_rent`. That rate starts on the due date, and a unit counts as overdue from the next day.
+- Booking a return doesn't stop the rent. Only its arrival does.
+- A machine has to be on a lease that finance has entered before it can be recorded, and has to be marked ready before it's proposed or booked.
+- A machine's record can't change while it's on a return. Cancel the return first.
+- The lessor can only record the arrival of a machine that's booked. If one turns up unannounced, finance books it, and the lessor then gives the true date.
+- An arrival can't be before the unit's lease starts, after the inspection, or on a date that hasn't begun in any time zone.
+- An inspection can be corrected, but not so as to change its verdict. After a wrong rejection, record and book the machine again, and the lessor gives the first arrival date again.
+- A rejected machine takes on the contents that the lessor found, and is no longer ready.
+- Serial numbers ignore case, and have up to 64 letters, digits, dashes, dots and underscores. No two of the studio's machines share one, but a machine that the lessor has accepted can come back on a new lease.
+- A statement's `on` only moves the day for which rent is worked out. Returns and charges are always as they're recorded now.
+- A proposal leaves out leases that haven't started.
+- The studio can hold 3,000 machines that the lessor hasn't accepted. Amounts are in one currency with two decimal places, and a rent or a part's price is at most 100,000.
