@@ -71,7 +71,7 @@ A lease's `terms` are `same_serial` or `equal_or_better`. Each serial number on 
 
 ## What's proved, checked and tested
 **Proved,** for every input. These are about the decisions in src/rules/. Loading their inputs from the database, and saving or showing their answers, is only tested.
-- A machine is paired with a unit only if it's the unit's original, or if both leases accept substitutes and it meets every minimum. Every such pairing is allowed. Returns are only proposed and booked as these pairings.
+- A machine is paired with a unit only if it's of the line's kind, and either is the unit's original, or meets every minimum where both leases accept substitutes. Every such pairing is allowed. Returns are only proposed and booked as these pairings.
 - At inspection, a substitute passes exactly when it meets every minimum, and an original always passes.
 - From its arrival date on, a unit has no daily or remaining rent, and its overdue rent is fixed at the days from its due date to that date, whether or not it has been inspected.
 - The charge for a machine is each missing part at its price. It's never negative, and is nothing if the machine meets the minimums.

@@ -25,6 +25,10 @@ pub Equipment is Json {
 }
 
 pub fn Equipment.is_same_kind(self, other: Equipment) -> Bool {
+  claim result
+    == ((self is :workstation(_) and other is :workstation(_))
+      or (self is :monitor(_) and other is :monitor(_)))
+
   (self is :workstation(_)) == (other is :workstation(_))
 }
 

@@ -65,6 +65,8 @@ pub fn pair(machine: Machine, unit: Unit) -> Pairing {
 
 // Whether a machine still closes its unit, now that the lessor has looked inside it.
 pub fn passes_inspection(machine: MachineId, found: Equipment, unit: Unit) -> Bool {
+  claim if machine != unit.original { result == found.meets(unit.minimums) }
+
   // A substitute is held to the rule that it was booked under.
   claim if unit.terms is :equal_or_better and found.is_same_kind(unit.minimums) {
     result == is_permitted(Machine { id: machine, terms: :equal_or_better, contents: found }, unit)
