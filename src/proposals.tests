@@ -1,5 +1,5 @@
 import keys
-import server/scenarios
+import server/scenarios { Reply }
 import ./scenes { People, TestLease, arrive, is_refused, panel, test_keys, tower, with_people }
 
 with scenarios, Keys, keys.KeyChecks = test_keys()
@@ -91,5 +91,97 @@ test "monitors are matched with monitors, and a missing stand is charged" {
     _ = arrive(people.lessor, 1, "2027-02-11")
     expect people.inspect(1, panel).text_at("status") == "accepted"
     expect people.finance.get("/statement").json_at("total.inspected_parts_charge") == "0.00"
+  })
+}
+
+// ## Around a due date
+
+fn dear_lease() -> TestLease {
+  TestLease { serials: ["D"], due_on: "2026-12-01", overdue_daily_rent: 100 }
+}
+
+// Only C is ready. Its lease is cheap, and is due a month before D's.
+fn with_cheap_lease_and(dear: TestLease, scene: fn(People)) {
+  with_people(people => {
+    cheap = TestLease { serials: ["C"], due_on: "2026-11-01", daily_rent: 1, overdue_daily_rent: 1 }
+    _ = people.enter(cheap)
+    _ = people.enter(dear)
+    _ = people.record("C", tower(64))
+    scene(people)
+  })
+}
+
+// Each machine and the original of the unit that it closes, in the proposal's order.
+fn moves(proposal: Reply) -> List<Text> {
+  List.filled_by(proposal.int_at("returns.size"), at => {
+    machine = proposal.text_at("returns.{at}.serial")
+    "{machine} for {proposal.text_at("returns.{at}.original_serial")}"
+  })
+}
+
+fn stopped(proposal: Reply) -> Text { proposal.json_at("overdue_daily_rent_stopped") }
+fn left(proposal: Reply) -> Text { proposal.json_at("overdue_daily_rent_left") }
+
+test "from its due date on, a dear unit takes the machine of a cheap overdue one" {
+  with_cheap_lease_and(dear_lease(), people => {
+    for on in ["2026-12-01", "2026-12-02"] {
+      proposal = people.finance.get("/proposal?on={on}")
+      expect moves(proposal) == ["C for D"]
+      expect proposal.text_at("returns.0.source") == "swapped"
+      expect proposal.json_at("returns.0.is_overdue") == "true"
+      expect proposal.text_at("left_open.0.original_serial") == "C"
+      expect stopped(proposal) == "100.00" and left(proposal) == "1.00"
+    }
+  })
+}
+
+test "on the day before its due date, a dear unit waits" {
+  with_cheap_lease_and(dear_lease(), people => {
+    proposal = people.finance.get("/proposal?on=2026-11-30")
+    expect moves(proposal) == ["C for C"]
+    expect proposal.text_at("left_open.0.original_serial") == "D"
+    expect proposal.json_at("left_open.0.is_overdue") == "false"
+    expect stopped(proposal) == "1.00" and left(proposal) == "0.00"
+  })
+}
+
+test "on its due date, a dear unit is listed first" {
+  with_cheap_lease_and(dear_lease(), people => {
+    _ = people.record("D", tower(64))
+    proposal = people.finance.get("/proposal?on=2026-12-01&within_days=0")
+    expect moves(proposal) == ["D for D", "C for C"]
+    expect stopped(proposal) == "101.00" and left(proposal) == "0.00"
+  })
+}
+
+test "on its due date, a unit with cheaper overdue rent waits, and that rent is left running" {
+  with_cheap_lease_and(TestLease { ..dear_lease(), overdue_daily_rent: 0.50 }, people => {
+    proposal = people.finance.get("/proposal?on=2026-12-01")
+    expect moves(proposal) == ["C for C"]
+    expect proposal.text_at("left_open.0.original_serial") == "D"
+    expect proposal.json_at("left_open.0.is_overdue") == "true"
+    expect stopped(proposal) == "1.00" and left(proposal) == "0.50"
+  })
+}
+
+test "on its due date, a unit that demands its original waits, and its rent is left running" {
+  with_cheap_lease_and(TestLease { ..dear_lease(), terms: "same_serial" }, people => {
+    proposal = people.finance.get("/proposal?on=2026-12-01")
+    expect moves(proposal) == ["C for C"]
+    expect stopped(proposal) == "1.00" and left(proposal) == "100.00"
+  })
+}
+
+test "a proposal that's carried out on the due date avoids all of the dear overdue rent" {
+  with_cheap_lease_and(dear_lease(), people => {
+    proposal = people.finance.get("/proposal?on=2026-12-01")
+    expect people.finance.post("/returns", proposal.body).status() == 201
+    expect arrive(people.lessor, 1, "2026-12-01").status() == 200
+
+    statement = people.finance.get("/statement?on=2026-12-02")
+    expect statement.json_at("leases.1.overdue_rent") == "0.00"
+    expect statement.json_at("leases.1.daily_rent") == "0.00"
+    expect statement.json_at("leases.0.overdue_rent") == "31.00"
+    expect statement.json_at("leases.0.daily_rent") == "1.00"
   })
 }

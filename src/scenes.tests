@@ -7,6 +7,7 @@ import server/scenarios { Reply, TestClient, as_user }
 import server/test_db
 import ./database
 import ./main
+import ./rules/money { Money }
 
 const admin_token: Str = "the admin's token for tests"
 
@@ -58,7 +59,8 @@ pub data TestLease {
   terms: Text = "equal_or_better",
   due_on: Text = "2027-02-01",
   memory_gb: Int = 64,
-  overdue_daily_rent: Int = 15,
+  daily_rent: Money = 10,
+  overdue_daily_rent: Money = 15,
 }
 
 pub fn TestLease.body(self) -> Text {
@@ -66,7 +68,7 @@ pub fn TestLease.body(self) -> Text {
     \{"reference": "L-{@serials.first() else "empty"}", "terms": "{@terms}",
     "starts_on": "2026-01-01", "due_on": "{@due_on}",
     "lines": [\{"description": "Towers", "minimums": {tower(@memory_gb)},
-    "daily_rent": 10, "overdue_daily_rent": {@overdue_daily_rent},
+    "daily_rent": {@daily_rent}, "overdue_daily_rent": {@overdue_daily_rent},
     "part_prices": \{"memory_gb": 4, "graphics_card": 900}, "serials": {json.encode(@serials)}}]}
     """
 }
