@@ -1,4 +1,5 @@
 import keys
+import random
 import server/scenarios { Reply }
 import ./scenes { People, TestLease, arrive, is_refused, panel, test_keys, tower, with_people }
 
@@ -183,5 +184,70 @@ test "a proposal that's carried out on the due date avoids all of the dear overd
     expect statement.json_at("leases.1.daily_rent") == "0.00"
     expect statement.json_at("leases.0.overdue_rent") == "31.00"
     expect statement.json_at("leases.0.daily_rent") == "1.00"
+  })
+}
+
+// ## Against the statement
+
+data LeaseFigures { reference: Text, daily_rent: Money, overdue_rent: Money }
+data Statement is Json { leases: List<LeaseFigures> }
+
+fn People.statement(self, day: Int) -> Statement {
+  json.decode<Statement>(@finance.get("/statement?on={december(day)}").body)
+}
+
+fn december(day: Int) -> Text { "2026-12-{day.zero_pad(2)}" }
+
+// The overdue rent that the statements charge for that day, by reference. A lease is left out if
+// its rent for the day didn't go to its overdue rent.
+fn People.overdue_charges(self, day: Int) -> Map<Text, Money> {
+  next_day = @statement(day + 1).leases
+  var charges = Map<Text, Money>()
+  for at, lease in @statement(day).leases {
+    if next_day[at].overdue_rent - lease.overdue_rent == lease.daily_rent {
+      charges[lease.reference] = lease.daily_rent
+    }
+  }
+
+  charges
+}
+
+// Enters five leases of one unit each, which are due from 2 to 5 December. Any machine may close
+// any unit. Returns how many are ready.
+fn People.draw_studio(self, seed: u64) -> Int {
+  var rng = random.new(seed)
+  ready = rng.below(6)
+  for at, serial in ["A", "B", "C", "D", "E"] {
+    _ = @enter(TestLease {
+      serials: [serial],
+      due_on: december(2 + rng.below(4)),
+      overdue_daily_rent: Money([0, 5, 10, 15, 500][rng.below(5)]),
+    })
+
+    _ = @record(serial, tower(64), is_ready: at < ready)
+  }
+
+  ready
+}
+
+test "each day's proposal stops the dearest overdue rent that the statement charges" (seed: u64) {
+  with_people(people => {
+    ready = people.draw_studio(seed)
+    for day in 1..=6 {
+      charges = people.overdue_charges(day)
+      dearest_first = charges.values().sorted().reversed()
+      can_stop = dearest_first.first_items(ready)
+      for within_days in [0, 30] {
+        reply = people.finance.get("/proposal?on={december(day)}&within_days={within_days}")
+        proposal = json.decode<Proposal>(reply.body)
+        closed = proposal.returns.map(each => each.unit.value)
+        called_overdue = (closed + proposal.left_open).filter(unit => unit.is_overdue)
+        expect called_overdue.map(unit => unit.reference).sorted() == charges.keys().sorted()
+        expect closed.first_items(can_stop.size).filter_map(unit => charges.get(unit.reference))
+          == can_stop
+        expect proposal.overdue_daily_rent_stopped == can_stop.sum()
+        expect proposal.overdue_daily_rent_left == dearest_first.sum() - can_stop.sum()
+      }
+    }
   })
 }

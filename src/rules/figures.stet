@@ -39,6 +39,20 @@ pub fn of_unit(rent: Schedule, on: Date, arrived_on: Date?, parts: PartsCharge) 
   }
 }
 
+// Proposals go by `is_overdue`. For a unit that's still out, it holds on just those days for which
+// finance is charged the overdue rate.
+pub proof fn overdue_agrees_with_the_charges(rent: Schedule, on: Date, parts: PartsCharge) {
+  spec shown = of_unit(rent, on, none, parts)
+  claim if rent.starts_on <= on {
+    shown.daily_rent == if rent.is_overdue(on) { rent.overdue_daily_rent } else { rent.daily_rent }
+  }
+
+  claim if on.plus_days(1) is some(next_day) {
+    of_unit(rent, next_day, none, parts).overdue_rent - shown.overdue_rent
+      == if rent.is_overdue(on) { rent.overdue_daily_rent } else { 0 }
+  }
+}
+
 pub fn Figures.add(edit self, other: Figures) {
   @units_out += other.units_out
   @daily_rent += other.daily_rent

@@ -96,7 +96,7 @@ fn may_go(all: [Leased], machine: Int, unit: Int) -> Bool {
 }
 
 fn score(all: [Leased], sent: [(Int, Int)]) -> Score {
-  var closed = sent.map(((_, unit)) => (max(all[unit].due_in, -1), -all[unit].rent.units)).sorted()
+  var closed = sent.map(((_, unit)) => (max(all[unit].due_in, 0), -all[unit].rent.units)).sorted()
   closed.grow_to(all.size, (1_000, 0))
   borrowed = sent.count(((machine, _)) => all[machine].is_open and all[machine].due_in > 30)
   missing_gb =
@@ -123,7 +123,7 @@ test "no permitted plan is better" {
       needs_gb: 16 * rng.below(4),
       has_gb: if rng.below(3) == 0 { none } else { some(16 * rng.below(4)) },
       rent: Money([0, 10, 10, 11, 500][rng.below(5)]),
-      due_in: [-90, -5, -1, 0, 30, 31][rng.below(6)],
+      due_in: [-90, -5, -1, 0, 1, 30, 31][rng.below(7)],
       terms: if rng.below(4) == 0 { :same_serial } else { :equal_or_better },
       is_open: rng.below(8) != 0,
     })
