@@ -16,14 +16,15 @@ SPEC.md is silent on these. Each says what the program does until the owner deci
 2. A substitute meets every minimum on the line that it closes.
 3. A machine whose lease demands it back never goes to another line, and that lease never gets another machine.
 4. Rent stops on the recorded arrival date, however late the inspection happens.
-5. A proposal never leaves dearer overdue rent running in order to stop cheaper rent.
+5. A proposal never leaves dearer overdue rent running in order to stop cheaper rent, on any day.
 6. We're only charged for parts that are missing, at the line's prices.
 7. Only the lessor says what arrived, and the lessor sees neither our stock nor our figures.
+8. A proposal calls an open unit overdue on exactly those days for which the statement charges its overdue rate.
 
 ## Other rules
 - A unit's original closes it whatever it has lost, and the missing parts are charged. A substitute is never charged for parts, since it can't lack any.
 - Missing parts are measured against the line's minimums. A processor, graphics card or screen that's too weak is charged as a missing one. A part that the line doesn't price is free, and extra parts earn no credit.
-- A line with no `overdue_daily_rent` goes on at its `daily_rent`. That rate starts on the due date, and a unit counts as overdue from the next day.
+- A line with no `overdue_daily_rent` goes on at its `daily_rent`.
 - Booking a return doesn't stop the rent. Only its arrival does.
 - A machine has to be on a lease that finance has entered before it can be recorded, and has to be marked ready before it's proposed or booked.
 - A machine's record can't change while it's on a return. Cancel the return first.

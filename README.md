@@ -42,7 +42,7 @@ api $finance GET /leases/1/statement
 ```
 
 ## The API
-A lease's `terms` are `same_serial` or `equal_or_better`. Each serial number on one of its lines is a *unit*, which is open until a return is booked for it. Rents are for one unit and one day.
+A lease's `terms` are `same_serial` or `equal_or_better`. Each serial number on one of its lines is a *unit*, which is open until a return is booked for it. Rents are for one unit and one day. A unit is *overdue* from its due date on, since that's the first day on which its `overdue_daily_rent` runs.
 
 | Route | Who | What it does |
 |-|-|-|
@@ -74,6 +74,7 @@ A lease's `terms` are `same_serial` or `equal_or_better`. Each serial number on 
 - A machine is paired with a unit only if it's of the line's kind, and either is the unit's original, or meets every minimum where both leases accept substitutes. Every such pairing is allowed. Returns are only proposed and booked as these pairings.
 - At inspection, a substitute passes exactly when it meets every minimum, and an original always passes.
 - From its arrival date on, a unit has no daily or remaining rent, and its overdue rent is fixed at the days from its due date to that date, whether or not it has been inspected.
+- On a day when a unit that hasn't arrived counts as overdue, it's charged its overdue rate, which is added to its overdue rent. On any other day since its lease started, it's charged its ordinary rate, and nothing is added.
 - The charge for a machine is each missing part at its price. It's never negative, and is nothing if the machine meets the minimums.
 - Only the lessor sets an arrival date first, and neither side can then move it in its own favor.
 
@@ -83,5 +84,6 @@ A lease's `terms` are `same_serial` or `equal_or_better`. Each serial number on 
 
 **Only tested.**
 - That a proposal is the best one. It's compared with trying every plan, on thousands of small studios.
+- That a proposal's `is_overdue`, its order of overdue units and its two rent totals agree with the statement. They're compared on drawn studios, for each day around their due dates.
 - The statements' totals, the roles, and requests that race or are retried.
 - The largest studio, of 3,000 machines. Its proposal takes about 5 seconds when every unit has its own rent and minimums.

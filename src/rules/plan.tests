@@ -62,8 +62,10 @@ test "a machine goes to the dearest overdue unit, unless its own lease demands i
   expect moves([Leased { terms: :same_serial }, waiting]) == [(0, 0)]
 }
 
-test "cheap overdue rent comes before dear rent that isn't overdue yet" {
-  expect moves([Leased { rent: 500, due_in: 0 }, Leased { has_gb: none, rent: 0 }]) == [(0, 1)]
+test "cheap overdue rent comes before dear rent, until that falls due" {
+  cheap = Leased { has_gb: none, rent: 0 }
+  expect moves([Leased { rent: 500, due_in: 1 }, cheap]) == [(0, 1)]
+  expect moves([Leased { rent: 500, due_in: 0 }, cheap]) == [(0, 0)]
 }
 
 test "machines that traded memory trade places, and nothing is charged" {

@@ -6,7 +6,7 @@ import ./money { Money, Price }
 // which a machine arrives is the first that isn't charged.
 pub data Schedule { starts_on: Date, due_on: Date, daily_rent: Price, overdue_daily_rent: Price }
 
-pub fn Schedule.is_overdue(self, on: Date) -> Bool { on > @due_on }
+pub fn Schedule.is_overdue(self, on: Date) -> Bool { on >= @due_on }
 
 // The overdue rent for the days before `on`.
 pub fn Schedule.overdue_rent(self, on: Date, arrived_on: Date?) -> Money {

@@ -13,7 +13,10 @@ test "a machine that arrives on its due date owes no overdue rent, and a day lat
   expect ten_days().overdue_rent(date(40), date(15)) == 0
   expect ten_days().overdue_rent(date(40), date(16)) == 15
   expect ten_days().overdue_rent(date(40), none) == 375
-  expect not ten_days().is_overdue(date(15)) and ten_days().is_overdue(date(16))
+}
+
+test "a unit is overdue from its due date on" {
+  expect not ten_days().is_overdue(date(14)) and ten_days().is_overdue(date(each(15, 16)))
 }
 
 test "an early return stops the rest of the term's rent" {
