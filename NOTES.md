@@ -1,16 +1,5 @@
 # Notes
 
-## Open questions
-SPEC.md is silent on these. Each says what the program does until the owner decides otherwise.
-
-- **What if the lessor finds that a substitute is below a minimum?** It's rejected, since a substitute must meet every one. It closed nothing, so the unit's rent runs as if it had never arrived. The other reading would keep the unit closed and charge for the parts.
-- **Is the day of arrival charged?** No. Rent stops on that date even if the lease isn't due yet, with no fee for ending early.
-- **Is there more than one lessor?** One is assumed. Every lessor account sees every return, and a machine may be swapped between any two leases that allow it.
-- **May a substitute come from a lease that isn't due yet?** Yes, if a technician has marked it ready. Its own unit then needs another machine later, and there may be none that's good enough.
-- **How does a unit end if no leased machine can close it,** as when its own is lost? It stays open, and its rent runs. There are no buy-outs, and the studio can't send machines of its own.
-- **Can a lease be extended or repriced?** No. It can only be deleted and entered again, until a return relies on it.
-- **What is "most expensive"?** The highest overdue rent per day, and not the most that has built up, since a return only stops the rent that's still to come.
-
 ## What must always hold
 1. One returned machine closes at most one leased unit, and no unit takes two machines.
 2. A substitute meets every minimum on the line that it closes.
@@ -22,6 +11,13 @@ SPEC.md is silent on these. Each says what the program does until the owner deci
 8. A proposal calls an open unit overdue on exactly those days for which the statement charges its overdue rate.
 
 ## Other rules
+- "Most expensive" means the highest overdue rent per day, and not the most that has built up.
+- A substitute that the lessor finds below a minimum is rejected. It closes nothing, so the unit's rent runs as if it had never arrived.
+- The day of arrival isn't charged, and ending early has no fee.
+- There is one lessor. Every lessor account sees every return, and a machine may be swapped between any two leases that allow it.
+- A ready machine may be borrowed from a lease that isn't due. Its own unit then needs another machine later, and there may be none that's good enough.
+- A unit that no leased machine can close stays open, and its rent runs. There are no buy-outs, and the studio can't send machines of its own.
+- Leases aren't extended or repriced. One can only be deleted and entered again, until a return relies on it.
 - A unit's original closes it whatever it has lost, and the missing parts are charged. A substitute is never charged for parts, since it can't lack any.
 - Missing parts are measured against the line's minimums. A processor, graphics card or screen that's too weak is charged as a missing one. A part that the line doesn't price is free, and extra parts earn no credit.
 - A line with no `overdue_daily_rent` goes on at its `daily_rent`.
