@@ -30,5 +30,5 @@
 - A rejected machine takes on the contents that the lessor found, and is no longer ready.
 - Serial numbers ignore case, and have up to 64 letters, digits, dashes, dots and underscores. No two of the studio's machines share one, but a machine that the lessor has accepted can come back on a new lease.
 - A statement's `on` only moves the day for which rent is worked out. Returns and charges are always as they're recorded now.
-- A proposal leaves out leases that haven't started.
+- A proposal leaves out the units of leases that haven't started. Their machines may still be borrowed, if they're marked ready.
 - The studio can hold 3,000 machines that the lessor hasn't accepted. Amounts are in one currency with two decimal places, and a rent or a part's price is at most 100,000.
