@@ -86,4 +86,4 @@ A lease's `terms` are `same_serial` or `equal_or_better`. Each serial number on 
 - That a proposal is the best one. It's compared with trying every plan, on thousands of small studios.
 - That a proposal's `is_overdue`, its order of overdue units and its two rent totals agree with the statement. They're compared on drawn studios, for each day around their due dates.
 - The statements' totals, the roles, and requests that race or are retried.
-- The largest studio, of 3,000 machines. Its proposal takes about 5 seconds when every unit has its own rent and minimums.
+- The largest studio, of 3,000 machines. Its proposal takes 5 to 10 seconds, depending on the server, when every unit has its own rent and minimums.
