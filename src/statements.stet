@@ -11,6 +11,7 @@ import ./access { Finance }
 import ./returns { Status }
 import ./rules/equipment { Equipment, Shortfall }
 import ./rules/figures { Figures, PartsCharge }
+import ./rules/rent { Schedule }
 import ./rules/swaps { UnitId }
 import ./serials { Serial }
 import ./units { Unit }
@@ -43,6 +44,27 @@ fn entries() -> sql.Rows<Entry> {
 }
 
 fn Entry.figures_on(self, on: Date) -> Figures {
+  // The rent goes by the lease and the arrival date alone, whatever an inspection has found.
+  spec rent = Schedule {
+    starts_on: @unit.starts_on,
+    due_on: @unit.due_on,
+    daily_rent: @unit.daily_rent,
+    overdue_daily_rent: @unit.overdue_daily_rent,
+  }
+
+  claim Figures { ..result, expected_parts_charge: 0, inspected_parts_charge: 0 }
+    == figures.of_unit(rent, on, @arrived_on, :unknown)
+
+  // What the machine lacks is charged at its line's prices, as an estimate until it's accepted.
+  claim if @contents is some(contents) {
+    spec charge =
+      equipment.parts_charge(contents.value, @unit.minimums.value, @unit.part_prices.value)
+    (result.expected_parts_charge, result.inspected_parts_charge)
+      == if @status is some(:accepted) { (0, charge) } else { (charge, 0) }
+  } else {
+    result.expected_parts_charge == 0 and result.inspected_parts_charge == 0
+  }
+
   figures.of_unit(@unit.schedule(), on, @arrived_on, @parts_charge())
 }
 

@@ -26,8 +26,36 @@ pub fn of_unit(rent: Schedule, on: Date, arrived_on: Date?, parts: PartsCharge) 
         == rent.overdue_daily_rent * max(day.day_number() - rent.due_on.day_number(), 0)
   }
 
+  // Until then it's out, and is charged that day's rate if its lease has started.
+  claim if not (arrived_on is some(day) and day <= on) {
+    spec rate = if on < rent.due_on { rent.daily_rent } else { rent.overdue_daily_rent }
+    result.units_out == 1 and result.daily_rent == if on < rent.starts_on { 0 } else { rate }
+  }
+
+  // The remaining rent is for the days of the term that are still to come, before any arrival.
+  claim {
+    spec first = max(rent.starts_on.day_number(), on.day_number())
+    spec end = min(rent.due_on.day_number(), (arrived_on else rent.due_on).day_number())
+    result.remaining_rent == rent.daily_rent * max(end - first, 0)
+  }
+
+  // The overdue rent is for the days since the due date that are over, before any arrival.
+  claim {
+    spec end = min(on.day_number(), (arrived_on else on).day_number())
+    result.overdue_rent == rent.overdue_daily_rent * max(end - rent.due_on.day_number(), 0)
+  }
+
   // A part is never charged both as expected and as inspected.
   claim result.expected_parts_charge == 0 or result.inspected_parts_charge == 0
+
+  // The charge for parts is shown in full, under its own heading, whatever the day.
+  claim match parts {
+    :unknown => result.expected_parts_charge == 0 and result.inspected_parts_charge == 0
+    :expected(charge) =>
+      result.expected_parts_charge == charge and result.inspected_parts_charge == 0
+    :inspected(charge) =>
+      result.inspected_parts_charge == charge and result.expected_parts_charge == 0
+  }
 
   Figures {
     units_out: if arrived_on is some(day) and day <= on { 0 } else { 1 },
@@ -53,7 +81,46 @@ pub proof fn overdue_agrees_with_the_charges(rent: Schedule, on: Date, parts: Pa
   }
 }
 
+// A day's rent is counted once: overnight, it either leaves the remaining rent or joins the overdue
+// rent. So no amount grows or shrinks on a day that isn't charged.
+pub proof fn each_day_is_charged_once(rent: Schedule, on: Date, next_day: Date, arrived_on: Date?) {
+  require rent.starts_on <= rent.due_on, next_day.day_number() == on.day_number() + 1
+
+  spec today = of_unit(rent, on, arrived_on, :unknown)
+  spec tomorrow = of_unit(rent, next_day, arrived_on, :unknown)
+  spec used_up = today.remaining_rent - tomorrow.remaining_rent
+  spec built_up = tomorrow.overdue_rent - today.overdue_rent
+  claim if rent.is_overdue(on) {
+    built_up == today.daily_rent and used_up == 0
+  } else {
+    used_up == today.daily_rent and built_up == 0
+  }
+}
+
+// Sending a machine back, or sending it sooner, never costs more in rent.
+pub proof fn an_earlier_arrival_never_costs_more(
+  rent: Schedule,
+  on: Date,
+  early: Date,
+  late: Date?,
+) {
+  require not (late is some(day) and day < early)
+
+  spec sooner = of_unit(rent, on, early, :unknown)
+  spec later = of_unit(rent, on, late, :unknown)
+  claim 0 <= sooner.daily_rent <= later.daily_rent
+  claim 0 <= sooner.remaining_rent <= later.remaining_rent
+  claim 0 <= sooner.overdue_rent <= later.overdue_rent
+}
+
 pub fn Figures.add(edit self, other: Figures) {
+  claim @units_out == old @units_out + other.units_out
+    and @daily_rent == old @daily_rent + other.daily_rent
+    and @remaining_rent == old @remaining_rent + other.remaining_rent
+    and @overdue_rent == old @overdue_rent + other.overdue_rent
+    and @expected_parts_charge == old @expected_parts_charge + other.expected_parts_charge
+    and @inspected_parts_charge == old @inspected_parts_charge + other.inspected_parts_charge
+
   @units_out += other.units_out
   @daily_rent += other.daily_rent
   @remaining_rent += other.remaining_rent
