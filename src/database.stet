@@ -131,5 +131,38 @@ pub Migrations is db.Schema {
       "machine_return",
       "old.found is null or new.status = old.status",
     ),
+    // The rules on swaps are checked as a return is written, so what they read has to stay put.
+    db_rules.on_update("leases_are_fixed", "lease", "false"),
+    db_rules.on_update("lines_are_fixed", "line", "false"),
+    db_rules.on_update("units_are_fixed", "unit", "false"),
+    // Unless a substitute has been rejected, neither its booking nor its inspection may fall short
+    // of a minimum, or leave one out. As JSON, false is less than true. This isn't from db_rules,
+    // which would have all arrivals and inspections take turns, in case a line had changed.
+    db.step(
+      "substitutes_meet_minimums",
+      """
+        create function check_substitute() returns trigger
+        language plpgsql set search_path from current as $$
+        begin
+          if exists (
+            select 1 from unit
+            join line on line.id = unit.line_id
+            cross join jsonb_each(line.minimums) wanted
+            cross join (values (new.declared), (coalesce(new.found, new.declared))) has (parts)
+            where unit.id = new.unit_id and unit.machine_id <> new.machine_id
+              and (case jsonb_typeof(wanted.value)
+                when 'string' then parts -> wanted.key = wanted.value
+                when jsonb_typeof(parts -> wanted.key) then parts -> wanted.key >= wanted.value
+                end) is not true)
+          then
+            raise check_violation using message = 'a substitute has to meet its line''s minimums';
+          end if;
+          return null;
+        end $$;
+        create trigger substitutes_meet_minimums
+          after insert or update of machine_id, unit_id, declared, found on machine_return
+          for each row when (new.status <> 'rejected') execute function check_substitute()
+        """,
+    ),
   ]
 }

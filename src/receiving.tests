@@ -1,10 +1,9 @@
 import keys
-import sql
 import tasks
-import server/db { Db }
 import server/scenarios
-import server/test_db
-import ./scenes { People, TestLease, arrive, is_refused, panel, test_keys, tower, with_people }
+import ./scenes {
+  People, TestLease, arrive, is_refused, is_saved, panel, test_keys, tower, with_people,
+}
 
 with scenarios, Keys, keys.KeyChecks = test_keys()
 
@@ -118,13 +117,6 @@ test "an accepted machine is gone, until it's delivered on a new lease" {
     expect is_refused(people.book([("B", 2)]), "machine_is_demanded_back")
     expect people.book([("B", units[1])]).status() == 201
   })
-}
-
-fn is_saved(statement: sql.Statement) -> Bool {
-  with db.Pool = db.new_pool(), Db = test_db.of_scene() {
-    _ = db.execute(statement) catch _ { return false }
-    true
-  }
 }
 
 test "the database itself keeps an arrival and a verdict" {

@@ -1,8 +1,6 @@
 import keys
 import tasks
-import server/db { Db }
 import server/scenarios
-import server/test_db
 import ./scenes { People, TestLease, is_refused, test_keys, tower, with_people }
 
 with scenarios, Keys, keys.KeyChecks = test_keys()
@@ -88,16 +86,10 @@ test "a retry doesn't book twice, even if a reply is lost" {
 }
 
 fn is_saved(machine_id: Int, unit_id: Int) -> Bool {
-  with db.Pool = db.new_pool(), Db = test_db.of_scene() {
-    _ = db.execute("""
-      insert into machine_return (machine_id, unit_id, declared)
-      values ({machine_id}, {unit_id}, '\{}')
-      """) catch _ {
-      return false
-    }
-
-    true
-  }
+  scenes.is_saved("""
+    insert into machine_return (machine_id, unit_id, declared)
+    values ({machine_id}, {unit_id}, {tower(64)}::text::jsonb)
+    """)
 }
 
 test "the database itself refuses a second use, or a serial number that goes astray" {

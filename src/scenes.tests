@@ -2,7 +2,8 @@
 // network, with a clock that starts on 2027-03-01.
 import json
 import keys { FakeKeys }
-import server/db { Schema }
+import sql
+import server/db { Db, Schema }
 import server/scenarios { Reply, TestClient, as_user }
 import server/test_db
 import ./database
@@ -100,4 +101,12 @@ pub fn arrive(client: TestClient, id: Int, on: Str) -> Reply {
 
 pub fn is_refused(reply: Reply, code: Str) -> Bool {
   reply.status() == 409 and reply.text_at("code") == code
+}
+
+// Sends a statement straight to the scene's database, as a faulty route might.
+pub fn is_saved(statement: sql.Statement) -> Bool {
+  with db.Pool = db.new_pool(), Db = test_db.of_scene() {
+    _ = db.execute(statement) catch _ { return false }
+    true
+  }
 }

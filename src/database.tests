@@ -1,0 +1,102 @@
+import keys
+import server/scenarios
+import ./scenes { People, TestLease, arrive, is_saved, panel, test_keys, tower, with_people }
+
+with scenarios, Keys, keys.KeyChecks = test_keys()
+
+// Machines 1 and 2 are on one line, as units 1 and 2.
+fn with_line(minimums: Str, scene: fn(People)) {
+  with_people(people => {
+    lease = TestLease { serials: ["A", "B"] }.body().replace(tower(64), minimums)
+    expect people.finance.post("/leases", lease).status() == 201
+    scene(people)
+  })
+}
+
+// A line's minimums, a machine that's better, and every way of falling short of them.
+data Comparison { minimums: Text, better: Text, short: List<Text> }
+
+fn workstations() -> Comparison {
+  Comparison {
+    minimums: tower(64),
+    better: tower(128, 100),  // These would be less, if they were compared as text.
+    short: [
+      tower(64).replace(":16", ":15"),
+      tower(63, 48),
+      tower(64).replace(":1000", ":999"),
+      tower(128, 23),
+      tower(64).replace(`"memory_gb":64,`, ""),
+      tower(64).replace(":64", ":true"),
+      tower(64).replace("workstation", "x"),
+      panel,
+      "null",
+    ],
+  }
+}
+
+fn monitors() -> Comparison {
+  Comparison {
+    minimums: panel,
+    better: panel.replace("27.0", "100"),
+    short: [
+      panel.replace("27.0", "26.9"),
+      panel.replace("3840", "3839"),
+      panel.replace("2160", "2159"),
+      panel.replace("true", "false"),
+      tower(64),
+    ],
+  }
+}
+
+fn is_booked(machine_id: Int, declared: Str) -> Bool {
+  is_saved("""
+    insert into machine_return (machine_id, unit_id, declared)
+    values ({machine_id}, 1, {declared}::text::jsonb)
+    """)
+}
+
+fn is_judged(status: Str, found: Str) -> Bool {
+  is_saved("update machine_return set status = {status}, found = {found}::text::jsonb")
+}
+
+test "the database itself refuses to book a substitute that falls short, but not an original" {
+  kind = each(workstations(), monitors())
+  with_line(kind.minimums, _ => {
+    for contents in kind.short { expect not is_booked(2, contents) }
+
+    expect is_booked(1, kind.short[0])
+    expect not is_saved("update machine_return set machine_id = 2")
+    expect not is_saved("update machine_return set unit_id = 2")
+    expect is_saved("delete from machine_return")
+
+    expect is_booked(2, kind.better)
+    expect is_saved("update machine_return set declared = {kind.minimums}::text::jsonb")
+    expect not is_saved("update machine_return set declared = {kind.short[0]}::text::jsonb")
+  })
+}
+
+test "the database itself refuses to accept a substitute that was found short" {
+  kind = each(workstations(), monitors())
+  with_line(kind.minimums, people => {
+    expect is_booked(2, kind.minimums)
+    expect arrive(people.lessor, 1, "2027-02-10").status() == 200
+    for found in kind.short { expect not is_judged("accepted", found) }
+
+    if each(true, false) {
+      expect is_judged("accepted", kind.better) and not is_judged("accepted", kind.short[0])
+    } else {
+      expect is_judged("rejected", kind.short[0])
+      expect not is_saved("update machine_return set status = 'accepted'")
+    }
+  })
+}
+
+test "the database itself keeps the terms and the minimums that a return was checked against" {
+  with_line(tower(64), people => {
+    _ = people.enter(TestLease { serials: ["C"], terms: "same_serial" })
+    expect is_booked(2, tower(64))
+    expect not is_saved("update lease set terms = 'same_serial' where id = 1")
+    expect not is_saved("update line set minimums = {tower(128)}::text::jsonb where id = 1")
+    expect not is_saved("update unit set line_id = 2 where id = 1")
+  })
+}
