@@ -79,3 +79,21 @@ test "a substitute stops the rent of the unit that it closes, unless it's reject
     expect people.total("inspected_parts_charge") == "0.00"
   })
 }
+
+test "neither a rejected return nor a serial number's last lease gives a unit its arrival date" {
+  with_people(people => {
+    _ = people.enter(TestLease { serials: ["A", "B"] })
+    for serial in ["A", "B"] { _ = people.record(serial, tower(64)) }
+    _ = people.book([("B", 1)])
+    _ = arrive(people.lessor, 1, "2027-02-05")
+    _ = people.inspect(1, tower(32))
+    _ = people.book([("A", 1)])
+    expect people.finance.get("/leases/1/statement").json_at("units.0.arrived_on") == "null"
+
+    _ = arrive(people.lessor, 2, "2027-02-11")
+    _ = people.inspect(2, tower(64))
+    _ = people.enter(TestLease { serials: ["C", "A"] })
+    expect people.finance.get("/leases/1/statement").json_at("units.0.overdue_rent") == "150.00"
+    expect people.total("units_out") == "3" and people.total("overdue_rent") == "1410.00"
+  })
+}

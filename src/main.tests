@@ -1,0 +1,306 @@
+// Takes the server and a plain model through the same drawn steps. The model is written from
+// NOTES.md, and calls nothing in rules/.
+import json { Json }
+import random { Rng }
+import server/scenarios { Reply }
+import ./rules/money { Money }
+import ./scenes { People, arrive, test_keys, tower, with_people }
+
+with scenarios, Keys, keys.KeyChecks = test_keys()
+
+// ## The model
+// A day is one in February 2027. A unit, its original machine and its lease share a position, which
+// is one less than their ids.
+
+data Parts { memory_gb: Int, graphics_gb: Int }
+
+data Leased {
+  serial: Text,
+  is_swappable: Bool,
+  starts: Int,
+  due: Int,
+  minimums: Parts,
+  rent: Money,
+  overdue_rent: Money,
+  memory_price: Money,
+  card_price: Money,
+  recorded: Parts? = none,
+  is_ready: Bool = false,
+}
+
+data Sent {
+  id: Int,
+  machine: Int,
+  unit: Int,
+  contents: Parts,  // As it was booked, and then as it was found.
+  arrived: Int? = none,
+  is_accepted: Bool? = none,
+}
+
+data Model { leased: List<Leased> = [], sent: List<Sent> = [] }
+
+fn Parts.covers(self, minimums: Parts) -> Bool {
+  @memory_gb >= minimums.memory_gb and @graphics_gb >= minimums.graphics_gb
+}
+
+fn Sent.stands(self) -> Bool { @is_accepted != some(false) }
+
+fn Model.closing(self, unit: Int) -> Sent? {
+  @sent.first_where(sent => sent.stands() and sent.unit == unit)
+}
+
+fn Model.leaving(self, machine: Int) -> Sent? {
+  @sent.first_where(sent => sent.stands() and sent.machine == machine)
+}
+
+fn Model.is_held(self, machine: Int) -> Bool { @leaving(machine)?.is_accepted != some(true) }
+
+fn Model.may_book(self, machine: Int, unit: Int) -> Bool {
+  (from, to) = (@leased[machine], @leased[unit])
+  contents = from.recorded else return false
+  if not from.is_ready or @leaving(machine) is not none or @closing(unit) is not none {
+    return false
+  }
+
+  machine == unit or (from.is_swappable and to.is_swappable and contents.covers(to.minimums))
+}
+
+data Amounts is Json {
+  units_out: Int = 0,
+  daily_rent: Money = 0,
+  remaining_rent: Money = 0,
+  overdue_rent: Money = 0,
+  expected_parts_charge: Money = 0,
+  inspected_parts_charge: Money = 0,
+}
+
+// Adds a unit's figures, by walking through the calendar.
+fn Amounts.add_unit(edit self, model: Model, unit: Int, on: Int) {
+  (leased, closing) = (model.leased[unit], model.closing(unit))
+  stop = closing?.arrived else 29
+  if on < stop { @units_out += 1 }
+  for day in leased.starts..stop {
+    rate = if day < leased.due { leased.rent } else { leased.overdue_rent }
+    if day == on { @daily_rent += rate }
+    if on <= day < leased.due { @remaining_rent += rate }
+    if leased.due <= day < on { @overdue_rent += rate }
+  }
+
+  at_home = if model.leaving(unit) is none { leased.recorded } else { none }
+  contents = closing?.contents else at_home else return
+  var charge = leased.memory_price * max(leased.minimums.memory_gb - contents.memory_gb, 0)
+  if contents.graphics_gb < leased.minimums.graphics_gb { charge += leased.card_price }
+  if closing?.is_accepted == some(true) {
+    @inspected_parts_charge += charge
+  } else {
+    @expected_parts_charge += charge
+  }
+}
+
+// ## The steps
+// Each expects the server to accept just what the model does.
+
+fn date(day: Int) -> Text { "2027-02-{day.zero_pad(2)}" }
+fn Parts.body(self) -> Text { tower(@memory_gb, @graphics_gb) }
+
+fn any_parts(edit rng: Rng) -> Parts {
+  Parts { memory_gb: 16 * rng.below(4), graphics_gb: 12 * rng.below(2) }
+}
+
+fn answered(reply: Reply, is_allowed: Bool) -> Bool {
+  expect if is_allowed { reply.status() is 200 | 201 | 204 } else { 400 <= reply.status() <= 409 }
+  is_allowed
+}
+
+fn Model.enter(edit self, people: People, edit rng: Rng, serial: Str) {
+  starts = 1 + rng.below(6)
+  new = Leased {
+    serial,
+    is_swappable: rng.below(4) != 0,
+    starts,
+    due: starts + rng.below(12),
+    minimums: Parts { memory_gb: 16 * rng.below(3), graphics_gb: 12 * rng.below(2) },
+    rent: Money(1 + rng.below(50)),
+    overdue_rent: Money(rng.below(99)),
+    memory_price: Money(1 + rng.below(9)),
+    card_price: Money(100 + rng.below(900)),
+  }
+
+  terms = if new.is_swappable { "equal_or_better" } else { "same_serial" }
+  reply = people.finance.post(
+    "/leases",
+    """
+      \{"reference": "L-{@leased.size}", "terms": "{terms}",
+      "starts_on": "{date(new.starts)}", "due_on": "{date(new.due)}",
+      "lines": [\{"description": "Towers", "minimums": {new.minimums.body()}, "serials": ["{serial}"],
+      "daily_rent": {new.rent}, "overdue_daily_rent": {new.overdue_rent},
+      "part_prices": \{"memory_gb": {new.memory_price}, "graphics_card": {new.card_price}}}]}
+      """,
+  )
+  expect reply.int_at("id") == @leased.size + 1
+  @leased.push(new)
+}
+
+fn Model.record(edit self, people: People, machine: Int, contents: Parts, is_ready: Bool) {
+  reply = people.record(@leased[machine].serial, contents.body(), is_ready)
+  if not answered(reply, @leaving(machine) is none) { return }
+  @leased[machine].recorded = contents
+  @leased[machine].is_ready = is_ready
+}
+
+fn Model.book(edit self, people: People, machine: Int, unit: Int) {
+  reply = people.book([(@leased[machine].serial, unit + 1)])
+  if not answered(reply, @may_book(machine, unit)) { return }
+  contents = @leased[machine].recorded else panic("it's ready")
+  @sent.push(Sent { id: reply.int_at("returns.0.id"), machine, unit, contents })
+}
+
+fn Model.cancel(edit self, people: People, at: Int) {
+  reply = people.technician.delete("/returns/{@sent[at].id}")
+  if answered(reply, @sent[at].arrived is none) { _ = @sent.remove(at) }
+}
+
+fn Model.set_arrival(edit self, people: People, at: Int, is_lessor: Bool, day: Int) {
+  reply = arrive(if is_lessor { people.lessor } else { people.finance }, @sent[at].id, date(day))
+  may_say = match @sent[at].arrived {
+    none => is_lessor
+    some(before) => if is_lessor { day <= before } else { day >= before }
+  }
+
+  if answered(reply, may_say and day >= @leased[@sent[at].unit].starts) { @sent[at].arrived = day }
+}
+
+fn Model.withdraw(edit self, people: People, at: Int) {
+  edit sent = @sent[at]
+  reply = people.finance.delete("/returns/{sent.id}/arrival")
+  if answered(reply, sent.arrived is not none and sent.is_accepted is none) { sent.arrived = none }
+}
+
+fn Model.inspect(edit self, people: People, at: Int, found: Parts) {
+  edit sent = @sent[at]
+  passes = sent.machine == sent.unit or found.covers(@leased[sent.unit].minimums)
+  reply = people.inspect(sent.id, found.body())
+  if not answered(reply, sent.arrived is not none and sent.is_accepted != some(not passes)) {
+    return
+  }
+
+  expect reply.text_at("status") == if passes { "accepted" } else { "rejected" }
+  if sent.is_accepted is none {
+    @leased[sent.machine].recorded = found
+    @leased[sent.machine].is_ready = false
+  }
+
+  sent.contents = found
+  sent.is_accepted = passes
+}
+
+// Takes a step with one machine. It's usually the one that moves the machine along, so that a short
+// run reaches rejections, second tries and new leases.
+fn Model.take_step(edit self, people: People, edit rng: Rng) {
+  machine = rng.below(@leased.size)
+  if not @is_held(machine) {
+    serial = copy @leased[machine].serial
+    if @leased.find_last_where(leased => leased.serial == serial) == some(machine) {
+      @enter(people, edit rng, serial)
+    }
+
+    return @change_a_return(people, edit rng)
+  }
+
+  if rng.below(4) == 0 {
+    return match rng.below(4) {
+      0 => @record(people, machine, any_parts(edit rng), is_ready: rng.below(2) == 0)
+      1 => @book(people, machine, rng.below(@leased.size))
+      else => @change_a_return(people, edit rng)
+    }
+  }
+
+  if @sent.find_where(sent => sent.stands() and sent.machine == machine) is some(at) {
+    if @sent[at].arrived is none { return @set_arrival(people, at, true, 1 + rng.below(24)) }
+    return @inspect(people, at, any_parts(edit rng))
+  }
+
+  units = List.filled_by(@leased.size, unit => unit).filter(unit => @may_book(machine, unit))
+  if rng.choice(units) is some(unit) { return @book(people, machine, unit) }
+  @record(people, machine, any_parts(edit rng), is_ready: true)
+}
+
+// Tries anything on any return, even one that was rejected.
+fn Model.change_a_return(edit self, people: People, edit rng: Rng) {
+  if @sent.is_empty() { return }
+  at = rng.below(@sent.size)
+  match rng.below(5) {
+    0 => @cancel(people, at)
+    1 => @withdraw(people, at)
+    2 => @inspect(people, at, any_parts(edit rng))
+    else => @set_arrival(people, at, rng.below(2) == 0, 1 + rng.below(24))
+  }
+}
+
+// ## What finance is shown
+
+fn amounts_at(reply: Reply, path: Str) -> Amounts { json.decode<Amounts>(reply.json_at(path)) }
+
+fn Model.compare_statements(self, people: People, on: Int, detailed: Int) {
+  statement = people.finance.get("/statement?on={date(on)}")
+  expect statement.int_at("leases.size") == @leased.size
+  var total = Amounts {}
+  for unit in 0..@leased.size {
+    var own = Amounts {}
+    own.add_unit(self, unit, on)
+    total.add_unit(self, unit, on)
+    expect amounts_at(statement, "leases.{unit}") == own
+  }
+
+  expect amounts_at(statement, "total") == total
+
+  details = people.finance.get("/leases/{detailed + 1}/statement?on={date(on)}")
+  closing = @closing(detailed)
+  expect details.int_at("units.size") == 1
+  expect amounts_at(details, "units.0") == amounts_at(statement, "leases.{detailed}")
+  expect amounts_at(details, "total") == amounts_at(details, "units.0")
+  expect details.json_at("units.0.arrived_on")
+    == json.encode(closing?.arrived.map(day => date(day)))
+  expect details.json_at("units.0.returned_serial")
+    == json.encode(closing.map(sent => @leased[sent.machine].serial))
+}
+
+// The most overdue rent that any plan stops, with the machines from `machine` on.
+fn Model.most_stopped(self, on: Int, machine: Int, closed: [Int]) -> Money {
+  if machine == @leased.size { return 0 }
+  var most = @most_stopped(on, machine + 1, closed)
+  for unit, leased in @leased {
+    if leased.due > on or closed.has(unit) or not @may_book(machine, unit) { continue }
+    most = max(most, leased.overdue_rent + @most_stopped(on, machine + 1, closed + [unit]))
+  }
+
+  most
+}
+
+fn Model.compare_proposal(self, people: People, on: Int) {
+  proposal = people.finance.get("/proposal?on={date(on)}")
+  var stopped: Money = 0
+  for at in 0..proposal.int_at("returns.size") {
+    serial = proposal.text_at("returns.{at}.serial")
+    machine = @leased.find_last_where(leased => leased.serial == serial) else panic("it's leased")
+    unit = proposal.int_at("returns.{at}.unit_id") - 1
+    expect @may_book(machine, unit)
+    if @leased[unit].due <= on { stopped += @leased[unit].overdue_rent }
+  }
+
+  expect stopped == @most_stopped(on, 0, [])
+}
+
+test "after each step, the statements and the proposal agree with a plain model" (seed: u64) {
+  set_time_limit(5m)
+  with_people(people => {
+    var rng = random.new(seed), model = Model {}
+    for serial in ["A", "B", "C", "D"] { model.enter(people, edit rng, serial) }
+    for _ in 0..50 {
+      model.take_step(people, edit rng)
+      on = 1 + rng.below(28)
+      model.compare_statements(people, on, detailed: rng.below(model.leased.size))
+      model.compare_proposal(people, on)
+    }
+  })
+}
