@@ -15,6 +15,7 @@
 - A substitute that the lessor finds below a minimum is rejected. It closes nothing, so the unit's rent runs as if it had never arrived.
 - The day of arrival isn't charged, and ending early has no fee.
 - There is one lessor. Every lessor account sees every return, and a machine may be swapped between any two leases that allow it.
+- A return shows the lessor its serial numbers, the lease's reference, the line's minimums and the technician's record as it was booked. It leaves out `machine_id` and `unit_id`, which count our machines.
 - A ready machine may be borrowed from a lease that isn't due. Its own unit then needs another machine later, and there may be none that's good enough.
 - A unit that no leased machine can close stays open, and its rent runs. There are no buy-outs, and the studio can't send machines of its own.
 - Leases aren't extended or repriced. One can only be deleted and entered again, until a return relies on it.

@@ -49,6 +49,10 @@ fn allow_only(caller: SignedIn<Text>, roles: [Role]) {
   if not roles.any(role => Int(role) == caller.role) { fail error.forbidden() }
 }
 
+fn side_of(caller: SignedIn<Text>) -> Side {
+  if caller.role == Int(Role.lessor) { :lessor } else { :studio }
+}
+
 pub check Finance {}
 
 pub Finance is Caller<Text> {
@@ -89,13 +93,13 @@ pub Studio is Caller<Text> {
   }
 }
 
-pub check StudioOrLessor {}
+pub check StudioOrLessor { pub side: Side }
 
 pub StudioOrLessor is Caller<Text> {
   checks = ["not an admin"]
   fn admit(take by: SignedIn<Text>, _given: (), edit _tx: NoDatabase) -> StudioOrLessor {
     allow_only(by, [:lessor, :technician, :finance])
-    StudioOrLessor {}
+    StudioOrLessor { side: side_of(by) }
   }
 }
 
@@ -105,7 +109,7 @@ pub FinanceOrLessor is Caller<Text> {
   checks = ["not a technician", "not an admin"]
   fn admit(take by: SignedIn<Text>, _given: (), edit _tx: NoDatabase) -> FinanceOrLessor {
     allow_only(by, [:lessor, :finance])
-    FinanceOrLessor { side: if by.role == Int(Role.lessor) { :lessor } else { :studio } }
+    FinanceOrLessor { side: side_of(by) }
   }
 }
 

@@ -1,8 +1,10 @@
 import server/access_test { Customer }
 import server/scenarios { anonymous }
 import server/test_db
+import server/two_worlds
 import ./scenes {
-  People, TestLease, admin, arrive, new_user, test_keys, tower, with_people, with_server,
+  People, TestLease, admin, arrive, new_people, new_user, panel, test_keys, tower, with_people,
+  with_server,
 }
 
 with scenarios, Keys, keys.KeyChecks = test_keys()
@@ -83,4 +85,92 @@ test "the lessor only reaches returns, and nobody else records an inspection" {
     [:shared("/*"), :untested("/accounts/*")],
     read_rows: test_db.rows,
   )
+}
+
+// ## What the lessor's replies depend on
+// Each scene is played in two worlds. The lessor then tries every route, and has to be sent the
+// same bytes in both.
+
+// Makes a return of each status. C goes for B's unit and is rejected, and B stays with us.
+fn People.send_machines(self, unit_ids: [Int]) {
+  for serial in ["A", "C", "D", "E"] { _ = @record(serial, tower(64)) }
+  wanted = [("A", unit_ids[0]), ("C", unit_ids[1]), ("D", unit_ids[3]), ("E", unit_ids[4])]
+  expect @book(wanted).status() == 201
+  for id in 1..=3 { expect arrive(@lessor, id, "2027-02-10").status() == 200 }
+  expect @inspect(1, tower(32)).text_at("status") == "accepted"
+  expect @inspect(2, tower(32)).text_at("status") == "rejected"
+}
+
+fn returned_lease() -> TestLease { TestLease { serials: ["A", "B", "C", "D", "E"] } }
+
+// Refusals could give something away too.
+fn People.probe_as_lessor(self) {
+  for id in 1..=5 {
+    _ = @inspect(id, panel)
+    _ = @lessor.delete("/returns/{id}")
+    for day in ["2025-12-31", "2027-01-31", "2027-02-11", "2027-04-01"] {
+      _ = arrive(@lessor, id, day)
+    }
+  }
+
+  for serial in ["B", "C", "KEPT"] { _ = @lessor.get("/returns?serial={serial}") }
+  _ = @lessor.get("/returns?limit=1")
+}
+
+test "the lessor can't tell what other machines we hold" {
+  set_time_limit(5m)
+  two_worlds.run(with_server, worlds => {
+    people = new_people()
+    _ = worlds.secretly(owner: people.finance, outsiders: [people.lessor], () => {
+      _ = people.enter(TestLease { serials: ["KEPT", "KEPT-2"] })
+      people.record("KEPT", tower(128))
+    })
+
+    people.send_machines(people.enter(returned_lease()))
+    people.probe_as_lessor()
+  })
+}
+
+// B's unit was on a return, and C has come back from one.
+test "the lessor can't tell what a machine that we hold contains, or whether it's ready" {
+  serial = each("B", "C")
+  set_time_limit(5m)
+  two_worlds.run(with_server, worlds => {
+    people = new_people()
+    people.send_machines(people.enter(returned_lease()))
+    _ = worlds.secretly_either(
+      owner: people.technician,
+      outsiders: [people.lessor],
+      () => people.record(serial, tower(128)),
+      () => people.record(serial, tower(8, 0), is_ready: false),
+    )
+
+    people.probe_as_lessor()
+  })
+}
+
+test "the lessor can't tell what rent or charges we have worked out" {
+  set_time_limit(5m)
+  two_worlds.run(with_server, worlds => {
+    people = new_people()
+    other = TestLease {
+      ..returned_lease(),
+      due_on: "2027-06-01",
+      daily_rent: 77,
+      overdue_daily_rent: 99,
+    }
+
+    _ = worlds.secretly_either(
+      owner: people.finance,
+      outsiders: [people.lessor],
+      () => people.finance.post("/leases", returned_lease().body()),
+      () => people.finance.post(
+        "/leases",
+        other.body().replace(`"memory_gb": 4`, `"memory_gb": 7`),
+      ),
+    )
+
+    people.send_machines([1, 2, 3, 4, 5])
+    people.probe_as_lessor()
+  })
 }

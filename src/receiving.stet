@@ -7,7 +7,7 @@ import server/http
 import server/row
 import server/verbs { Verbs }
 import ./access { Finance, FinanceOrLessor, Lessor }
-import ./returns { Return }
+import ./returns { ShownReturn }
 import ./rules/arrivals
 import ./rules/equipment { Equipment }
 import ./rules/swaps
@@ -21,7 +21,7 @@ pub fn add_routes(edit router: http.Router<Text>) {
 
 data Arrival is Json { arrived_on: Date }
 
-fn record_arrival(caller: FinanceOrLessor, edit tx: Tx, id: Int, arrival: Arrival) -> Return {
+fn record_arrival(caller: FinanceOrLessor, edit tx: Tx, id: Int, arrival: Arrival) -> ShownReturn {
   sent = returns.find(edit tx, id)
   match arrivals.refusal(caller.side, sent.arrived_on, arrival.arrived_on) {
     some(:only_lessor_records) => fail error.forbidden("only the lessor records an arrival")
@@ -37,7 +37,7 @@ fn record_arrival(caller: FinanceOrLessor, edit tx: Tx, id: Int, arrival: Arriva
   error.check(arrival.arrived_on <= latest, "that's in the future, or after the inspection")
 
   tx.must_change(access.record_arrival(caller, id, arrival.arrived_on))
-  returns.find(edit tx, id)
+  returns.find(edit tx, id).shown_to(caller.side)
 }
 
 // This is for an arrival that was recorded on the wrong return. The rent runs again, so it's the
@@ -54,7 +54,7 @@ data Inspection is Json { found: Equipment }
 
 // It may be sent again to correct what was found. The verdict is final, since the studio acts on
 // it.
-fn record_inspection(lessor: Lessor, edit tx: Tx, id: Int, inspection: Inspection) -> Return {
+fn record_inspection(lessor: Lessor, edit tx: Tx, id: Int, inspection: Inspection) -> ShownReturn {
   sent = returns.find(edit tx, id)
   if sent.status is :booked {
     fail error.conflict("record its arrival first", code: "not_arrived")
@@ -73,5 +73,5 @@ fn record_inspection(lessor: Lessor, edit tx: Tx, id: Int, inspection: Inspectio
   }
 
   tx.must_change(access.record_inspection(lessor, id, inspection.found, is_accepted))
-  returns.find(edit tx, id)
+  returns.find(edit tx, id).shown_to(:lessor)
 }

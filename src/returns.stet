@@ -10,6 +10,7 @@ import server/row_ids { Id }
 import server/verbs { Verbs }
 import ./access { Finance, Returns, Studio, StudioOrLessor }
 import ./machines { Machine }
+import ./rules/arrivals { Side }
 import ./rules/equipment { Equipment }
 import ./rules/swaps { MachineId, Pairing, UnitId }
 import ./serials { Serial }
@@ -28,7 +29,7 @@ pub type Status = booked | arrived | accepted | rejected
 pub Status is Json
 pub Status is Row
 
-// The lessor is shown all of this.
+// This isn't Json, so a reply has to go through `shown_to`.
 pub data Return {
   id: Id<Returns>,
   status: Status,
@@ -45,7 +46,42 @@ pub data Return {
 }
 
 pub Return is Row
-pub Return is Json { writes_null = true }
+
+pub data ShownReturn {
+  id: Id<Returns>,
+  status: Status,
+  machine_id: MachineId??,  // If this or `unit_id` is none, it's left out.
+  serial: Serial,
+  unit_id: UnitId??,
+  original_serial: Serial,
+  reference: Text,
+  minimums: AsText<Equipment>,
+  declared: AsText<Equipment>,
+  arrived_on: Date?,
+  found: AsText<Equipment>?,
+  inspected_at: Moment?,
+}
+
+pub ShownReturn is Json { writes_null = true }
+
+// Our ids count the machines that we've entered, so the lessor only gets serial numbers.
+pub fn Return.shown_to(self, side: Side) -> ShownReturn {
+  is_ours = side is :studio
+  ShownReturn {
+    id: @id,
+    status: @status,
+    machine_id: if is_ours { some(some(@machine_id)) } else { none },
+    serial: @serial,
+    unit_id: if is_ours { some(some(@unit_id)) } else { none },
+    original_serial: @original_serial,
+    reference: @reference,
+    minimums: @minimums,
+    declared: @declared,
+    arrived_on: @arrived_on,
+    found: @found,
+    inspected_at: @inspected_at,
+  }
+}
 
 pub fn all() -> sql.Rows<Return> {
   """
@@ -60,7 +96,7 @@ pub fn find(edit tx: Tx, id: Int) -> Return { error.found(tx.find<Return>(all(),
 
 data Wanted { serial: Serial, unit_id: UnitId }
 data Booking is Json { returns: List<Wanted> }
-data Booked is Json { returns: List<Return> }
+data Booked is Json { returns: List<ShownReturn> }
 
 // It books all of them or none, since half of a swap can leave a machine with nowhere to go.
 fn book(finance: Finance, edit tx: Tx, booking: Booking) -> Created<Booked> {
@@ -93,8 +129,9 @@ fn book(finance: Finance, edit tx: Tx, booking: Booking) -> Created<Booked> {
   }
 
   access.book_returns(finance, edit tx, pairings)
-  booked = all().where("status = 'booked' and unit_id = any({unit_ids})")
-  Created(Booked { returns: tx.all<Return>("select * from {booked} order by id") })
+  rows = all().where("status = 'booked' and unit_id = any({unit_ids})")
+  booked = tx.all<Return>("select * from {rows} order by id")
+  Created(Booked { returns: booked.map(sent => sent.shown_to(:studio)) })
 }
 
 fn pair(machine: Machine, unit: Unit) -> Pairing {
@@ -125,14 +162,21 @@ fn explain(reason: swaps.Refusal) -> error.Error {
 
 data Filter is http.Query { status: Status? = none, serial: Serial? = none }
 
-fn list_returns(_: StudioOrLessor, filter: Filter, paging: owned.Wanted<500>) -> Page<Return> {
+fn list_returns(
+  caller: StudioOrLessor,
+  filter: Filter,
+  paging: owned.Wanted<500>,
+) -> Page<ShownReturn> {
   var rows = all()
   if filter.status is some(status) { rows = rows.where("status = {status}") }
   if filter.serial is some(serial) { rows = rows.where("serial = {serial}") }
-  db.page<Return>(rows, "id", paging.page())
+  page = db.page<Return>(rows, "id", paging.page())
+  Page { items: page.items.map(sent => sent.shown_to(caller.side)), next: page.next }
 }
 
-fn show_return(_: StudioOrLessor, id: Int) -> Return { error.found(db.find<Return>(all(), id)) }
+fn show_return(caller: StudioOrLessor, id: Int) -> ShownReturn {
+  error.found(db.find<Return>(all(), id)).shown_to(caller.side)
+}
 
 fn cancel(studio: Studio, edit tx: Tx, id: Int) {
   if find(edit tx, id).status is not :booked {

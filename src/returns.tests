@@ -99,3 +99,15 @@ test "the database itself refuses a second use, or a serial number that goes ast
     expect not is_saved(1, 1) and not is_saved(2, 2)
   })
 }
+
+test "a return shows our ids to the studio, and only serial numbers to the lessor" {
+  with_machines(people => {
+    expect people.book([("A", 2)]).int_at("returns.0.unit_id") == 2
+    ours = people.technician.get("/returns/1")
+    expect ours.int_at("machine_id") == 1 and ours.int_at("unit_id") == 2
+    expect people.finance.get("/returns").json_at("items.0") == ours.body
+
+    theirs = people.lessor.get("/returns/1")
+    expect theirs.body == ours.body.replace(`"machine_id":1,`, "").replace(`"unit_id":2,`, "")
+  })
+}

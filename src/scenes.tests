@@ -33,13 +33,15 @@ pub fn new_user(name: Str, role: Str) -> TestClient {
 
 pub data People { finance: TestClient, technician: TestClient, lessor: TestClient }
 
-pub fn with_people(scene: fn(People)) {
-  with_server(() => scene(People {
+pub fn new_people() -> People {
+  People {
     finance: new_user("fay", "finance"),
     technician: new_user("tom", "technician"),
     lessor: new_user("lee", "lessor"),
-  }))
+  }
 }
+
+pub fn with_people(scene: fn(People)) { with_server(() => scene(new_people())) }
 
 pub fn tower(memory_gb: Int, graphics_memory_gb: Int = 24) -> Text {
   json.object()
