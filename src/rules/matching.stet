@@ -27,6 +27,8 @@ fn Cost.minus(self, other: Cost) -> Cost {
 // Returns each row's column. `skip_costs` has each row's cost of going without, and `pair_cost` is
 // none for a forbidden pair. It's quickest if the rows that are dearest to skip come first.
 pub fn cheapest(skip_costs: [Cost], columns: Size, pair_cost: fn(Int, Int) -> Cost?) -> List<Int?> {
+  claim result.size == skip_costs.size and is_one_to_one(result, columns)
+
   var matching = Matching {
     column_of: List.filled(skip_costs.size, none),
     row_of: List.filled(columns, none),
@@ -35,12 +37,32 @@ pub fn cheapest(skip_costs: [Cost], columns: Size, pair_cost: fn(Int, Int) -> Co
   }
 
   for row in 0..skip_costs.size {
+    invariant matching.column_of.size == skip_costs.size and matching.row_of.size == columns
+    invariant matching.is_linked()
+
     path = matching.shortest_path(row, skip_costs, pair_cost)
     matching.shift_offsets(row, path)
     matching.move_along(path)
   }
 
   matching.column_of
+}
+
+// Each row has one of the columns or none, and no two have the same.
+pub spec fn is_one_to_one(column_of: [Int?], columns: Int) -> Bool {
+  every row in 0..column_of.size {
+    if column_of[row] is some(column) {
+      0 <= column < columns and every other in 0..row { column_of[other] != some(column) }
+    }
+  }
+}
+
+spec fn Matching.is_linked(self) -> Bool {
+  every row in 0..@column_of.size {
+    if @column_of[row] is some(column) {
+      0 <= column < @row_of.size and @row_of[column] == some(row)
+    }
+  }
 }
 
 // The cheapest matching of the rows that have been added so far. A pair's cost, less the offsets of
@@ -68,6 +90,10 @@ fn Matching.shortest_path(
   skip_costs: [Cost],
   pair_cost: fn(Int, Int) -> Cost?,
 ) -> Path {
+  claim if result.end is :free_column(column) {
+    0 <= column < @row_of.size and @row_of[column] is none
+  }
+
   var path = Path {
     steps: List.filled(@row_of.size, none),
     passed: [],
@@ -129,12 +155,24 @@ fn Matching.shift_offsets(edit self, start: Int, path: Path) {
 
 // Works back from the end of the path, giving each column to the row that reached it.
 fn Matching.move_along(edit self, path: Path) {
+  proved require @is_linked()
+  proved require if path.end is :free_column(column) {
+    0 <= column < @row_of.size and @row_of[column] is none
+  }
+
+  claim @is_linked() and @column_of.size == old @column_of.size and @row_of.size == old @row_of.size
+
   var vacant: Int? = match path.end {
     :free_column(column) => column
     :skipped_row(row) => @column_of[row].take()
   }
 
   while vacant is some(column) {
+    invariant @is_linked()
+      and @column_of.size == old @column_of.size
+      and @row_of.size == old @row_of.size
+    invariant every row in 0..@column_of.size { vacant is none or @column_of[row] != vacant }
+
     row = path.step_to(column).from_row
     @row_of[column] = row
     vacant = replace(edit @column_of[row], column)

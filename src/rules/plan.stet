@@ -25,14 +25,21 @@ pub type Source = original | swapped | borrowed
 pub data Match { pairing: Pairing, source: Source, parts_charge: Money }
 
 // Both lists have the most urgent unit first.
-pub data Plan { matches: List<Match>, left_open: List<UnitId> } where is_one_to_one(matches)
+pub type Plan { pub readonly matches: List<Match>, pub readonly left_open: List<UnitId> }
+  claim @matches.all_distinct(each => each.pairing.machine.id)
+  claim @matches.all_distinct(each => each.pairing.unit.id)
 
-fn is_one_to_one(matches: [Match]) -> Bool {
-  Set.of(matches.map(each => each.pairing.machine.id)).size == matches.size
-    and Set.of(matches.map(each => each.pairing.unit.id)).size == matches.size
+fn has_no_repeats(open_units: [OpenUnit], ready: [Machine]) -> Bool {
+  claim result
+    == (open_units.all_distinct(open => open.unit.id) and ready.all_distinct(machine => machine.id))
+
+  Set.of(open_units.map(open => open.unit.id)).size == open_units.size
+    and Set.of(ready.map(machine => machine.id)).size == ready.size
 }
 
 pub fn make(open_units: [OpenUnit], ready: [Machine], window: Window) -> Plan {
+  require has_no_repeats(open_units, ready)
+
   due = open_units.filter(open => window.has(open)).sorted_by(open => priority(open, window.on))
   needed_later =
     Set.of(open_units.filter(open => not window.has(open)).map(open => open.unit.original))
@@ -45,6 +52,16 @@ pub fn make(open_units: [OpenUnit], ready: [Machine], window: Window) -> Plan {
 
   var matches = List<Match>(), left_open = List<UnitId>()
   for row, open in due {
+    invariant matches.all_distinct(each => each.pairing.machine.id)
+    invariant matches.all_distinct(each => each.pairing.unit.id)
+    invariant every each in matches {
+      any done in 0..row {
+        each.pairing.unit == due[done].unit
+          and chosen[done] is some(column)
+          and each.pairing.machine == ready[column]
+      }
+    }
+
     if chosen[row] is some(column) {
       machine = ready[column]
       pairing = swaps.pair(machine, open.unit) catch _ { panic("only permitted pairs have a cost") }

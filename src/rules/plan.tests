@@ -313,8 +313,12 @@ test "among 100 machines, a plan does as well as serving the most urgent unit fi
   expect studio.check_plan().0 == studio.score(unit_of.values(), (0, 0, 0)).0
 }
 
-test "the check on a plan refuses a machine or a unit that's used twice" {
-  home = plan_for([Leased {}, Leased {}]).matches
-  swapped = plan_for([Leased {}, Leased { has: none, rent: 50 }]).matches[0]
-  expect is_one_to_one(home) and not is_one_to_one([home[each(0, 1)], swapped])
+test "the check on a plan's inputs refuses a machine or a unit that's listed twice" {
+  pairings = plan_for([Leased {}, Leased {}]).matches.map(each => each.pairing)
+  rent = Schedule { starts_on: date(0), due_on: date(0), daily_rent: 1, overdue_daily_rent: 1 }
+  units = pairings.map(each => OpenUnit { unit: each.unit, rent, part_prices: PartPrices {} })
+  machines = pairings.map(each => each.machine)
+  expect has_no_repeats(units, machines)
+  expect not has_no_repeats(units + [units[each(0, 1)]], machines)
+  expect not has_no_repeats(units, machines + [machines[each(0, 1)]])
 }
