@@ -13,6 +13,11 @@ fn least_total(skip_costs: [Cost], costs: [List<Cost?>], row: Int, taken: [Int])
   least
 }
 
+fn cheapest_in(skip_costs: [Cost], columns: Size, costs: [List<Cost?>]) -> List<Int?> {
+  spec firsts = costs.map(row => row.map(cost => cost?.first))
+  cheapest(skip_costs, columns, (row, column) => costs[row][column], proof_only(firsts))
+}
+
 // Small numbers make many ties.
 fn random_cost(edit rng: random.Rng) -> Cost {
   Cost { first: rng.below(3), second: rng.below(2), third: rng.below(20), fourth: rng.below(2) }
@@ -32,7 +37,7 @@ test "no other matching is cheaper" {
     })
 
     var total = Cost {}, taken = Set<Int>()
-    for row, chosen in cheapest(skip_costs, columns, (row, column) => costs[row][column]) {
+    for row, chosen in cheapest_in(skip_costs, columns, costs) {
       if chosen is some(column) {
         expect not taken.has(column)
         taken.add(column)
@@ -47,7 +52,7 @@ test "no other matching is cheaper" {
 }
 
 test "a row moves over, at any lesser cost, to let another in" {
-  costs: [[Cost?; 2]; 2] = [[Cost {}, Cost { second: 1_000_000 }], [Cost {}, none]]
-  chosen = cheapest([Cost { first: 2 }, Cost { first: 1 }], 2, (row, column) => costs[row][column])
+  costs: List<List<Cost?>> = [[Cost {}, Cost { second: 1_000_000 }], [Cost {}, none]]
+  chosen = cheapest_in([Cost { first: 2 }, Cost { first: 1 }], 2, costs)
   expect chosen == [some(1), some(0)]
 }

@@ -45,10 +45,15 @@ pub fn make(open_units: [OpenUnit], ready: [Machine], window: Window) -> Plan {
     Set.of(open_units.filter(open => not window.has(open)).map(open => open.unit.original))
   is_needed_later = ready.map(machine => needed_later.has(machine.id))
 
-  chosen = matching.cheapest(costs_of_waiting(due, window.on), ready.size, (row, column) => {
-    if swaps.refusal(ready[column], due[row].unit) is not none { return none }
-    cost_of_match(due[row], ready[column], is_needed_later[column])
-  })
+  chosen = matching.cheapest(
+    costs_of_waiting(due, window.on),
+    ready.size,
+    (row, column) => {
+      if swaps.refusal(ready[column], due[row].unit) is not none { return none }
+      cost_of_match(due[row], ready[column], is_needed_later[column])
+    },
+    proof_only(permitted_pairs(due, ready)),
+  )
 
   var matches = List<Match>(), left_open = List<UnitId>()
   for row, open in due {
@@ -73,6 +78,14 @@ pub fn make(open_units: [OpenUnit], ready: [Machine], window: Window) -> Plan {
   }
 
   Plan { matches, left_open }
+}
+
+spec fn permitted_pairs(due: [OpenUnit], ready: [Machine]) -> [[Int?]] {
+  due.map(open => ready.map(machine => if swaps.is_permitted(machine, open.unit) {
+    some(0)
+  } else {
+    none
+  }))
 }
 
 // Lower is more urgent. Overdue units come first, dearest first, and then the others by due date.
