@@ -3,17 +3,19 @@
 // 2. borrows the fewest machines from units that aren't due yet,
 // 3. runs up the least in charges for missing parts, and
 // 4. makes the fewest swaps.
+part proofs/plan
+
 import time { Date }
 import ./equipment { PartPrices }
 import ./matching { Cost }
-import ./money { Money }
+import ./money { Money, Price }
 import ./rent { Schedule }
 import ./swaps { Machine, MachineId, Pairing, Unit, UnitId }
 
 pub data OpenUnit { unit: Unit, rent: Schedule, part_prices: PartPrices }
 
 // The plan is made for the day `on`, and for the units that are due by `due_by`.
-pub data Window { on: Date, due_by: Date }
+pub data Window { on: Date, due_by: Date } where on <= due_by
 
 fn Window.has(self, open: OpenUnit) -> Bool {
   open.rent.starts_on <= @on and open.rent.due_on <= @due_by
@@ -39,14 +41,33 @@ fn has_no_repeats(open_units: [OpenUnit], ready: [Machine]) -> Bool {
 
 pub fn make(open_units: [OpenUnit], ready: [Machine], window: Window) -> Plan {
   require has_no_repeats(open_units, ready)
+  claim every each in result.matches {
+    ready.has(each.pairing.machine) and open_units.any(open => open.unit == each.pairing.unit)
+  }
 
-  due = open_units.filter(open => window.has(open)).sorted_by(open => priority(open, window.on))
+  // Whatever the amount, no other use of the ready machines closes more of the overdue units that
+  // cost that much a day or more. So dearer rent is never left running for the sake of cheaper.
+  claim every rival: List<Pairing> {
+    every amount: Price {
+      if is_use_of(rival, ready) {
+        dear_ones_closed(rival, open_units, window.on, amount) <= dear_ones_closed(
+          result.matches.map(each => each.pairing),
+          open_units,
+          window.on,
+          amount,
+        )
+      }
+    }
+  }
+
+  due = queue(open_units, window)
   needed_later =
     Set.of(open_units.filter(open => not window.has(open)).map(open => open.unit.original))
   is_needed_later = ready.map(machine => needed_later.has(machine.id))
 
+  skip_costs = costs_of_waiting(due, window.on)
   chosen = matching.cheapest(
-    costs_of_waiting(due, window.on),
+    skip_costs,
     ready.size,
     (row, column) => {
       if swaps.refusal(ready[column], due[row].unit) is not none { return none }
@@ -67,6 +88,10 @@ pub fn make(open_units: [OpenUnit], ready: [Machine], window: Window) -> Plan {
       }
     }
 
+    invariant every done in 0..row {
+      chosen[done] is none or matches.any(each => each.pairing.unit == due[done].unit)
+    }
+
     if chosen[row] is some(column) {
       machine = ready[column]
       pairing = swaps.pair(machine, open.unit) catch _ { panic("only permitted pairs have a cost") }
@@ -77,19 +102,57 @@ pub fn make(open_units: [OpenUnit], ready: [Machine], window: Window) -> Plan {
     }
   }
 
+  proof stops_the_dearest_rent(
+    open_units,
+    ready,
+    window,
+    due,
+    skip_costs,
+    chosen,
+    matches.map(each => each.pairing),
+  )
   Plan { matches, left_open }
 }
 
-spec fn permitted_pairs(due: [OpenUnit], ready: [Machine]) -> [[Int?]] {
-  due.map(open => ready.map(machine => if swaps.is_permitted(machine, open.unit) {
-    some(0)
-  } else {
-    none
-  }))
+spec fn is_use_of(pairings: [Pairing], ready: [Machine]) -> Bool {
+  pairings.all_distinct(each => each.machine.id)
+    and every each in pairings { ready.has(each.machine) }
+}
+
+spec fn OpenUnit.is_dear(self, on: Date, amount: Price) -> Bool {
+  @rent.starts_on <= on and @rent.due_on <= on and @rent.overdue_daily_rent >= amount
+}
+
+spec fn closes(pairings: [Pairing], open: OpenUnit) -> Bool {
+  any each in pairings { each.unit == open.unit }
+}
+
+spec fn dear_ones_closed(pairings: [Pairing], units: [OpenUnit], on: Date, amount: Price) -> Int {
+  units.count(open => open.is_dear(on, amount) and closes(pairings, open))
+}
+
+fn queue(open_units: [OpenUnit], window: Window) -> List<OpenUnit> {
+  proved require open_units.all_distinct(open => open.unit.id)
+  claim is_queue(result, open_units, window)
+
+  due = open_units.filter(open => window.has(open)).sorted_by(open => priority(open, window.on))
+  prove every at in 0..due.size {
+    every later in at..due.size {
+      priority(due[at], window.on) <= priority(due[later], window.on)
+    }
+  }
+
+  due
 }
 
 // Lower is more urgent. Overdue units come first, dearest first, and then the others by due date.
 fn priority(open: OpenUnit, on: Date) -> (Int, Int) {
+  claim if open.rent.due_on <= on {
+    result.0 == -1 and result.1 == -urgency(open, on)
+  } else {
+    result.0 > 0
+  }
+
   days_left = if open.rent.is_overdue(on) { -1 } else { time.days_between(on, open.rent.due_on) }
   (days_left, -open.rent.overdue_daily_rent.units)
 }
@@ -98,8 +161,13 @@ fn priority(open: OpenUnit, on: Date) -> (Int, Int) {
 // closing one more unit never has to displace two: the matching with the greatest total rank is the
 // best for any amounts that are in the same order.
 fn costs_of_waiting(due: [OpenUnit], on: Date) -> List<Cost> {
+  claim is_ranked(due, on, result, 0)
+
   var costs = List.filled(due.size, Cost {}), rank = 0
   for at in reverse 0..due.size {
+    invariant is_ranked(due, on, costs, at)
+      and rank == if at < due.size { costs[at].first } else { 0 }
+
     if at == due.size - 1 or priority(due[at], on) != priority(due[at + 1], on) { rank += 1 }
     costs[at] = Cost { first: rank }
   }
