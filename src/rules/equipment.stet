@@ -68,6 +68,26 @@ pub data Shortfall is Json {
 pub fn shortfall(contents: Equipment, minimums: Equipment) -> Shortfall {
   require contents.is_same_kind(minimums)
 
+  // Finance is shown this list, so it has just what's lacking, and nothing of the other kind's.
+  claim if contents is :workstation(has) and minimums is :workstation(least) {
+    result.processor == (if has.cpu_cores >= least.cpu_cores { 0 } else { 1 })
+      and has.memory_gb + result.memory_gb == max(has.memory_gb, least.memory_gb)
+      and has.storage_gb + result.storage_gb == max(has.storage_gb, least.storage_gb)
+      and result.graphics_card
+        == (if has.graphics_memory_gb >= least.graphics_memory_gb { 0 } else { 1 })
+      and result.screen + result.stand == 0
+  }
+
+  claim if contents is :monitor(has) and minimums is :monitor(least) {
+    spec is_whole = has.screen_inches >= least.screen_inches
+      and has.width_px >= least.width_px
+      and has.height_px >= least.height_px
+    result == Shortfall {
+      screen: if is_whole { 0 } else { 1 },
+      stand: if has.has_stand or not least.has_stand { 0 } else { 1 },
+    }
+  }
+
   match (contents, minimums) {
     (:workstation(has), :workstation(least)) => Shortfall {
       processor: one_if(has.cpu_cores < least.cpu_cores),

@@ -34,6 +34,15 @@ pub fn Schedule.remaining_rent(self, on: Date, arrived_on: Date?) -> Money {
 pub fn Schedule.rent_for_day(self, on: Date, arrived_on: Date?) -> Price {
   claim if arrived_on is some(day) and day <= on { result == 0 }
 
+  // It's that day's rate if the day adds to those that are charged, and otherwise nothing.
+  claim if on.plus_days(1) is some(next_day) {
+    spec rate = if on < @due_on { @daily_rent } else { @overdue_daily_rent }
+    result
+      == rate * (
+        days_charged(@starts_on, next_day, arrived_on) - days_charged(@starts_on, on, arrived_on)
+      )
+  }
+
   if on < @starts_on or (arrived_on is some(day) and day <= on) { return 0 }
   if on < @due_on { @daily_rent } else { @overdue_daily_rent }
 }
