@@ -55,9 +55,8 @@ pub fn cheapest(
   }
 
   for row in 0..skip_costs.size {
-    invariant matching.row_of.size == columns
-      and matching.firsts == firsts
-      and matching.is_balanced(row, skip_costs)
+    // The rows so far are matched at the least cost.
+    invariant matching.is_balanced(row, skip_costs)
 
     spec before = matching
     path = matching.shortest_path(row, skip_costs, pair_cost)
@@ -166,34 +165,12 @@ fn Matching.shortest_path(
 
   var is_passed = List.filled(@row_of.size, false), row = start, base = Cost {}
   loop {
-    invariant is_passed.size == @row_of.size
-      and every each in 0..@row_of.size { is_passed[each] == path.has_passed(each) }
-    invariant @leads_back(start, path)
-    invariant @is_measured(start, path, skip_costs)
-    invariant @is_explored(start, path, row, 0)
-    invariant if row == start {
-      path.passed.is_empty()
-    } else {
-      path.is_split_at(base.first + @row_offset(row))
-    }
-
-    invariant @is_visited(start, path, row) and base.first == @base_of(start, path, row)
+    invariant @is_searching(start, path, skip_costs, is_passed, row, base, 0)
 
     // Any column that's no nearer than the best end so far can be ignored.
     var nearest: Int? = none, nearest_distance = path.distance
     for column, holder in @row_of {
-      invariant is_passed.size == @row_of.size
-        and every each in 0..@row_of.size { is_passed[each] == path.has_passed(each) }
-      invariant @leads_back(start, path)
-      invariant @is_measured(start, path, skip_costs)
-      invariant @is_explored(start, path, row, column)
-      invariant if row == start {
-        path.passed.is_empty()
-      } else {
-        path.is_split_at(base.first + @row_offset(row))
-      }
-
-      invariant @is_visited(start, path, row) and base.first == @base_of(start, path, row)
+      invariant @is_searching(start, path, skip_costs, is_passed, row, base, column)
       invariant every each in 0..column {
         if path.has_reached(each) and not path.has_passed(each) and @row_of[each] is not none {
           nearest_distance.first <= path.distance_to(each)
@@ -273,7 +250,6 @@ fn Matching.move_along(edit self, start: ProofOnly<Int>, path: Path) {
   }
 
   while vacant is some(column) {
-    invariant (old self).is_moved(self, path)
     invariant every row in 0..@column_of.size {
       if @column_of[row] is some(held) {
         0 <= held < @row_of.size and @row_of[held] == some(row) and vacant != some(held)

@@ -154,6 +154,31 @@ spec fn Path.is_split_at(self, level: Int) -> Bool {
   }
 }
 
+// The search is at `row`, and has tried it with the columns before `next`.
+spec fn Matching.is_searching(
+  self,
+  start: Int,
+  path: Path,
+  skip_costs: [Cost],
+  is_passed: [Bool],
+  row: Int,
+  base: Cost,
+  next: Int,
+) -> Bool {
+  is_passed.size == @row_of.size
+    and (every column in 0..@row_of.size { is_passed[column] == path.has_passed(column) })
+    and @leads_back(start, path)
+    and @is_measured(start, path, skip_costs)
+    and @is_explored(start, path, row, next)
+    and @is_visited(start, path, row)
+    and base.first == @base_of(start, path, row)
+    and if row == start {
+      path.passed.is_empty()
+    } else {
+      path.is_split_at(base.first + @row_offset(row))
+    }
+}
+
 spec fn Matching.is_shortest(self, start: Int, path: Path, skip_costs: [Cost]) -> Bool {
   @leads_back(start, path)
     and @is_measured(start, path, skip_costs)
@@ -275,8 +300,7 @@ proof fn no_rival_serves_more(ours: Matching, skip_costs: [Cost], rival: [Int?],
     is_served(ours.column_of, skip_costs, least, ours.counterpart(rival, least, row))
   }
 
-  prove theirs.all_distinct(row => row)
-  prove theirs.all_distinct(row => ours.counterpart(rival, least, row))
+  // No two of their rows have the same counterpart.
   pigeonhole(theirs, row => ours.counterpart(rival, least, row), mine)
 }
 

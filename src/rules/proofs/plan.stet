@@ -59,18 +59,6 @@ proof fn is_a_matching(rival: [Pairing], ready: [Machine], due: [OpenUnit]) {
   claim every row in 0..due.size { (columns[row] is not none) == closes(rival, due[row]) }
 }
 
-proof fn counts_the_queue(
-  pairings: [Pairing],
-  open_units: [OpenUnit],
-  due: [OpenUnit],
-  window: Window,
-  amount: Price,
-) {
-  require is_queue(due, open_units, window)
-  claim dear_ones_closed(pairings, open_units, window.on, amount)
-    == dear_ones_closed(pairings, due, window.on, amount)
-}
-
 proof fn counts_the_served(
   pairings: [Pairing],
   due: [OpenUnit],
@@ -109,6 +97,8 @@ proof fn beats_rival(
   spec least = least_rank(due, window.on, costs, amount)
   spec columns = due.map(open => column_for(rival, ready, open))
   is_a_matching(rival, ready, due)
+
+  // The dear units are just those from that rank up.
   prove every row in 0..due.size {
     due[row].is_dear(window.on, amount) == (costs[row].first >= least)
   }
@@ -116,8 +106,6 @@ proof fn beats_rival(
   prove matching.served(columns, costs, least).size <= matching.served(chosen, costs, least).size
   counts_the_served(rival, due, window.on, amount, columns, costs, least)
   counts_the_served(ours, due, window.on, amount, chosen, costs, least)
-  counts_the_queue(rival, open_units, due, window, amount)
-  counts_the_queue(ours, open_units, due, window, amount)
 }
 
 proof fn stops_the_dearest_rent(
