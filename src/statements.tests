@@ -97,3 +97,20 @@ test "neither a rejected return nor a serial number's last lease gives a unit it
     expect people.total("units_out") == "3" and people.total("overdue_rent") == "1410.00"
   })
 }
+
+test "a corrected rejection corrects the charge that's expected for the machine's own unit" {
+  with_people(people => {
+    _ = people.enter(TestLease { serials: ["A", "B"] })
+    _ = people.record("A", tower(64))
+    _ = people.book([("A", 2)])
+    _ = arrive(people.lessor, 1, "2027-02-11")
+    _ = people.inspect(1, tower(3, 0))
+    expect people.total("expected_parts_charge") == "1144.00"
+
+    for (memory_gb, charge) in [(32, "128.00"), (48, "64.00")] {
+      expect people.inspect(1, tower(memory_gb)).status() == 200
+      expect people.total("expected_parts_charge") == charge
+      expect people.technician.get("/machines/A").json_at("contents") == tower(memory_gb)
+    }
+  })
+}
