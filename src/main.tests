@@ -14,6 +14,9 @@ with scenarios, Keys, keys.KeyChecks = test_keys()
 
 data Parts { memory_gb: Int, graphics_gb: Int }
 
+// Someone looked inside a machine. An inspection is known by its return's id.
+type Look = by_technician(Parts) | by_lessor(Int)
+
 data Leased {
   serial: Text,
   is_swappable: Bool,
@@ -24,7 +27,7 @@ data Leased {
   overdue_rent: Money,
   memory_price: Money,
   card_price: Money,
-  recorded: Parts? = none,
+  last_look: Look? = none,
   is_ready: Bool = false,
 }
 
@@ -55,9 +58,17 @@ fn Model.leaving(self, machine: Int) -> Sent? {
 
 fn Model.is_held(self, machine: Int) -> Bool { @leaving(machine)?.is_accepted != some(true) }
 
+// A machine contains what the last person to look inside it now says that they found.
+fn Model.contents(self, machine: Int) -> Parts? {
+  match try @leased[machine].last_look {
+    :by_technician(parts) => parts
+    :by_lessor(id) => @sent.first_where(sent => sent.id == id)?.contents
+  }
+}
+
 fn Model.may_book(self, machine: Int, unit: Int) -> Bool {
   (from, to) = (@leased[machine], @leased[unit])
-  contents = from.recorded else return false
+  contents = @contents(machine) else return false
   if not from.is_ready or @leaving(machine) is not none or @closing(unit) is not none {
     return false
   }
@@ -86,7 +97,7 @@ fn Amounts.add_unit(edit self, model: Model, unit: Int, on: Int) {
     if leased.due <= day < on { @overdue_rent += rate }
   }
 
-  at_home = if model.leaving(unit) is none { leased.recorded } else { none }
+  at_home = if model.leaving(unit) is none { model.contents(unit) } else { none }
   contents = closing?.contents else at_home else return
   var charge = leased.memory_price * max(leased.minimums.memory_gb - contents.memory_gb, 0)
   if contents.graphics_gb < leased.minimums.graphics_gb { charge += leased.card_price }
@@ -144,14 +155,14 @@ fn Model.enter(edit self, people: People, edit rng: Rng, serial: Str) {
 fn Model.record(edit self, people: People, machine: Int, contents: Parts, is_ready: Bool) {
   reply = people.record(@leased[machine].serial, contents.body(), is_ready)
   if not answered(reply, @leaving(machine) is none) { return }
-  @leased[machine].recorded = contents
+  @leased[machine].last_look = :by_technician(contents)
   @leased[machine].is_ready = is_ready
 }
 
 fn Model.book(edit self, people: People, machine: Int, unit: Int) {
   reply = people.book([(@leased[machine].serial, unit + 1)])
   if not answered(reply, @may_book(machine, unit)) { return }
-  contents = @leased[machine].recorded else panic("it's ready")
+  contents = @contents(machine) else panic("it's ready")
   @sent.push(Sent { id: reply.int_at("returns.0.id"), machine, unit, contents })
 }
 
@@ -186,7 +197,7 @@ fn Model.inspect(edit self, people: People, at: Int, found: Parts) {
 
   expect reply.text_at("status") == if passes { "accepted" } else { "rejected" }
   if sent.is_accepted is none {
-    @leased[sent.machine].recorded = found
+    @leased[sent.machine].last_look = :by_lessor(sent.id)
     @leased[sent.machine].is_ready = false
   }
 
@@ -206,6 +217,10 @@ fn Model.take_step(edit self, people: People, edit rng: Rng) {
 
     return @change_a_return(people, edit rng)
   }
+
+  // The lessor corrects a rejection, whatever has happened to the machine since.
+  rejection = @sent.find_where(sent => sent.machine == machine and not sent.stands())
+  if rejection is some(at) and rng.below(2) == 0 { @inspect(people, at, any_parts(edit rng)) }
 
   if rng.below(4) == 0 {
     return match rng.below(4) {
@@ -237,7 +252,18 @@ fn Model.change_a_return(edit self, people: People, edit rng: Rng) {
   }
 }
 
-// ## What finance is shown
+// ## What the studio is shown
+
+fn Model.compare_records(self, people: People) {
+  shown = people.technician.get("/machines")
+  held = List.filled_by(@leased.size, machine => machine).filter(machine => @is_held(machine))
+  expect shown.int_at("items.size") == held.size
+  for at, machine in held {
+    contents = @contents(machine).map(parts => parts.body()) else "null"
+    expect shown.json_at("items.{at}.contents") == contents
+    expect shown.json_at("items.{at}.is_ready") == json.encode(@leased[machine].is_ready)
+  }
+}
 
 fn amounts_at(reply: Reply, path: Str) -> Amounts { json.decode<Amounts>(reply.json_at(path)) }
 
@@ -291,7 +317,9 @@ fn Model.compare_proposal(self, people: People, on: Int) {
   expect stopped == @most_stopped(on, 0, [])
 }
 
-test "after each step, the statements and the proposal agree with a plain model" (seed: u64) {
+test "after each step, the records, the statements and the proposal agree with a plain model" (
+  seed: u64,
+) {
   set_time_limit(5m)
   with_people(people => {
     var rng = random.new(seed), model = Model {}
@@ -299,6 +327,7 @@ test "after each step, the statements and the proposal agree with a plain model"
     for _ in 0..50 {
       model.take_step(people, edit rng)
       on = 1 + rng.below(28)
+      model.compare_records(people)
       model.compare_statements(people, on, detailed: rng.below(model.leased.size))
       model.compare_proposal(people, on)
     }
