@@ -1,8 +1,5 @@
 # Notes
 
-## Open questions
-- If the lessor corrects an inspection that rejected a machine, should the machine's record follow? Today it doesn't, so until a technician records it again, its own unit's `expected_parts_charge` goes by the first finding.
-
 ## What must always hold
 1. One returned machine closes at most one leased unit, and no unit takes two machines.
 2. A substitute meets every minimum on the line that it closes.
@@ -31,7 +28,7 @@
 - The lessor can only record the arrival of a machine that's booked. If one turns up unannounced, finance books it, and the lessor then gives the true date.
 - An arrival can't be before the unit's lease starts, after the inspection, or on a date that hasn't begun in any time zone.
 - An inspection can be corrected, but not so as to change its verdict. After a wrong rejection, record and book the machine again, and the lessor gives the first arrival date again.
-- A rejected machine takes on the contents that the lessor found, and is no longer ready. Correcting that inspection later leaves the machine's record alone.
+- A rejected machine takes on the contents that the lessor found, and is no longer ready. Its record follows any correction of that inspection, until a technician records it again.
 - Serial numbers ignore case, and have up to 64 letters, digits, dashes, dots and underscores. No two of the studio's machines share one, but a machine that the lessor has accepted can come back on a new lease.
 - A statement's `on` only moves the day for which rent is worked out. Returns and charges are always as they're recorded now.
 - A proposal leaves out the units of leases that haven't started. Their machines may still be borrowed, if they're marked ready.

@@ -242,3 +242,13 @@ pub fn settle_machine(
     where id = {id}
     """
 }
+
+// A record follows a correction of the inspection that it came from. Those two were saved in one
+// transaction, so they have the same time, until someone looks inside the machine again.
+pub fn correct_machine(_: Lessor, return_id: Int, found: Equipment) -> sql.Statement {
+  """
+    update {Machines.rows()} set contents = {AsText(found)}
+    where (id, recorded_at) in (
+      select sent.machine_id, sent.inspected_at from {returns()} sent where sent.id = {return_id})
+    """
+}

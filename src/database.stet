@@ -164,5 +164,14 @@ pub Migrations is db.Schema {
           for each row when (new.status <> 'rejected') execute function check_substitute()
         """,
     ),
+    // This applies `access.correct_machine` to the inspections that are already stored.
+    db.step(
+      "records_follow_corrections",
+      """
+        update machine set contents = sent.found from machine_return sent
+        where sent.machine_id = machine.id and sent.inspected_at = machine.recorded_at
+          and sent.found <> machine.contents
+        """,
+    ).ignorable(),
   ]
 }

@@ -1,5 +1,8 @@
 import keys
+import sql
 import server/scenarios
+import server/test_db
+import ./main
 import ./scenes { People, TestLease, arrive, is_saved, panel, test_keys, tower, with_people }
 
 with scenarios, Keys, keys.KeyChecks = test_keys()
@@ -98,5 +101,21 @@ test "the database itself keeps the terms and the minimums that a return was che
     expect not is_saved("update lease set terms = 'same_serial' where id = 1")
     expect not is_saved("update line set minimums = {tower(128)}::text::jsonb where id = 1")
     expect not is_saved("update unit set line_id = 2 where id = 1")
+  })
+}
+
+// A and B were each rejected with 3 GB, which was corrected to 32. B has been recorded since.
+test "an upgrade brings stored records into line with their corrected inspections" {
+  inserts: Sql = """
+    insert into lease values (1, 'L', 'equal_or_better', '2026-01-01', '2027-01-01');
+    insert into line values (1, 1, 'Towers', '64', 1, 1, '\{}');
+    insert into machine (id, serial, contents, recorded_at)
+      values (1, 'A', '3', '2027-02-11'), (2, 'B', '3', '2027-02-12');
+    insert into unit values (1, 1, 1), (2, 1, 2);
+    insert into machine_return (machine_id, unit_id, status, declared, arrived_on, found, inspected_at)
+      select id, 3 - id, 'rejected', '64', '2027-02-10', '32', '2027-02-11' from machine
+    """
+  test_db.run(main.main, Migrations.steps[..16], inserts: [inserts], () => {
+    expect test_db.rows("select contents from machine order by id") == [[some("32")], [some("3")]]
   })
 }

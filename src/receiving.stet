@@ -68,7 +68,9 @@ fn record_inspection(lessor: Lessor, edit tx: Tx, id: Int, inspection: Inspectio
   is_accepted = swaps.passes_inspection(sent.machine_id, inspection.found, unit)
   if sent.status is :arrived {
     tx.must_change(access.settle_machine(lessor, sent.machine_id, inspection.found, is_accepted))
-  } else if is_accepted != (sent.status is :accepted) {
+  } else if is_accepted == (sent.status is :accepted) {
+    tx.execute(access.correct_machine(lessor, id, inspection.found))
+  } else {
     fail error.conflict("that would change the verdict", code: "verdict_is_final")
   }
 

@@ -106,6 +106,37 @@ test "an inspection can be corrected, but not so as to change its verdict" {
   })
 }
 
+test "a corrected rejection doesn't overwrite a later record or a later inspection" {
+  with_returns(people => {
+    _ = arrive(people.lessor, 2, "2027-02-10")
+    _ = people.inspect(2, tower(32))
+    _ = people.record("B", tower(32), is_ready: false)  // The technician agrees.
+    expect people.inspect(2, tower(16)).status() == 200
+    expect people.technician.get("/machines/B").json_at("contents") == tower(32)
+
+    _ = people.record("B", tower(64))
+    _ = people.book([("B", 3)])
+    _ = arrive(people.lessor, 3, "2027-02-20")
+    _ = people.inspect(3, tower(16))
+    expect people.inspect(2, tower(8)).status() == 200
+    expect people.technician.get("/machines/B").json_at("contents") == tower(16)
+  })
+}
+
+test "a record that's made while a rejection is being corrected is kept" {
+  with_returns(people => {
+    _ = arrive(people.lessor, 2, "2027-02-10")
+    _ = people.inspect(2, tower(32))
+    statuses = tasks.map_index(2, i => {
+      if i == 0 { return people.inspect(2, tower(16)).status() }
+      people.record("B", tower(64)).status()
+    })
+
+    expect statuses == [200, 204]
+    expect people.technician.get("/machines/B").json_at("contents") == tower(64)
+  })
+}
+
 test "an accepted machine is gone, until it's delivered on a new lease" {
   with_returns(people => {
     _ = arrive(people.lessor, 2, "2027-02-10")
