@@ -150,6 +150,38 @@ test "an accepted machine is gone, until it's delivered on a new lease" {
   })
 }
 
+// B closes C's unit on 10 February. It's then leased again, and return 3 sends it to its old unit.
+fn with_second_lease(scene: fn(People)) {
+  with_returns(people => {
+    _ = arrive(people.lessor, 2, "2027-02-10")
+    _ = people.inspect(2, tower(64))
+    _ = people.enter(TestLease { serials: ["B"] })
+    _ = people.record("B", tower(64))
+    expect people.book([("B", 2)]).int_at("returns.0.id") == 3
+    scene(people)
+  })
+}
+
+test "a machine that's leased again can't close a second unit with its first arrival" {
+  with_second_lease(people => {
+    for day in ["2027-02-10", "2026-02-11"] {
+      expect is_refused(arrive(people.lessor, 3, day), "arrivals_out_of_order")
+    }
+
+    expect arrive(people.lessor, 3, "2027-02-11").status() == 200
+  })
+}
+
+test "nor can either of its arrivals be moved onto the other" {
+  with_second_lease(people => {
+    expect arrive(people.lessor, 3, "2027-02-20").status() == 200
+    expect is_refused(arrive(people.lessor, 3, "2027-02-10"), "arrivals_out_of_order")
+    expect is_refused(arrive(people.finance, 2, "2027-02-20"), "arrivals_out_of_order")
+    expect arrive(people.finance, 2, "2027-02-14").status() == 200
+    expect arrive(people.lessor, 3, "2027-02-15").status() == 200
+  })
+}
+
 test "the database itself keeps an arrival and a verdict" {
   with_returns(people => {
     _ = arrive(people.lessor, 1, "2027-02-10")
