@@ -76,6 +76,17 @@ fn Model.may_book(self, machine: Int, unit: Int) -> Bool {
   machine == unit or (from.is_swappable and to.is_swappable and contents.covers(to.minimums))
 }
 
+fn Model.could_arrive(self, sent: Sent, day: Int) -> Bool {
+  for other in @sent {
+    if @leased[other.machine].serial != @leased[sent.machine].serial { continue }
+    arrived = other.arrived else continue
+    if other.machine < sent.machine and day <= arrived { return false }
+    if other.machine > sent.machine and day >= arrived { return false }
+  }
+
+  day >= @leased[sent.unit].starts
+}
+
 data Amounts is Json {
   units_out: Int = 0,
   daily_rent: Money = 0,
@@ -178,7 +189,7 @@ fn Model.set_arrival(edit self, people: People, at: Int, is_lessor: Bool, day: I
     some(before) => if is_lessor { day <= before } else { day >= before }
   }
 
-  if answered(reply, may_say and day >= @leased[@sent[at].unit].starts) { @sent[at].arrived = day }
+  if answered(reply, may_say and @could_arrive(@sent[at], day)) { @sent[at].arrived = day }
 }
 
 fn Model.withdraw(edit self, people: People, at: Int) {
@@ -265,6 +276,18 @@ fn Model.compare_records(self, people: People) {
   }
 }
 
+// This asks nothing of the model, and knows a machine by its serial number alone.
+fn expect_one_unit_for_each_arrival(people: People) {
+  shown = people.finance.get("/returns")
+  var last_arrivals = Map<Text, Text>()
+  for at in 0..shown.int_at("items.size") {
+    if shown.text_at("items.{at}.status") is "booked" | "rejected" { continue }
+    (serial, day) = (shown.text_at("items.{at}.serial"), shown.text_at("items.{at}.arrived_on"))
+    if last_arrivals.get(serial) is some(before) { expect before < day }
+    last_arrivals[serial] = day
+  }
+}
+
 fn amounts_at(reply: Reply, path: Str) -> Amounts { json.decode<Amounts>(reply.json_at(path)) }
 
 fn Model.compare_statements(self, people: People, on: Int, detailed: Int) {
@@ -327,6 +350,7 @@ test "after each step, the records, the statements and the proposal agree with a
     for _ in 0..50 {
       model.take_step(people, edit rng)
       on = 1 + rng.below(28)
+      expect_one_unit_for_each_arrival(people)
       model.compare_records(people)
       model.compare_statements(people, on, detailed: rng.below(model.leased.size))
       model.compare_proposal(people, on)
