@@ -27,6 +27,7 @@
 - A machine's record can't change while it's on a return. Cancel the return first.
 - The lessor can only record the arrival of a machine that's booked. If one turns up unannounced, finance books it, and the lessor then gives the true date.
 - An arrival can't be before the unit's lease starts, after the inspection, or on a date that hasn't begun in any time zone.
+- A machine that's leased again has to arrive on a later day than it did before, and neither date can be moved onto or past the other. Dates that are already stored are only checked when they're sent again.
 - An inspection can be corrected, but not so as to change its verdict. After a wrong rejection, record and book the machine again, and the lessor gives the first arrival date again.
 - A rejected machine takes on the contents that the lessor found, and is no longer ready. Its record follows any correction of that inspection, until a technician records it again.
 - Serial numbers ignore case, and have up to 64 letters, digits, dashes, dots and underscores. No two of the studio's machines share one, but a machine that the lessor has accepted can come back on a new lease.

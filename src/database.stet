@@ -173,5 +173,9 @@ pub Migrations is db.Schema {
           and sent.found <> machine.contents
         """,
     ).ignorable(),
+    db.step(
+      "index_every_serial",
+      "create index concurrently if not exists machine_by_any_serial on machine (serial)",
+    ),
   ]
 }

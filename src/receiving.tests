@@ -182,6 +182,18 @@ test "nor can either of its arrivals be moved onto the other" {
   })
 }
 
+test "of two corrections at once that would cross its arrivals, one is saved" {
+  with_second_lease(people => {
+    _ = arrive(people.lessor, 3, "2027-02-20")
+    statuses = tasks.map_index(2, i => {
+      if i == 0 { return arrive(people.finance, 2, "2027-02-15").status() }
+      arrive(people.lessor, 3, "2027-02-15").status()
+    })
+
+    expect statuses.sorted() == [200, 409]
+  })
+}
+
 test "the database itself keeps an arrival and a verdict" {
   with_returns(people => {
     _ = arrive(people.lessor, 1, "2027-02-10")
