@@ -1,6 +1,6 @@
 import keys
 import server/scenarios { anonymous }
-import ./scenes { admin, is_refused, new_user, test_keys, with_server }
+import ./scenes { admin, is_refused, new_user, test_keys, with_server, with_token }
 
 with scenarios, Keys, keys.KeyChecks = test_keys()
 
@@ -18,5 +18,26 @@ test "only an admin hands out tokens, and a new token ends the last one" {
 test "the first admin isn't given a token, since that wouldn't end the one in ADMIN_TOKEN" {
   with_server(() => {
     expect is_refused(admin().post("/accounts/1/token", ""), "token_is_a_setting")
+  })
+}
+
+type AccountId = Int where 1 <= it <= 5
+
+test "whichever tokens are replaced, just each account's latest signs in" (ids: [AccountId; 6]) {
+  with_server(() => {
+    var latest: List<scenarios.TestClient> = [admin()], ended = List<scenarios.TestClient>()
+    for role in Role.all { latest.push(new_user(role.name, role.name)) }
+
+    for id in List.filled_by(5, at => at + 1) + ids.map(id => Int(id)) {
+      reply = latest[4].post("/accounts/{id}/token", "")  // That's the second admin.
+      if reply.status() == 201 {
+        ended.push(replace(edit latest[id - 1], with_token("user-{id}", reply.text_at("token"))))
+      } else {
+        expect id == 1
+      }
+
+      for client in latest { expect client.get("/leases").status() is 200 | 403 }
+      for client in ended { expect client.get("/leases").status() == 401 }
+    }
   })
 }
