@@ -47,7 +47,7 @@ A lease's `terms` are `same_serial` or `equal_or_better`. Each serial number on 
 | Route | Who | What it does |
 |-|-|-|
 | `POST /accounts` | admin | Adds a `finance`, `technician`, `lessor` or `admin` account |
-| `POST /accounts/:id/token` | admin | Gives it a new token, and ends its last one |
+| `POST /accounts/:id/token` | admin | Gives it a new token, and ends its last one. Account 1 is refused, since its only token is `ADMIN_TOKEN` |
 | `POST /leases` | finance | Enters a lease, with its lines and machines |
 | `GET /leases`, `GET /leases/:id` | finance | Lists them, or shows one with its units' ids |
 | `DELETE /leases/:id` | finance | Deletes one that no return relies on |

@@ -1,6 +1,6 @@
 import keys
 import server/scenarios { anonymous }
-import ./scenes { admin, is_refused, new_user, test_keys, with_server, with_token }
+import ./scenes { admin, is_refused, is_saved, new_user, test_keys, with_server, with_token }
 
 with scenarios, Keys, keys.KeyChecks = test_keys()
 
@@ -18,6 +18,14 @@ test "only an admin hands out tokens, and a new token ends the last one" {
 test "the first admin isn't given a token, since that wouldn't end the one in ADMIN_TOKEN" {
   with_server(() => {
     expect is_refused(admin().post("/accounts/1/token", ""), "token_is_a_setting")
+  })
+}
+
+test "a token that's already stored for the first admin doesn't sign in" {
+  with_server(() => {
+    ann = new_user("ann", "admin")
+    expect is_saved("delete from account where id = 1") and is_saved("update account set id = 1")
+    expect ann.get("/leases").status() == 401
   })
 }
 
