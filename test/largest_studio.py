@@ -16,7 +16,7 @@ rng = random.Random(1)
 slowest = {}
 
 
-def call(token, method, path, body=None, status=200):
+def call(token, method, path, body=None, status=200, timeout=120):
     request = urllib.request.Request(
         os.environ["URL"] + path,
         method=method,
@@ -25,7 +25,7 @@ def call(token, method, path, body=None, status=200):
     )
     began = time.monotonic()
     try:
-        reply = urllib.request.urlopen(request, timeout=120)
+        reply = urllib.request.urlopen(request, timeout=timeout)
     except urllib.error.HTTPError as refusal:
         reply = refusal
     text = reply.read()
@@ -69,7 +69,7 @@ def serial(number):
 
 
 # Every unit has a line of its own, with its own rent and minimum, and the memory has been shuffled.
-# That makes long chains of swaps, which is the planner's slowest case.
+# That makes long chains of swaps. slow/hardest_proposal.py has a slower case.
 def line(number):
     return {"description": "Towers", "minimums": tower(number), "serials": [serial(number)],
             "daily_rent": rng.randrange(1, 100_000),
@@ -115,15 +115,20 @@ def run():
     call(finance, "POST", "/leases", one_more, 201)
 
 
-with open("server.log", "w") as log:
-    settings = {**os.environ, "ADMIN_TOKEN": ADMIN}
-    server = subprocess.Popen([os.environ["PROGRAM"]], env=settings, stderr=log)
-    try:
-        wait_for_server()
-        run()
-    finally:
-        server.terminate()
-        server.wait()
+def with_server(work):
+    with open("server.log", "w") as log:
+        settings = {**os.environ, "ADMIN_TOKEN": ADMIN}
+        server = subprocess.Popen([os.environ["PROGRAM"]], env=settings, stderr=log)
+        try:
+            wait_for_server()
+            work()
+        finally:
+            server.terminate()
+            server.wait()
 
-for route, seconds in slowest.items():
-    print(f"{seconds:6.2f} s  {route}")
+    for route, seconds in slowest.items():
+        print(f"{seconds:6.2f} s  {route}")
+
+
+if __name__ == "__main__":
+    with_server(run)
