@@ -24,7 +24,7 @@ pub fn add_routes(edit router: http.Router<Text>) {
 }
 
 // A proposal's time grows with the cube of this, and is a few seconds at worst.
-const max_machines = 3_000
+pub const max_machines = 3_000
 
 type Label = Text where 1 <= it.char_count() <= 200
 

@@ -14,8 +14,10 @@ import ./rules/swaps { UnitId }
 import ./serials { Serial }
 import ./units { Unit }
 
+const options = http.Options { slow: :finish }
+
 pub fn add_routes(edit router: http.Router<Text>) {
-  router.with(http.Options { slow: :finish }, group => group.read("GET /proposal", propose))
+  router.with(options, group => group.read("GET /proposal", propose))
 }
 
 type Days = Int where it >= 0

@@ -1,6 +1,7 @@
 import keys
 import random
 import server/scenarios { Reply }
+import ./leases
 import ./scenes { People, TestLease, arrive, is_refused, panel, test_keys, tower, with_people }
 
 with scenarios, Keys, keys.KeyChecks = test_keys()
@@ -93,6 +94,14 @@ test "monitors are matched with monitors, and a missing stand is charged" {
     expect people.inspect(1, panel).text_at("status") == "accepted"
     expect people.finance.get("/statement").json_at("total.inspected_parts_charge") == "0.00"
   })
+}
+
+// The nth unit's search is proved to go through the machines at most n times. Looking at one has
+// been measured at 6 ns, so this leaves room for a slower server.
+test "the route has time for the longest search that the largest studio could need" {
+  size = leases.max_machines
+  looks = size * size * (size + 1) / 2
+  expect (options.time_limit else 30s) >= 20us * (looks / 1_000)
 }
 
 // ## Around a due date

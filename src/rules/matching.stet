@@ -155,6 +155,10 @@ fn Matching.shortest_path(
   proved require @is_balanced(start, skip_costs) and start < skip_costs.size
   claim @is_shortest(start, result, skip_costs)
 
+  // It goes through the columns once, and once more for each that it passes.
+  claim result.passed.size <= start
+  claim terminates
+
   var path = Path {
     steps: List.filled(@row_of.size, none),
     passed: [],
@@ -166,6 +170,8 @@ fn Matching.shortest_path(
   var is_passed = List.filled(@row_of.size, false), row = start, base = Cost {}
   loop {
     invariant @is_searching(start, path, skip_costs, is_passed, row, base, 0)
+
+    proof passes_earlier_rows(self, start, path, skip_costs)
 
     // Any column that's no nearer than the best end so far can be ignored.
     var nearest: Int? = none, nearest_distance = path.distance

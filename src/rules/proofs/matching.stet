@@ -169,6 +169,7 @@ spec fn Matching.is_searching(
     and (every column in 0..@row_of.size { is_passed[column] == path.has_passed(column) })
     and @leads_back(start, path)
     and @is_measured(start, path, skip_costs)
+    and (every column in path.passed { @row_of[column] is not none })
     and @is_explored(start, path, row, next)
     and @is_visited(start, path, row)
     and base.first == @base_of(start, path, row)
@@ -177,6 +178,15 @@ spec fn Matching.is_searching(
     } else {
       path.is_split_at(base.first + @row_offset(row))
     }
+}
+
+// Each column that has been passed is held by a different one of the earlier rows.
+proof fn passes_earlier_rows(ours: Matching, start: Int, path: Path, skip_costs: [Cost]) {
+  require ours.is_balanced(start, skip_costs), ours.leads_back(start, path)
+  require every column in path.passed { ours.row_of[column] is not none }
+  claim path.passed.size <= start
+
+  pigeonhole_in_range(path.passed, column => (ours.row_of.get(column) else none) else -1, 0, start)
 }
 
 spec fn Matching.is_shortest(self, start: Int, path: Path, skip_costs: [Cost]) -> Bool {
