@@ -65,7 +65,7 @@ A lease's `terms` are `same_serial` or `equal_or_better`. Each serial number on 
 
 - **Equipment** is a workstation, as above, or `{"kind": "monitor", "screen_inches": 27, "width_px": 3840, "height_px": 2160, "has_stand": true}`. A `graphics_memory_gb` of 0 means no card.
 - **`part_prices`** may have `processor`, `graphics_card`, `screen` and `stand`, and `memory_gb` and `storage_gb` for each GB.
-- **A proposal** closes overdue units first, dearest first, and then the others by due date. Among plans that do that equally well, it borrows the fewest machines from units that aren't due, then has the lowest charges, and then makes the fewest swaps. Each return's `source` is `original`, `swapped` or `borrowed`.
+- **A proposal** closes overdue units first, dearest first, and then the others by due date. Among plans that do that equally well, it borrows the fewest machines from units that aren't due, then has the lowest charges, and then makes the fewest swaps. Each return's `source` is `original`, `swapped` or `borrowed`. The server allows a proposal five minutes, so a large studio's client and proxy should too.
 - **A statement** has the `daily_rent` that's running on that day, the `remaining_rent` from then to the due date, and the `overdue_rent` that has built up before it. Its `expected_parts_charge` comes from the technicians' records, and `inspected_parts_charge` from the lessor's. `on` is today in UTC, by default.
 - **Lists** take `limit`, and `after` with the last page's `next`. A 409 has a `code`, such as `below_minimums`. A write may have an `idempotency-key` header.
 
@@ -93,4 +93,4 @@ A lease's `terms` are `same_serial` or `equal_or_better`. Each serial number on 
 - That a proposal's `is_overdue`, its order of overdue units and its two rent totals agree with the statement. They're compared on drawn studios, for each day around their due dates.
 - That the lessor's replies don't depend on our other machines, on the record of a machine that we hold, or on our rents, due dates and prices. Scenes are played with and without each, and the lessor has to be sent the same bytes. How long a reply takes isn't compared.
 - The statements' totals, the roles, and requests that race or are retried.
-- The largest studio, of 3,000 machines. Its proposal takes 4 to 10 seconds, depending on the server, when every unit has its own rent and minimums.
+- The largest studio, of 3,000 machines. With shuffled memory, its proposal takes 4 to 10 seconds. The hardest that's known takes about 80, and is in slow/hardest_proposal.py, which the gate doesn't run.

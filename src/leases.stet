@@ -23,7 +23,7 @@ pub fn add_routes(edit router: http.Router<Text>) {
   router.change("DELETE /leases/:id", delete_lease)
 }
 
-// A proposal's time grows with the cube of this, and is a few seconds at worst.
+// A proposal's time grows with the cube of this, and has to fit in its route's time limit.
 pub const max_machines = 3_000
 
 type Label = Text where 1 <= it.char_count() <= 200

@@ -14,7 +14,8 @@ import ./rules/swaps { UnitId }
 import ./serials { Serial }
 import ./units { Unit }
 
-const options = http.Options { slow: :finish }
+// A plan usually takes a few seconds or less, but the hardest takes over a minute.
+const options = http.Options { time_limit: 5m }
 
 pub fn add_routes(edit router: http.Router<Text>) {
   router.with(options, group => group.read("GET /proposal", propose))
