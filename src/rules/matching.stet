@@ -170,6 +170,7 @@ fn Matching.shortest_path(
   var is_passed = List.filled(@row_of.size, false), row = start, base = Cost {}
   loop {
     invariant @is_searching(start, path, skip_costs, is_passed, row, base, 0)
+    decreases start - path.passed.size
 
     proof passes_earlier_rows(self, start, path, skip_costs)
 
