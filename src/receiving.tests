@@ -123,6 +123,16 @@ test "a corrected rejection doesn't overwrite a later record or a later inspecti
   })
 }
 
+// The access test can't try this, since it only gets to record a machine once.
+test "a technician's record leaves what the lessor found alone" {
+  with_returns(people => {
+    _ = arrive(people.lessor, 2, "2027-02-10")
+    rejected = people.inspect(2, tower(32))
+    expect people.record("B", tower(64)).status() == 204
+    expect people.lessor.get("/returns/2").body == rejected.body
+  })
+}
+
 test "a record that's made while a rejection is being corrected is kept" {
   with_returns(people => {
     _ = arrive(people.lessor, 2, "2027-02-10")
