@@ -1,5 +1,15 @@
 # Notes
 
+## Open questions
+SPEC.md is silent on these. Each says what the program does until the owner decides otherwise.
+
+- **May the lessor raise a parts charge by correcting an inspection?** It may, at any time. The first finding is overwritten, and `inspected_at` doesn't change. Finance could have to agree instead, as it does for a later arrival date.
+- **What if a substitute is accepted by mistake, and is then found short?** The correction is refused, so its unit stays closed and nothing is charged. Finance could be allowed to reopen it.
+- **Which machine should go, when several would do?** The proposal doesn't ask what the rest can close later. It may borrow a 256 GB machine for a 64 GB line while a 64 GB one is ready, and leave the 256 GB unit with nothing that can close it. It could prefer to keep the better machine.
+- **Can a machine go back before its lease starts?** As a substitute it can, with an arrival from before that start. Its own unit can be booked too, but an arrival before the start is refused. Both could be refused at booking.
+- **Should a machine that has arrived count as ours until it's inspected?** It does, so a late inspection keeps its serial number from a new lease, and keeps its place among the 3,000. Freeing it sooner would need a rule for a rejection that comes afterward.
+- **Should a rejected return stop its leases from being deleted?** It does, so a mistyped minimum that caused the rejection can never be mended. Allowing it would delete the lessor's record of that return.
+
 ## What must always hold
 1. One returned machine closes at most one leased unit, and no unit takes two machines.
 2. A substitute meets every minimum on the line that it closes.

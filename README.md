@@ -71,26 +71,28 @@ A lease's `terms` are `same_serial` or `equal_or_better`. Each serial number on 
 
 ## What's proved, checked and tested
 **Proved,** for every input on which the code returns. These are about the decisions in src/rules/, and about turning a unit's row into its figures. No proof sees the SQL, so loading the inputs, and saving or showing the answers, is only tested.
-- A machine is paired with a unit only if it's of the line's kind, and either is the unit's original, or meets every minimum where both leases accept substitutes. Every such pairing is allowed. Returns are only proposed and booked as these pairings.
+- A machine is paired with a unit only if it's of the line's kind, and either is the unit's original, or meets every minimum where both leases accept substitutes. Every such pairing is allowed. A proposal and a booking both take these pairings. That they're given each machine's and unit's true terms is only tested.
 - A proposal's plan uses only the ready machines and open units that it was given, and none of them twice.
-- A plan stops the dearest overdue rent. For any amount, no other permitted use of the ready machines closes more of the overdue units that cost that much a day or more. The proof stops there: it says nothing of units that aren't overdue, or of borrowing, charges and swaps.
+- A plan stops the dearest overdue rent. For any amount, no other permitted use of the ready machines closes more of the overdue units that cost that much a day or more. The proof stops there: it says nothing of units that aren't overdue, of the list of those left open, or of borrowing, charges and swaps.
 - At inspection, a substitute passes exactly when it meets every minimum, and an original always passes.
 - From its arrival date on, a unit has no daily or remaining rent, and its overdue rent is fixed at the days from its due date to that date, whether or not it has been inspected.
 - Before that date, or if it has none, a unit counts as out. Its rent for a day is nothing before its lease starts, then its ordinary rate, and its overdue rate on just the days when it counts as overdue. Its remaining rent is for the days of the term that are still to come, and its overdue rent for the days past since its due date, both only up to any arrival.
 - Each day's rent either comes off the remaining rent or is added to the overdue rent, once. An earlier arrival never makes any of the three amounts larger.
 - A machine's missing parts are just what it lacks of the minimums, and the charge is each of those at its price. It's never negative, and is nothing if the machine meets the minimums.
 - A unit's figures show that charge in full, at its own line's prices: as inspected if its return has been accepted, and otherwise as expected. Which contents and which arrival date are the unit's is only tested.
-- Only the lessor sets an arrival date first, and neither side can then move it in its own favor.
+- The rule on arrivals lets only the lessor set a date first, and lets neither side then move it in its own favor. That the route follows it is only tested. A rejection or a withdrawal is outside that rule, and lets the lessor give a new date.
+- Each of the planner's searches ends, and passes no more machines than there are units ahead of its own. That this fits in a proposal's five minutes rests on a measurement.
 
 **Checked at run time.**
 - The planner is given no machine or unit twice, and the database refuses a second return for either.
 - The database refuses to book or accept a substitute that's below a minimum. It goes by the contents that are saved with the return, and doesn't look again at returns from before it had this rule.
-- It also refuses a swap to or from a `same_serial` lease, any update of a lease, a line or a unit, an inspection that moves the arrival date, a changed verdict, and the deletion of a return that has arrived.
+- It also refuses a booking that swaps to or from a `same_serial` lease, any update of a lease, a line or a unit, an inspection that moves the arrival date, a changed verdict, and the deletion of a return that has arrived.
 
 **Only tested.**
 - That a plan is the best one in every other way. It's compared with every permitted plan on thousands of studios of up to 14 machines, of both kinds and with any minimums, prices and dates. On studios of 100, only the choice of units is compared.
-- That each unit gets the arrival date and the contents of its own standing return, and that a proposal is made from the right machines and units. The server and a plain model take the same drawn steps with workstations, from records and bookings to rejections and new leases. After each, their statements have to agree, and the proposal has to stop as much overdue rent as any plan could.
+- That each unit gets the arrival date and the contents of its own standing return, and that a proposal is made from the right machines and units. The server and a plain model take the same drawn steps with workstations, from records and bookings to rejections and new leases. After each, their machines' records and their statements have to agree, and the proposal has to stop as much overdue rent as any plan could.
+- That one arrival doesn't close two units when a machine is leased again. The proofs and the database count it as a new machine on each lease.
 - That a proposal's `is_overdue`, its order of overdue units and its two rent totals agree with the statement. They're compared on drawn studios, for each day around their due dates.
 - That the lessor's replies don't depend on our other machines, on the record of a machine that we hold, or on our rents, due dates and prices. Scenes are played with and without each, and the lessor has to be sent the same bytes. How long a reply takes isn't compared.
-- The statements' totals, the roles, and requests that race or are retried.
+- The statements' totals, the roles, the ending of tokens, and requests that race or are retried.
 - The largest studio, of 3,000 machines. With shuffled memory, its proposal takes 4 to 10 seconds. The hardest that's known takes about 80, and is in slow/hardest_proposal.py, which the gate doesn't run.
