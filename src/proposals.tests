@@ -2,7 +2,9 @@ import keys
 import random
 import server/scenarios { Reply }
 import ./leases
-import ./scenes { People, TestLease, arrive, is_refused, panel, test_keys, tower, with_people }
+import ./scenes {
+  People, TestLease, arrive, is_refused, panel, test_keys, tower, with_late_starter, with_people,
+}
 
 with scenarios, Keys, keys.KeyChecks = test_keys()
 
@@ -193,6 +195,28 @@ test "a proposal that's carried out on the due date avoids all of the dear overd
     expect statement.json_at("leases.1.daily_rent") == "0.00"
     expect statement.json_at("leases.0.overdue_rent") == "31.00"
     expect statement.json_at("leases.0.daily_rent") == "1.00"
+  })
+}
+
+// ## The choice of machine
+
+test "a machine isn't proposed until its own lease starts" {
+  with_late_starter(people => {
+    early = people.finance.get("/proposal?on=2026-12-19")
+    expect moves(early).is_empty() and early.text_at("left_open.0.original_serial") == "OLD"
+
+    proposal = people.finance.get("/proposal?on=2026-12-20")
+    expect moves(proposal) == ["NEW for OLD"] and proposal.text_at("returns.0.source") == "borrowed"
+  })
+}
+
+test "nor is it once another machine is booked for its own unit" {
+  with_late_starter(people => {
+    _ = people.enter(TestLease { serials: ["OTHER"], due_on: "2027-06-01" })
+    _ = people.record("OTHER", tower(64))
+    expect people.book([("OTHER", 2)]).status() == 201
+    expect moves(people.finance.get("/proposal?on=2026-12-19")).is_empty()
+    expect moves(people.finance.get("/proposal?on=2026-12-20")) == ["NEW for OLD"]
   })
 }
 

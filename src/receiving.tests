@@ -2,7 +2,8 @@ import keys
 import tasks
 import server/scenarios
 import ./scenes {
-  People, TestLease, arrive, is_refused, is_saved, panel, test_keys, tower, with_people,
+  People, TestLease, arrive, is_refused, is_saved, panel, test_keys, tower, with_late_starter,
+  with_people,
 }
 
 with scenarios, Keys, keys.KeyChecks = test_keys()
@@ -34,6 +35,19 @@ test "an arrival is neither before the lease nor on a day that hasn't begun anyw
     expect arrive(people.lessor, 1, "2027-03-02").status() == 400
     scenarios.wait(1h)  // It's now past 10:00 UTC.
     expect arrive(people.lessor, 1, "2027-03-02").status() == 200
+  })
+}
+
+test "a substitute can be booked before its own lease starts, but can't arrive until then" {
+  with_late_starter(people => {
+    statement = "/leases/1/statement?on=2026-12-31"
+    expect people.book([("NEW", 1)]).status() == 201
+    for day in ["2026-12-05", "2026-12-19"] { expect arrive(people.lessor, 1, day).status() == 400 }
+    expect people.finance.get(statement).json_at("total.overdue_rent") == "300.00"
+
+    expect arrive(people.lessor, 1, "2026-12-20").status() == 200
+    expect arrive(people.lessor, 1, "2026-12-19").status() == 400
+    expect people.finance.get(statement).json_at("total.overdue_rent") == "190.00"
   })
 }
 

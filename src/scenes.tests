@@ -60,6 +60,7 @@ pub const panel: Str =
 pub data TestLease {
   serials: List<Text>,
   terms: Text = "equal_or_better",
+  starts_on: Text = "2026-01-01",
   due_on: Text = "2027-02-01",
   memory_gb: Int = 64,
   daily_rent: Money = 10,
@@ -69,7 +70,7 @@ pub data TestLease {
 pub fn TestLease.body(self) -> Text {
   """
     \{"reference": "L-{@serials.first() else "empty"}", "terms": "{@terms}",
-    "starts_on": "2026-01-01", "due_on": "{@due_on}",
+    "starts_on": "{@starts_on}", "due_on": "{@due_on}",
     "lines": [\{"description": "Towers", "minimums": {tower(@memory_gb)},
     "daily_rent": {@daily_rent}, "overdue_daily_rent": {@overdue_daily_rent},
     "part_prices": \{"memory_gb": 4, "graphics_card": 900}, "serials": {json.encode(@serials)}}]}
@@ -85,6 +86,17 @@ pub fn People.enter(self, lease: TestLease) -> List<Int> {
 
 pub fn People.record(self, serial: Str, contents: Str, is_ready: Bool = true) -> Reply {
   @technician.put("/machines/{serial}", "\{\"contents\": {contents}, \"is_ready\": {is_ready}}")
+}
+
+// Unit 1 is overdue from 1 December, and its machine OLD isn't ready. NEW is, but its own lease, of
+// unit 2, only starts on the 20th.
+pub fn with_late_starter(scene: fn(People)) {
+  with_people(people => {
+    _ = people.enter(TestLease { serials: ["OLD"], due_on: "2026-12-01", overdue_daily_rent: 10 })
+    _ = people.enter(TestLease { serials: ["NEW"], starts_on: "2026-12-20", due_on: "2027-06-01" })
+    _ = people.record("NEW", tower(64))
+    scene(people)
+  })
 }
 
 pub fn People.book(self, wanted: [(Str, Int)]) -> Reply {
