@@ -84,7 +84,7 @@ fn Model.could_arrive(self, sent: Sent, day: Int) -> Bool {
     if other.machine > sent.machine and day >= arrived { return false }
   }
 
-  day >= @leased[sent.unit].starts
+  day >= @leased[sent.unit].starts and day >= @leased[sent.machine].starts
 }
 
 data Amounts is Json {
@@ -122,7 +122,10 @@ fn Amounts.add_unit(edit self, model: Model, unit: Int, on: Int) {
 // ## The steps
 // Each expects the server to accept just what the model does.
 
-fn date(day: Int) -> Text { "2027-02-{day.zero_pad(2)}" }
+fn date(day: Int) -> Text {
+  if day == 0 { "2027-01-31" } else { "2027-02-{day.zero_pad(2)}" }
+}
+
 fn Parts.body(self) -> Text { tower(@memory_gb, @graphics_gb) }
 
 fn any_parts(edit rng: Rng) -> Parts {
@@ -242,7 +245,16 @@ fn Model.take_step(edit self, people: People, edit rng: Rng) {
   }
 
   if @sent.find_where(sent => sent.stands() and sent.machine == machine) is some(at) {
-    if @sent[at].arrived is none { return @set_arrival(people, at, true, 1 + rng.below(24)) }
+    if @sent[at].arrived is none {
+      // A drawn day is seldom between the two leases' starts, so the day before each is tried
+      // first.
+      for lease in [machine, @sent[at].unit] {
+        @set_arrival(people, at, true, @leased[lease].starts - 1)
+      }
+
+      return @set_arrival(people, at, true, 1 + rng.below(24))
+    }
+
     return @inspect(people, at, any_parts(edit rng))
   }
 
@@ -318,6 +330,7 @@ fn Model.compare_statements(self, people: People, on: Int, detailed: Int) {
 fn Model.most_stopped(self, on: Int, machine: Int, closed: [Int]) -> Money {
   if machine == @leased.size { return 0 }
   var most = @most_stopped(on, machine + 1, closed)
+  if @leased[machine].starts > on { return most }
   for unit, leased in @leased {
     if leased.due > on or closed.has(unit) or not @may_book(machine, unit) { continue }
     most = max(most, leased.overdue_rent + @most_stopped(on, machine + 1, closed + [unit]))
@@ -333,7 +346,7 @@ fn Model.compare_proposal(self, people: People, on: Int) {
     serial = proposal.text_at("returns.{at}.serial")
     machine = @leased.find_last_where(leased => leased.serial == serial) else panic("it's leased")
     unit = proposal.int_at("returns.{at}.unit_id") - 1
-    expect @may_book(machine, unit)
+    expect @may_book(machine, unit) and @leased[machine].starts <= on
     if @leased[unit].due <= on { stopped += @leased[unit].overdue_rent }
   }
 

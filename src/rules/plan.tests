@@ -129,7 +129,7 @@ fn Studio.is_borrowed(self, machine: Int) -> Bool { @all[machine].is_open and no
 fn Studio.may_go(self, machine: Int, unit: Int) -> Bool {
   (from, to) = (@all[machine], @all[unit])
   has = from.has else return false
-  if not @is_due(unit) { return false }
+  if from.starts_in > 0 or not @is_due(unit) { return false }
   machine == unit
     or (from.terms != :same_serial
       and to.terms != :same_serial
