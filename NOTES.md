@@ -16,6 +16,7 @@ Each says what the program does until the owner decides otherwise.
 8. A proposal calls an open unit overdue on exactly those days for which the statement charges its overdue rate.
 9. Once a return is accepted, nothing that the lessor sends raises its parts charge, and nothing that finance sends lowers it. Its first finding never changes.
 10. Keeping a better machine never costs a closed unit, another borrowing, a higher charge or another swap.
+11. No machine is proposed for, or newly recorded as arriving on, a day before its own lease starts.
 
 ## Other rules
 - "Most expensive" means the highest overdue rent per day, and not the most that has built up.
@@ -33,8 +34,9 @@ Each says what the program does until the owner decides otherwise.
 - A machine has to be on a lease that finance has entered before it can be recorded, and has to be marked ready before it's proposed or booked.
 - A machine's record can't change while it's on a return. Cancel the return first.
 - The lessor can only record the arrival of a machine that's booked. If one turns up unannounced, finance books it, and the lessor then gives the true date.
-- An arrival can't be before the unit's lease starts, after the inspection, or on a date that hasn't begun in any time zone.
-- A machine that's leased again has to arrive on a later day than it did before, and neither date can be moved onto or past the other. Dates that are already stored are only checked when they're sent again.
+- An arrival can't be before the start of the unit's lease or of the machine's own, after the inspection, or on a date that hasn't begun in any time zone.
+- A machine that's leased again has to arrive on a later day than it did before, and neither date can be moved onto or past the other.
+- Arrival dates that are already stored are only checked when they're sent again.
 - An inspection can be corrected, but not so as to change its verdict, even for a substitute that was accepted by mistake. After a wrong rejection, record and book the machine again, and the lessor gives the first arrival date again.
 - A correction of an accepted return is compared with the current `found`, value by value, whatever the prices and minimums. A stand is more than none. Either side may send the current finding again.
 - Finance's inspection of a return that isn't accepted gets 403, whatever it says was found. After that, the refusals are `not_arrived`, `wrong_kind`, `verdict_is_final` and `in_own_favor`, in that order.
@@ -44,5 +46,5 @@ Each says what the program does until the owner decides otherwise.
 - Serial numbers ignore case, and have up to 64 letters, digits, dashes, dots and underscores. No two of the studio's machines share one, but a machine that the lessor has accepted can come back on a new lease.
 - A machine that has arrived keeps its serial number, and its place among the 3,000, until it's accepted.
 - A statement's `on` only moves the day for which rent is worked out. Returns and charges are always as they're recorded now.
-- A proposal leaves out the units of leases that haven't started. Their machines may still be borrowed, if they're marked ready.
+- A proposal leaves out the units and the machines of leases that haven't started. Finance may still book either by hand.
 - The studio can hold 3,000 machines that the lessor hasn't accepted. Amounts are in one currency with two decimal places, and a rent or a part's price is at most 100,000.

@@ -72,8 +72,8 @@ A lease's `terms` are `same_serial` or `equal_or_better`. Each serial number on 
 ## What's proved, checked and tested
 **Proved,** for every input on which the code returns. These are about the decisions in src/rules/, and about turning a unit's row into its figures. No proof sees the SQL, so loading the inputs, and saving or showing the answers, is only tested.
 - A machine is paired with a unit only if it's of the line's kind, and either is the unit's original, or meets every minimum where both leases accept substitutes. Every such pairing is allowed. A proposal and a booking both take these pairings. That they're given each machine's and unit's true terms is only tested.
-- A proposal's plan uses only the ready machines and open units that it was given, and none of them twice.
-- A plan stops the dearest overdue rent. For any amount, no other permitted use of the ready machines closes more of the overdue units that cost that much a day or more. The proof stops there: it says nothing of units that aren't overdue, of the list of those left open, or of borrowing, charges and swaps.
+- A proposal's plan uses only the ready machines and open units that it was given, and none of them twice. It uses no machine whose own lease starts after the proposal's day. That it's given each machine's true start is only tested.
+- A plan stops the dearest overdue rent. For any amount, no other permitted use of the ready machines whose leases have started closes more of the overdue units that cost that much a day or more. The proof stops there: it says nothing of units that aren't overdue, of the list of those left open, or of borrowing, charges and swaps.
 - At inspection, a substitute passes exactly when it meets every minimum, and an original always passes.
 - From its arrival date on, a unit has no daily or remaining rent, and its overdue rent is fixed at the days from its due date to that date, whether or not it has been inspected.
 - Before that date, or if it has none, a unit counts as out. Its rent for a day is nothing before its lease starts, then its ordinary rate, and its overdue rate on just the days when it counts as overdue. Its remaining rent is for the days of the term that are still to come, and its overdue rent for the days past since its due date, both only up to any arrival.
@@ -86,7 +86,7 @@ A lease's `terms` are `same_serial` or `equal_or_better`. Each serial number on 
 **Checked at run time.**
 - The planner is given no machine or unit twice, and the database refuses a second return for either.
 - The database refuses to book or accept a substitute that's below a minimum. It goes by the contents that are saved with the return, and doesn't look again at returns from before it had this rule.
-- It also refuses a booking that swaps to or from a `same_serial` lease, any update of a lease, a line or a unit, an inspection that moves the arrival date, a changed verdict, and the deletion of a return that has arrived.
+- It also refuses a booking that swaps to or from a `same_serial` lease, any update of a lease, a line or a unit, a new arrival date that's before either lease starts, an inspection that moves the arrival date, a changed verdict, and the deletion of a return that has arrived.
 
 **Only tested.**
 - That a plan is the best one in every other way. It's compared with every permitted plan on thousands of studios of up to 14 machines, of both kinds and with any minimums, prices and dates. On studios of 100, only the choice of units is compared.

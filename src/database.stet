@@ -177,5 +177,29 @@ pub Migrations is db.Schema {
       "index_every_serial",
       "create index concurrently if not exists machine_by_any_serial on machine (serial)",
     ),
+    // A new date can't be before the unit's lease starts, or the machine's own. Like
+    // `substitutes_meet_minimums`, this isn't from db_rules, so that arrivals needn't take turns.
+    db.step(
+      "arrivals_follow_both_starts",
+      """
+        create function check_arrival() returns trigger
+        language plpgsql set search_path from current as $$
+        begin
+          if new.arrived_on is distinct from old.arrived_on and exists (
+            select 1 from unit
+            join line on line.id = unit.line_id
+            join lease on lease.id = line.lease_id
+            where (unit.id = new.unit_id or unit.machine_id = new.machine_id)
+              and new.arrived_on < lease.starts_on)
+          then
+            raise check_violation using message = 'an arrival can''t be before either lease starts';
+          end if;
+          return null;
+        end $$;
+        create trigger arrivals_follow_both_starts
+          after insert or update of arrived_on on machine_return
+          for each row when (new.arrived_on is not null) execute function check_arrival()
+        """,
+    ),
   ]
 }

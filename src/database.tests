@@ -3,7 +3,9 @@ import sql
 import server/scenarios
 import server/test_db
 import ./main
-import ./scenes { People, TestLease, arrive, is_saved, panel, test_keys, tower, with_people }
+import ./scenes {
+  People, TestLease, arrive, is_saved, new_people, panel, test_keys, tower, with_people,
+}
 
 with scenarios, Keys, keys.KeyChecks = test_keys()
 
@@ -104,6 +106,18 @@ test "the database itself keeps the terms and the minimums that a return was che
   })
 }
 
+test "the database itself refuses an arrival before the unit's lease starts, or the machine's" {
+  (of_unit, of_machine) = each(("2026-12-20", "2026-01-01"), ("2026-01-01", "2026-12-20"))
+  with_people(people => {
+    _ = people.enter(TestLease { serials: ["A"], starts_on: of_unit })
+    _ = people.enter(TestLease { serials: ["B"], starts_on: of_machine })
+    expect is_booked(2, tower(64))
+    expect not is_saved("update machine_return set status = 'arrived', arrived_on = '2026-12-19'")
+    expect is_saved("update machine_return set status = 'arrived', arrived_on = '2026-12-20'")
+    expect not is_saved("update machine_return set arrived_on = '2026-12-19'")
+  })
+}
+
 // A and B were each rejected with 3 GB, which was corrected to 32. B has been recorded since.
 test "an upgrade brings stored records into line with their corrected inspections" {
   inserts: Sql = """
@@ -117,5 +131,31 @@ test "an upgrade brings stored records into line with their corrected inspection
     """
   test_db.run(main.main, Migrations.steps[..16], inserts: [inserts], () => {
     expect test_db.rows("select contents from machine order by id") == [[some("32")], [some("3")]]
+  })
+}
+
+// NEW arrived for OLD's unit on 5 December, though its own lease starts on the 20th.
+test "an early arrival that's already stored is only checked when it's sent again" {
+  inserts: Sql = """
+    insert into lease values (1, 'L-OLD', 'equal_or_better', '2026-01-01', '2026-12-01'),
+      (2, 'L-NEW', 'equal_or_better', '2026-12-20', '2027-06-01');
+    insert into line select id, id, 'Towers', '\{"kind": "workstation", "cpu_cores": 16,
+      "memory_gb": 64, "storage_gb": 1000, "graphics_memory_gb": 24}', 10, 10, '\{}' from lease;
+    insert into machine (id, serial) values (1, 'OLD'), (2, 'NEW');
+    insert into unit values (1, 1, 1), (2, 2, 2);
+    insert into machine_return (machine_id, unit_id, status, declared, arrived_on)
+      select 2, 1, 'arrived', minimums, '2026-12-05' from line where id = 1
+    """
+  test_db.run(main.main, Migrations.steps[..18], inserts: [inserts], () => {
+    people = new_people()
+    expect people.inspect(1, tower(64)).text_at("arrived_on") == "2026-12-05"
+    expect people.finance.get("/statement").json_at("total.overdue_rent") == "40.00"
+
+    for (client, day) in [(people.lessor, "2026-12-05"), (people.finance, "2026-12-19")] {
+      refused = arrive(client, 1, day)
+      expect refused.status() == 400 and refused.contains("before the machine's lease started")
+    }
+
+    expect arrive(people.finance, 1, "2026-12-20").status() == 200
   })
 }

@@ -2,6 +2,7 @@
 import error
 import format { Flat }
 import json { Json }
+import sql { Row }
 import time { Date }
 import server/db
 import server/http
@@ -9,7 +10,7 @@ import server/verbs { Verbs }
 import ./access { Finance }
 import ./machines { Machine }
 import ./rules/money { Money, Price }
-import ./rules/plan { OpenUnit, Source, Window }
+import ./rules/plan { OpenUnit, ReadyMachine, Source, Window }
 import ./rules/swaps { UnitId }
 import ./serials { Serial }
 import ./units { Unit }
@@ -46,31 +47,42 @@ data DueUnit {
   overdue_daily_rent: Price,
 }
 
+// `starts_on` is that of the machine's own lease, whose unit may have been closed already.
+data Ready is Row { machine: Machine, starts_on: Date }
+
 fn propose(_: Finance, request: http.Request, wanted: Wanted) -> Proposal {
   on = wanted.on else time.date(Clock.now())
   due_by = error.check_field("within_days", on.plus_days(wanted.within_days), "is too many")
   (open, ready) = db.snapshot(
     tx => (
       tx.all<Unit>("select * from {units.all().where("return_id is null")} order by id"),
-      tx.all<Machine>(
-        "select * from {machines.all().where("is_ready and return_id is null")} order by id"
-      ),
+      tx.all<Ready>("""
+        select ready.*, own_unit.starts_on
+        from {machines.all().where("is_ready and return_id is null")} ready
+        join {units.all()} own_unit on own_unit.id = ready.unit_id
+        order by ready.id
+        """),
     )
   )
 
   request.compute(() => proposal_for(open, ready, Window { on, due_by }))
 }
 
-fn proposal_for(open: [Unit], ready: [Machine], window: Window) -> Proposal {
+fn proposal_for(open: [Unit], ready: [Ready], window: Window) -> Proposal {
   open_units = open.map(unit => OpenUnit {
     unit: unit.for_swaps(),
     rent: unit.schedule(),
     part_prices: unit.part_prices.value,
   })
 
-  chosen = plan.make(open_units, ready.filter_map(machine => machine.if_ready()), window)
+  ready_machines = ready.filter_map(each => ReadyMachine {
+    machine: try each.machine.if_ready(),
+    starts_on: each.starts_on,
+  })
 
-  serials = Map.of(ready, machine => (machine.id, machine.serial))
+  chosen = plan.make(open_units, ready_machines, window)
+
+  serials = Map.of(ready, each => (each.machine.id, each.machine.serial))
   shown = Map.of(open, unit => (unit.id, show(unit, window.on)))
   proposed = chosen.matches.map(each => ProposedReturn {
     serial: serials.get(each.pairing.machine.id) else panic("the plan was given this machine"),

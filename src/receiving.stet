@@ -31,9 +31,13 @@ fn record_arrival(caller: FinanceOrLessor, edit tx: Tx, id: Int, arrival: Arriva
   }
 
   unit = row.required(tx.find<Unit>(units.all(), sent.unit_id))
+  own_unit = row.required(
+    tx.one<Unit>("select * from {units.all().where("original_id = {sent.machine_id}")}")
+  )
   now = row.required(tx.one<Moment>("select now()"))
   latest = arrivals.latest_date_at(sent.inspected_at else now)
   error.check(arrival.arrived_on >= unit.starts_on, "that's before the lease started")
+  error.check(arrival.arrived_on >= own_unit.starts_on, "that's before the machine's lease started")
   error.check(arrival.arrived_on <= latest, "that's in the future, or after the inspection")
   check_order_of_arrivals(edit tx, sent, arrival.arrived_on)
 

@@ -14,6 +14,9 @@ import ./swaps { Machine, MachineId, Pairing, Unit, UnitId }
 
 pub data OpenUnit { unit: Unit, rent: Schedule, part_prices: PartPrices }
 
+// `starts_on` is the first day of the machine's own lease.
+pub data ReadyMachine { machine: Machine, starts_on: Date }
+
 // The plan is made for the day `on`, and for the units that are due by `due_by`.
 pub data Window { on: Date, due_by: Date } where on <= due_by
 
@@ -31,25 +34,28 @@ pub type Plan { pub readonly matches: List<Match>, pub readonly left_open: List<
   claim @matches.all_distinct(each => each.pairing.machine.id)
   claim @matches.all_distinct(each => each.pairing.unit.id)
 
-fn has_no_repeats(open_units: [OpenUnit], ready: [Machine]) -> Bool {
+fn has_no_repeats(open_units: [OpenUnit], ready: [ReadyMachine]) -> Bool {
   claim result
-    == (open_units.all_distinct(open => open.unit.id) and ready.all_distinct(machine => machine.id))
+    == (open_units.all_distinct(open => open.unit.id)
+      and ready.all_distinct(each => each.machine.id))
 
   Set.of(open_units.map(open => open.unit.id)).size == open_units.size
-    and Set.of(ready.map(machine => machine.id)).size == ready.size
+    and Set.of(ready.map(each => each.machine.id)).size == ready.size
 }
 
-pub fn make(open_units: [OpenUnit], ready: [Machine], window: Window) -> Plan {
+pub fn make(open_units: [OpenUnit], ready: [ReadyMachine], window: Window) -> Plan {
   require has_no_repeats(open_units, ready)
   claim every each in result.matches {
-    ready.has(each.pairing.machine) and open_units.any(open => open.unit == each.pairing.unit)
+    is_in_hand(each.pairing.machine, ready, window.on)
+      and open_units.any(open => open.unit == each.pairing.unit)
   }
 
-  // Whatever the amount, no other use of the ready machines closes more of the overdue units that
+  // Whatever the amount, no other use of the machines in hand closes more of the overdue units that
   // cost that much a day or more. So dearer rent is never left running for the sake of cheaper.
   claim every rival: List<Pairing> {
     every amount: Price {
-      if is_use_of(rival, ready) {
+      if rival.all_distinct(each => each.machine.id)
+          and rival.all(each => is_in_hand(each.machine, ready, window.on)) {
         dear_ones_closed(rival, open_units, window.on, amount) <= dear_ones_closed(
           result.matches.map(each => each.pairing),
           open_units,
@@ -60,20 +66,21 @@ pub fn make(open_units: [OpenUnit], ready: [Machine], window: Window) -> Plan {
     }
   }
 
+  usable = in_hand(ready, window.on)
   due = queue(open_units, window)
   needed_later =
     Set.of(open_units.filter(open => not window.has(open)).map(open => open.unit.original))
-  is_needed_later = ready.map(machine => needed_later.has(machine.id))
+  is_needed_later = usable.map(machine => needed_later.has(machine.id))
 
   skip_costs = costs_of_waiting(due, window.on)
   chosen = matching.cheapest(
     skip_costs,
-    ready.size,
+    usable.size,
     (row, column) => {
-      if swaps.refusal(ready[column], due[row].unit) is not none { return none }
-      cost_of_match(due[row], ready[column], is_needed_later[column])
+      if swaps.refusal(usable[column], due[row].unit) is not none { return none }
+      cost_of_match(due[row], usable[column], is_needed_later[column])
     },
-    proof_only(permitted_pairs(due, ready)),
+    proof_only(permitted_pairs(due, usable)),
   )
 
   var matches = List<Match>(), left_open = List<UnitId>()
@@ -84,7 +91,7 @@ pub fn make(open_units: [OpenUnit], ready: [Machine], window: Window) -> Plan {
       any done in 0..row {
         each.pairing.unit == due[done].unit
           and chosen[done] is some(column)
-          and each.pairing.machine == ready[column]
+          and each.pairing.machine == usable[column]
       }
     }
 
@@ -93,7 +100,7 @@ pub fn make(open_units: [OpenUnit], ready: [Machine], window: Window) -> Plan {
     }
 
     if chosen[row] is some(column) {
-      machine = ready[column]
+      machine = usable[column]
       pairing = swaps.pair(machine, open.unit) catch _ { panic("only permitted pairs have a cost") }
       source = source_of(open, machine, is_needed_later[column])
       matches.push(Match { pairing, source, parts_charge: parts_charge(open, machine) })
@@ -104,7 +111,7 @@ pub fn make(open_units: [OpenUnit], ready: [Machine], window: Window) -> Plan {
 
   proof stops_the_dearest_rent(
     open_units,
-    ready,
+    usable,
     window,
     due,
     skip_costs,
@@ -114,9 +121,8 @@ pub fn make(open_units: [OpenUnit], ready: [Machine], window: Window) -> Plan {
   Plan { matches, left_open }
 }
 
-spec fn is_use_of(pairings: [Pairing], ready: [Machine]) -> Bool {
-  pairings.all_distinct(each => each.machine.id)
-    and every each in pairings { ready.has(each.machine) }
+spec fn is_in_hand(machine: Machine, ready: [ReadyMachine], on: Date) -> Bool {
+  any each in ready { each.machine == machine and each.starts_on <= on }
 }
 
 spec fn OpenUnit.is_dear(self, on: Date, amount: Price) -> Bool {
@@ -129,6 +135,14 @@ spec fn closes(pairings: [Pairing], open: OpenUnit) -> Bool {
 
 spec fn dear_ones_closed(pairings: [Pairing], units: [OpenUnit], on: Date, amount: Price) -> Int {
   units.count(open => open.is_dear(on, amount) and closes(pairings, open))
+}
+
+fn in_hand(ready: [ReadyMachine], on: Date) -> List<Machine> {
+  proved require ready.all_distinct(each => each.machine.id)
+  claim result.all_distinct(machine => machine.id)
+  claim every machine: Machine { result.has(machine) == is_in_hand(machine, ready, on) }
+
+  ready.filter(each => each.starts_on <= on).map(each => each.machine)
 }
 
 fn queue(open_units: [OpenUnit], window: Window) -> List<OpenUnit> {

@@ -22,10 +22,13 @@ fn date(day: Int) -> Date {
 
 // A unit's id and its machine's are their position.
 fn plan_for(all: [Leased], within_days: Int = 30) -> Plan {
-  var open_units = List<OpenUnit>(), ready = List<Machine>()
+  var open_units = List<OpenUnit>(), ready = List<ReadyMachine>()
   for at, leased in all {
     Leased { needs, has, prices, rent, starts_in, due_in, terms, is_open } = leased
-    if has is some(contents) { ready.push(Machine { id: MachineId(at), terms, contents }) }
+    if has is some(contents) {
+      machine = Machine { id: MachineId(at), terms, contents }
+      ready.push(ReadyMachine { machine, starts_on: date(starts_in) })
+    }
 
     if not is_open { continue }
     open_units.push(OpenUnit {
@@ -317,7 +320,7 @@ test "the check on a plan's inputs refuses a machine or a unit that's listed twi
   pairings = plan_for([Leased {}, Leased {}]).matches.map(each => each.pairing)
   rent = Schedule { starts_on: date(0), due_on: date(0), daily_rent: 1, overdue_daily_rent: 1 }
   units = pairings.map(each => OpenUnit { unit: each.unit, rent, part_prices: PartPrices {} })
-  machines = pairings.map(each => each.machine)
+  machines = pairings.map(each => ReadyMachine { machine: each.machine, starts_on: date(0) })
   expect has_no_repeats(units, machines)
   expect not has_no_repeats(units + [units[each(0, 1)]], machines)
   expect not has_no_repeats(units, machines + [machines[each(0, 1)]])

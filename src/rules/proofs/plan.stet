@@ -2,6 +2,11 @@
 // more are those from some rank up, and the matching serves as many of those as any other does.
 part of plan
 
+spec fn is_use_of(pairings: [Pairing], ready: [Machine]) -> Bool {
+  pairings.all_distinct(each => each.machine.id)
+    and every each in pairings { ready.has(each.machine) }
+}
+
 spec fn permitted_pairs(due: [OpenUnit], ready: [Machine]) -> [[Int?]] {
   due.map(open => ready.map(machine => if swaps.is_permitted(machine, open.unit) {
     some(0)
