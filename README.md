@@ -64,6 +64,7 @@ A lease's `terms` are `same_serial` or `equal_or_better`. Each serial number on 
 | `GET /leases/:id/statement?on=` | finance | The same for each of a lease's units, with its missing parts |
 
 - **Equipment** is a workstation, as above, or `{"kind": "monitor", "screen_inches": 27, "width_px": 3840, "height_px": 2160, "has_stand": true}`. A `graphics_memory_gb` of 0 means no card.
+- **A return** has the current `found`, which its charge follows, and the `first_found` of its first inspection. Both are null until then.
 - **`part_prices`** may have `processor`, `graphics_card`, `screen` and `stand`, and `memory_gb` and `storage_gb` for each GB.
 - **A proposal** closes overdue units first, dearest first, and then the others by due date. Among plans that do that equally well, it borrows the fewest machines from units that aren't due, then has the lowest charges, and then makes the fewest swaps. Each return's `source` is `original`, `swapped` or `borrowed`. The server allows a proposal five minutes, so a large studio's client and proxy should too.
 - **A statement** has the `daily_rent` that's running on that day, the `remaining_rent` from then to the due date, and the `overdue_rent` that has built up before it. Its `expected_parts_charge` comes from the technicians' records, and `inspected_parts_charge` from the lessor's. `on` is today in UTC, by default.
@@ -87,6 +88,7 @@ A lease's `terms` are `same_serial` or `equal_or_better`. Each serial number on 
 - The planner is given no machine or unit twice, and the database refuses a second return for either.
 - The database refuses to book or accept a substitute that's below a minimum. It goes by the contents that are saved with the return, and doesn't look again at returns from before it had this rule.
 - It also refuses a booking that swaps to or from a `same_serial` lease, any update of a lease, a line or a unit, a new arrival date that's before either lease starts, an inspection that moves the arrival date, a changed verdict, and the deletion of a return that has arrived.
+- The database sets `first_found` itself, and no statement can change it.
 
 **Only tested.**
 - That a plan is the best one in every other way. It's compared with every permitted plan on thousands of studios of up to 14 machines, of both kinds and with any minimums, prices and dates. On studios of 100, only the choice of units is compared.

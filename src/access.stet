@@ -174,7 +174,7 @@ pub type Returns {}
 
 Returns is tables.Shared {
   name = "machine_return"
-  fixed = ["machine_id", "unit_id", "declared"]
+  fixed = ["machine_id", "unit_id", "declared", "first_found"]
 }
 
 pub Returns is row_ids.Table {

@@ -201,5 +201,21 @@ pub Migrations is db.Schema {
           for each row when (new.arrived_on is not null) execute function check_arrival()
         """,
     ),
+    // The database sets `first_found` itself, so no statement can leave it out or change it.
+    db.step(
+      "keep_first_findings",
+      """
+        alter table machine_return add column first_found jsonb;
+        create function keep_first_finding() returns trigger
+        language plpgsql set search_path from current as $$
+        begin
+          new.first_found := coalesce(old.first_found, new.found);
+          return new;
+        end $$;
+        create trigger keep_first_findings before insert or update on machine_return
+          for each row execute function keep_first_finding();
+        update machine_return set first_found = found where found is not null
+        """,
+    ),
   ]
 }

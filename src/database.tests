@@ -159,3 +159,19 @@ test "an early arrival that's already stored is only checked when it's sent agai
     expect arrive(people.finance, 1, "2026-12-20").status() == 200
   })
 }
+
+test "an upgrade takes each stored finding for the first" {
+  inserts: Sql = """
+    insert into lease values (1, 'L', 'equal_or_better', '2026-01-01', '2027-01-01');
+    insert into line values (1, 1, 'Towers', '\{}', 1, 1, '\{}');
+    insert into machine (id, serial) values (1, 'A'), (2, 'B');
+    insert into unit values (1, 1, 1), (2, 1, 2);
+    insert into machine_return (machine_id, unit_id, status, declared, arrived_on, found) values
+      (2, 1, 'rejected', '64', '2027-02-10', '32'), (1, 1, 'accepted', '64', '2027-02-11', '48'),
+      (2, 2, 'arrived', '64', '2027-02-12', null)
+    """
+  test_db.run(main.main, Migrations.steps[..18], inserts: [inserts], () => {
+    expect test_db.rows("select first_found from machine_return order by id")
+      == [[some("32")], [some("48")], [none]]
+  })
+}

@@ -120,6 +120,20 @@ test "an inspection can be corrected, but not so as to change its verdict" {
   })
 }
 
+test "every reply shows a return's first finding, which is null until its inspection" {
+  (first, corrected) = each((64, 128), (32, 16))
+  with_returns(people => {
+    expect people.book([("C", 2)]).json_at("returns.0.first_found") == "null"
+    expect arrive(people.lessor, 2, "2027-02-10").json_at("first_found") == "null"
+    expect people.inspect(2, tower(first)).json_at("first_found") == tower(first)
+    expect people.inspect(2, tower(corrected)).json_at("first_found") == tower(first)
+    for client in [people.finance, people.technician, people.lessor] {
+      expect client.get("/returns/2").json_at("first_found") == tower(first)
+      expect client.get("/returns").json_at("items.1.first_found") == tower(first)
+    }
+  })
+}
+
 test "a corrected rejection doesn't overwrite a later record or a later inspection" {
   with_returns(people => {
     _ = arrive(people.lessor, 2, "2027-02-10")
@@ -218,7 +232,7 @@ test "of two corrections at once that would cross its arrivals, one is saved" {
   })
 }
 
-test "the database itself keeps an arrival and a verdict" {
+test "the database itself keeps an arrival, a verdict and a first finding" {
   with_returns(people => {
     _ = arrive(people.lessor, 1, "2027-02-10")
     _ = people.inspect(1, tower(64))
@@ -226,5 +240,7 @@ test "the database itself keeps an arrival and a verdict" {
     expect not is_saved("update machine_return set status = 'rejected' where id = 1")
     expect not is_saved("update machine_return set found = '1', arrived_on = now() where id = 1")
     expect is_saved("update machine_return set found = '1' where id = 1")
+    expect is_saved("update machine_return set found = declared, first_found = '1' where id = 1")
+    expect people.finance.get("/returns/1").json_at("first_found") == tower(64)
   })
 }

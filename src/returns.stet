@@ -41,7 +41,8 @@ pub data Return {
   minimums: AsText<Equipment>,
   declared: AsText<Equipment>,  // The technician's record, when it was booked.
   arrived_on: Date?,
-  found: AsText<Equipment>?,  // What the lessor's inspection found.
+  found: AsText<Equipment>?,  // What the inspection found, with any corrections.
+  first_found: AsText<Equipment>?,
   inspected_at: Moment?,
 }
 
@@ -59,6 +60,7 @@ pub data ShownReturn {
   declared: AsText<Equipment>,
   arrived_on: Date?,
   found: AsText<Equipment>?,
+  first_found: AsText<Equipment>?,
   inspected_at: Moment?,
 }
 
@@ -79,6 +81,7 @@ pub fn Return.shown_to(self, side: Side) -> ShownReturn {
     declared: @declared,
     arrived_on: @arrived_on,
     found: @found,
+    first_found: @first_found,
     inspected_at: @inspected_at,
   }
 }
