@@ -59,7 +59,7 @@ A lease's `terms` are `same_serial` or `equal_or_better`. Each serial number on 
 | `DELETE /returns/:id` | finance, technician | Cancels one that hasn't arrived |
 | `PUT /returns/:id/arrival` | lessor, finance | Records `arrived_on`. Only the lessor records it first, and may then move it earlier. Finance may move it later |
 | `DELETE /returns/:id/arrival` | finance | Withdraws a mistaken arrival, before its inspection |
-| `PUT /returns/:id/inspection` | lessor | Records what was `found` |
+| `PUT /returns/:id/inspection` | lessor, finance | Records what was `found`. Only the lessor records it first, or corrects a rejected return. On an accepted one, the lessor may only raise values, and finance may only lower them |
 | `GET /statement?on=` | finance | Shows the rent and charges of each lease, and their total |
 | `GET /leases/:id/statement?on=` | finance | The same for each of a lease's units, with its missing parts |
 
@@ -82,6 +82,7 @@ A lease's `terms` are `same_serial` or `equal_or_better`. Each serial number on 
 - A machine's missing parts are just what it lacks of the minimums, and the charge is each of those at its price. It's never negative, and is nothing if the machine meets the minimums.
 - A unit's figures show that charge in full, at its own line's prices: as inspected if its return has been accepted, and otherwise as expected. Which contents and which arrival date are the unit's is only tested.
 - The rule on arrivals lets only the lessor set a date first, and lets neither side then move it in its own favor. That the route follows it is only tested. A rejection or a withdrawal is outside that rule, and lets the lessor give a new date.
+- The rule on inspections lets only the lessor make the first, or correct a rejection. It lets an accepted return be corrected exactly when the kind and the verdict stay, and no value moves in the sender's favor. So at any prices, the lessor can't raise its parts charge that way, and finance can't lower it. That the route follows the rule, and which refusal it gives, is only tested.
 - Each of the planner's searches ends, and passes no more machines than there are units ahead of its own. That this fits in a proposal's five minutes rests on a measurement.
 
 **Checked at run time.**

@@ -74,16 +74,6 @@ pub Technician is Caller<Text> {
   }
 }
 
-pub check Lessor {}
-
-pub Lessor is Caller<Text> {
-  checks = ["not a technician", "not finance", "not an admin"]
-  fn admit(take by: SignedIn<Text>, _given: (), edit _tx: NoDatabase) -> Lessor {
-    allow_only(by, [:lessor])
-    Lessor {}
-  }
-}
-
 pub check Studio {}
 
 pub Studio is Caller<Text> {
@@ -220,7 +210,12 @@ pub fn withdraw_arrival(_: Finance, id: Int) -> sql.Statement {
 }
 
 // `inspected_at` stays at the first inspection, when that's corrected.
-pub fn record_inspection(_: Lessor, id: Int, found: Equipment, is_accepted: Bool) -> sql.Statement {
+pub fn record_inspection(
+  _: FinanceOrLessor,
+  id: Int,
+  found: Equipment,
+  is_accepted: Bool,
+) -> sql.Statement {
   """
     update {Returns.rows()}
     set found = {AsText(found)}, inspected_at = coalesce(inspected_at, now()),
@@ -231,11 +226,13 @@ pub fn record_inspection(_: Lessor, id: Int, found: Equipment, is_accepted: Bool
 
 // A machine that's rejected is the studio's again, and a technician has to look at it afresh.
 pub fn settle_machine(
-  _: Lessor,
+  caller: FinanceOrLessor,
   id: MachineId,
   found: Equipment,
   is_accepted: Bool,
 ) -> sql.Statement {
+  proved require caller.side is :lessor
+
   """
     update {Machines.rows()}
     set contents = {AsText(found)}, recorded_at = now(), is_ready = false,
@@ -246,7 +243,7 @@ pub fn settle_machine(
 
 // A record follows a correction of the inspection that it came from. Those two were saved in one
 // transaction, so they have the same time, until someone looks inside the machine again.
-pub fn correct_machine(_: Lessor, return_id: Int, found: Equipment) -> sql.Statement {
+pub fn correct_machine(_: FinanceOrLessor, return_id: Int, found: Equipment) -> sql.Statement {
   """
     update {Machines.rows()} set contents = {AsText(found)}
     where (id, recorded_at) in (

@@ -28,7 +28,7 @@ const routes: List<(Str, Str, List<Role>)> = [
   ("DELETE", "/returns/9", [:finance, :technician]),
   ("PUT", "/returns/9/arrival", [:finance, :lessor]),
   ("DELETE", "/returns/9/arrival", [:finance]),
-  ("PUT", "/returns/9/inspection", [:lessor]),
+  ("PUT", "/returns/9/inspection", [:finance, :lessor]),
 ]
 
 test "each route admits just its own roles" {
@@ -60,6 +60,11 @@ fn set_up_studio(name: Str) -> Customer {
   serials = List.filled_by(4, i => "{name}-{i}")
   unit_ids = people.enter(TestLease { serials })
   for serial in serials { _ = people.record(serial, tower(64)) }
+  rejected = people.book([(serials[3], unit_ids[0])]).int_at("returns.0.id")
+  _ = arrive(people.lessor, rejected, "2027-02-10")
+  _ = people.inspect(rejected, tower(32))
+  _ = people.record(serials[3], tower(64))
+
   ids = List.filled_by(3, i => people.book([(serials[i], unit_ids[i])]).int_at("returns.0.id"))
   for id in ids[..2] { _ = arrive(people.lessor, id, "2027-02-10") }
   _ = people.inspect(ids[0], tower(64))
@@ -68,16 +73,19 @@ fn set_up_studio(name: Str) -> Customer {
     people: [people.finance, people.technician, people.lessor],
     refused: [(people.lessor, "/* except /returns/* /healthz")],
     never_changes: [
+      ([people.technician], "select id, found from machine_return where found is not null"),
+      ([people.finance], "select id, found from machine_return where status = 'rejected'"),
       (
         [people.finance, people.technician],
-        "select id, found from machine_return where found is not null",
+        "select id, status, first_found, inspected_at from machine_return where found is not null",
       ),
+      ([people.lessor], "select first_found, inspected_at from machine_return where id = {ids[0]}"),
     ],
   }
 }
 
 // This finds the routes by itself, so it covers any that are added later.
-test "the lessor only reaches returns, and nobody else records an inspection" {
+test "the lessor only reaches returns, and nobody else inspects one or corrects a rejection" {
   set_time_limit(5m)
   access_test.run(
     with_server,

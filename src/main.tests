@@ -4,7 +4,7 @@ import json { Json }
 import random { Rng }
 import server/scenarios { Reply }
 import ./rules/money { Money }
-import ./scenes { People, arrive, test_keys, tower, with_people }
+import ./scenes { People, arrive, send_finding, test_keys, tower, with_people }
 
 with scenarios, Keys, keys.KeyChecks = test_keys()
 
@@ -36,6 +36,7 @@ data Sent {
   machine: Int,
   unit: Int,
   contents: Parts,  // As it was booked, and then as it was found.
+  first_found: Parts? = none,
   arrived: Int? = none,
   is_accepted: Bool? = none,
 }
@@ -201,14 +202,22 @@ fn Model.withdraw(edit self, people: People, at: Int) {
   if answered(reply, sent.arrived is not none and sent.is_accepted is none) { sent.arrived = none }
 }
 
-fn Model.inspect(edit self, people: People, at: Int, found: Parts) {
+fn Model.inspect(edit self, people: People, at: Int, is_lessor: Bool, found: Parts) {
   edit sent = @sent[at]
   passes = sent.machine == sent.unit or found.covers(@leased[sent.unit].minimums)
-  reply = people.inspect(sent.id, found.body())
-  if not answered(reply, sent.arrived is not none and sent.is_accepted != some(not passes)) {
-    return
+  reply =
+    send_finding(if is_lessor { people.lessor } else { people.finance }, sent.id, found.body())
+  may_say = match sent.is_accepted {
+    none => is_lessor and sent.arrived is not none
+    some(false) => is_lessor and not passes
+    some(true) => passes
+      and if is_lessor { found.covers(sent.contents) } else { sent.contents.covers(found) }
   }
 
+  if not answered(reply, may_say) { return }
+
+  first_found = sent.first_found else found
+  expect reply.json_at("first_found") == first_found.body()
   expect reply.text_at("status") == if passes { "accepted" } else { "rejected" }
   if sent.is_accepted is none {
     @leased[sent.machine].last_look = :by_lessor(sent.id)
@@ -216,6 +225,7 @@ fn Model.inspect(edit self, people: People, at: Int, found: Parts) {
   }
 
   sent.contents = found
+  sent.first_found = first_found
   sent.is_accepted = passes
 }
 
@@ -234,7 +244,7 @@ fn Model.take_step(edit self, people: People, edit rng: Rng) {
 
   // The lessor corrects a rejection, whatever has happened to the machine since.
   rejection = @sent.find_where(sent => sent.machine == machine and not sent.stands())
-  if rejection is some(at) and rng.below(2) == 0 { @inspect(people, at, any_parts(edit rng)) }
+  if rejection is some(at) and rng.below(2) == 0 { @inspect(people, at, true, any_parts(edit rng)) }
 
   if rng.below(4) == 0 {
     return match rng.below(4) {
@@ -255,7 +265,7 @@ fn Model.take_step(edit self, people: People, edit rng: Rng) {
       return @set_arrival(people, at, true, 1 + rng.below(24))
     }
 
-    return @inspect(people, at, any_parts(edit rng))
+    return @inspect(people, at, true, any_parts(edit rng))
   }
 
   units = List.filled_by(@leased.size, unit => unit).filter(unit => @may_book(machine, unit))
@@ -267,10 +277,10 @@ fn Model.take_step(edit self, people: People, edit rng: Rng) {
 fn Model.change_a_return(edit self, people: People, edit rng: Rng) {
   if @sent.is_empty() { return }
   at = rng.below(@sent.size)
-  match rng.below(5) {
+  match rng.below(6) {
     0 => @cancel(people, at)
     1 => @withdraw(people, at)
-    2 => @inspect(people, at, any_parts(edit rng))
+    2 | 3 => @inspect(people, at, rng.below(2) == 0, any_parts(edit rng))
     else => @set_arrival(people, at, rng.below(2) == 0, 1 + rng.below(24))
   }
 }

@@ -6,10 +6,11 @@ import server/db { Tx }
 import server/http
 import server/row
 import server/verbs { Verbs }
-import ./access { Finance, FinanceOrLessor, Lessor }
+import ./access { Finance, FinanceOrLessor }
 import ./returns { Return, ShownReturn }
 import ./rules/arrivals
 import ./rules/equipment { Equipment }
+import ./rules/inspections { Stage }
 import ./rules/swaps
 import ./units { Unit }
 
@@ -76,28 +77,47 @@ fn withdraw_arrival(finance: Finance, edit tx: Tx, id: Int) {
 
 data Inspection is Json { found: Equipment }
 
-// It may be sent again to correct what was found. The verdict is final, since the studio acts on
-// it.
-fn record_inspection(lessor: Lessor, edit tx: Tx, id: Int, inspection: Inspection) -> ShownReturn {
+// It may be sent again to correct what was found.
+fn record_inspection(
+  caller: FinanceOrLessor,
+  edit tx: Tx,
+  id: Int,
+  inspection: Inspection,
+) -> ShownReturn {
   sent = returns.find(edit tx, id)
-  if sent.status is :booked {
-    fail error.conflict("record its arrival first", code: "not_arrived")
-  }
-
   unit = row.required(tx.find<Unit>(units.all(), sent.unit_id)).for_swaps()
-  if not inspection.found.is_same_kind(unit.minimums) {
-    fail error.conflict("it was sent as another kind of machine", code: "wrong_kind")
-  }
+  refusal =
+    inspections.refusal(caller.side, stage_of(sent), sent.machine_id, inspection.found, unit)
+  if refusal is some(reason) { fail explain(reason) }
 
   is_accepted = swaps.passes_inspection(sent.machine_id, inspection.found, unit)
   if sent.status is :arrived {
-    tx.must_change(access.settle_machine(lessor, sent.machine_id, inspection.found, is_accepted))
-  } else if is_accepted == (sent.status is :accepted) {
-    tx.execute(access.correct_machine(lessor, id, inspection.found))
+    tx.must_change(access.settle_machine(caller, sent.machine_id, inspection.found, is_accepted))
   } else {
-    fail error.conflict("that would change the verdict", code: "verdict_is_final")
+    tx.execute(access.correct_machine(caller, id, inspection.found))
   }
 
-  tx.must_change(access.record_inspection(lessor, id, inspection.found, is_accepted))
-  returns.find(edit tx, id).shown_to(:lessor)
+  tx.must_change(access.record_inspection(caller, id, inspection.found, is_accepted))
+  returns.find(edit tx, id).shown_to(caller.side)
+}
+
+fn stage_of(sent: Return) -> Stage {
+  match (sent.status, sent.found) {
+    (:booked, _) => :booked
+    (:arrived, _) => :arrived
+    (:accepted, some(found)) => :accepted(found.value)
+    (:rejected, some(found)) => :rejected(found.value)
+    else => panic("a constraint says that a verdict has a finding")
+  }
+}
+
+fn explain(reason: inspections.Refusal) -> error.Error {
+  match reason {
+    :only_lessor_inspects => error.forbidden("finance may only correct an accepted return")
+    :not_arrived => error.conflict("record its arrival first", code: "not_arrived")
+    :wrong_kind => error.conflict("it was sent as another kind of machine", code: "wrong_kind")
+    :verdict_is_final => error.conflict("that would change the verdict", code: "verdict_is_final")
+    :in_own_favor =>
+      error.conflict("only the other side may move a value that way", code: "in_own_favor")
+  }
 }

@@ -2,8 +2,8 @@ import keys
 import tasks
 import server/scenarios
 import ./scenes {
-  People, TestLease, arrive, is_refused, is_saved, panel, test_keys, tower, with_late_starter,
-  with_people,
+  People, TestLease, arrive, is_refused, is_saved, panel, send_finding, test_keys, tower,
+  with_late_starter, with_people,
 }
 
 with scenarios, Keys, keys.KeyChecks = test_keys()
@@ -242,5 +242,126 @@ test "the database itself keeps an arrival, a verdict and a first finding" {
     expect is_saved("update machine_return set found = '1' where id = 1")
     expect is_saved("update machine_return set found = declared, first_found = '1' where id = 1")
     expect people.finance.get("/returns/1").json_at("first_found") == tower(64)
+  })
+}
+
+// ## Correcting an accepted return
+
+// Return 1 is accepted with nothing missing.
+fn with_accepted(scene: fn(People)) {
+  with_returns(people => {
+    _ = arrive(people.lessor, 1, "2027-02-10")
+    expect people.inspect(1, tower(64)).text_at("status") == "accepted"
+    scene(people)
+  })
+}
+
+fn People.charge(self) -> Text {
+  @finance.get("/statement").json_at("total.inspected_parts_charge")
+}
+
+test "each side can only correct an accepted return at its own cost" {
+  with_accepted(people => {
+    expect is_refused(people.inspect(1, tower(32, 0)), "in_own_favor")
+    expect people.charge() == "0.00"
+    expect send_finding(people.finance, 1, tower(32, 0)).json_at("first_found") == tower(64)
+    expect people.charge() == "1028.00"
+    expect is_refused(send_finding(people.finance, 1, tower(32)), "in_own_favor")
+    expect people.inspect(1, tower(32)).json_at("first_found") == tower(64)
+    expect people.charge() == "128.00"
+
+    // Storage is free, but prices play no part.
+    expect is_refused(people.inspect(1, tower(32).replace("1000", "500")), "in_own_favor")
+    for side in [people.lessor, people.finance] {
+      expect is_refused(send_finding(side, 1, tower(64, 0)), "in_own_favor")
+      expect send_finding(side, 1, tower(32)).status() == 200
+    }
+
+    expect send_finding(people.technician, 1, tower(32)).status() == 403
+    expect people.charge() == "128.00"
+  })
+}
+
+test "every value counts by itself, and a stand is more than none" {
+  (more, values) = each(
+    (tower(128), [(":16", ":15"), (":128", ":127"), (":1000", ":999"), (":24", ":23")]),
+    ("{panel}", [("27.0", "26.9"), ("3840", "3839"), ("2160", "2159"), ("true", "false")]),
+  )
+  with_people(people => {
+    _ = people.finance.post("/leases", TestLease { serials: ["A"] }.body().replace(tower(64), more))
+    _ = people.record("A", more)
+    _ = people.book([("A", 1)])
+    _ = arrive(people.lessor, 1, "2027-02-10")
+    _ = people.inspect(1, more)
+    for (high, low) in values {
+      less = more.replace(high, low)
+      expect is_refused(people.inspect(1, less), "in_own_favor")
+      expect send_finding(people.finance, 1, less).json_at("found") == less
+      expect is_refused(send_finding(people.finance, 1, more), "in_own_favor")
+      expect people.inspect(1, more).json_at("found") == more
+    }
+  })
+}
+
+test "the kind and the verdict bind both sides, before the question of whose favor it's in" {
+  with_returns(people => {
+    _ = arrive(people.lessor, 2, "2027-02-10")
+    expect people.inspect(2, tower(128)).text_at("status") == "accepted"
+    for side in [people.lessor, people.finance] {
+      expect is_refused(send_finding(side, 2, panel), "wrong_kind")
+      for found in [tower(32), tower(32, 48)] {
+        expect is_refused(send_finding(side, 2, found), "verdict_is_final")
+      }
+    }
+
+    expect is_refused(people.inspect(2, tower(64)), "in_own_favor")
+    expect send_finding(people.finance, 2, tower(64)).status() == 200
+  })
+}
+
+test "finance can neither make the first inspection nor correct a rejection" {
+  found = each(tower(16), tower(32), tower(64), "{panel}")
+  with_returns(people => {
+    expect send_finding(people.finance, 2, found).status() == 403
+    _ = arrive(people.lessor, 2, "2027-02-10")
+    expect send_finding(people.finance, 2, found).status() == 403
+    expect people.inspect(2, tower(32)).text_at("status") == "rejected"
+    expect send_finding(people.finance, 2, found).status() == 403
+
+    expect people.inspect(2, tower(16)).json_at("first_found") == tower(32)
+    expect people.technician.get("/machines/B").json_at("contents") == tower(16)
+  })
+}
+
+test "a correction changes only the finding, and one that's refused changes nothing" {
+  with_accepted(people => {
+    (side, allowed, refused) = if each(true, false) {
+      (people.lessor, 128, 32)
+    } else {
+      (people.finance, 32, 128)
+    }
+
+    before = side.get("/returns/1").body
+    scenarios.wait(1m)
+    expect is_refused(send_finding(side, 1, tower(refused)), "in_own_favor")
+    expect side.get("/returns/1").body == before
+    expect send_finding(side, 1, tower(allowed)).body
+      == before.replace("\"found\":{tower(64)}", "\"found\":{tower(allowed)}")
+  })
+}
+
+test "of several corrections at once, the one that costs its sender most stands" {
+  with_accepted(people => {
+    (side, amounts) = if each(true, false) {
+      (people.lessor, [256, 96, 128])
+    } else {
+      (people.finance, [16, 48, 32])
+    }
+
+    statuses = tasks.map_index(3, i => send_finding(side, 1, tower(amounts[i])).status())
+    expect statuses[0] == 200 and statuses.all(status => status is 200 | 409)
+
+    shown = side.get("/returns/1")
+    expect shown.json_at("found") == tower(amounts[0]) and shown.json_at("first_found") == tower(64)
   })
 }

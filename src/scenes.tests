@@ -105,8 +105,10 @@ pub fn People.book(self, wanted: [(Str, Int)]) -> Reply {
   @finance.post("/returns", "\{\"returns\": [{items.join(",")}]}")
 }
 
-pub fn People.inspect(self, id: Int, found: Str) -> Reply {
-  @lessor.put("/returns/{id}/inspection", "\{\"found\": {found}}")
+pub fn People.inspect(self, id: Int, found: Str) -> Reply { send_finding(@lessor, id, found) }
+
+pub fn send_finding(client: TestClient, id: Int, found: Str) -> Reply {
+  client.put("/returns/{id}/inspection", "\{\"found\": {found}}")
 }
 
 pub fn arrive(client: TestClient, id: Int, on: Str) -> Reply {
