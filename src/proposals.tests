@@ -220,6 +220,28 @@ test "nor is it once another machine is booked for its own unit" {
   })
 }
 
+// DUE isn't ready. The other leases are entered in either order.
+fn with_due_unit_and(one: Str, other: Str, scene: fn(People)) {
+  bodies = each([one, other], [other, one])
+  with_people(people => {
+    _ = people.enter(TestLease { serials: ["DUE"], due_on: "2026-12-01" })
+    for body in bodies { expect people.finance.post("/leases", body).status() == 201 }
+    scene(people)
+  })
+}
+
+fn later_lease(serial: Str, memory_gb: Int, overdue_daily_rent: Money = 10) -> Text {
+  TestLease { serials: [serial], due_on: "2027-06-01", memory_gb, overdue_daily_rent }.body()
+}
+
+test "a proposal borrows from the cheaper unit, even if it has the better machine" {
+  with_due_unit_and(later_lease("STRIPPED", 256, 45), later_lease("MID", 128, 22), people => {
+    _ = people.record("STRIPPED", tower(64))
+    _ = people.record("MID", tower(128))
+    expect moves(people.finance.get("/proposal?on=2026-12-10")) == ["MID for DUE"]
+  })
+}
+
 // ## Against the statement
 
 data LeaseFigures { reference: Text, daily_rent: Money, overdue_rent: Money }

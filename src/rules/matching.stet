@@ -4,7 +4,7 @@
 part proofs/matching
 
 // Costs compare field by field, so no amount of a later one outweighs any of an earlier one.
-pub data Cost { first: Int = 0, second: Int = 0, third: Int = 0, fourth: Int = 0 }
+pub data Cost { first: Int = 0, second: Int = 0, third: Int = 0, fourth: Int = 0, fifth: Int = 0 }
 pub Cost is Ordered
 
 fn Cost.plus(self, other: Cost) -> Cost {
@@ -13,6 +13,7 @@ fn Cost.plus(self, other: Cost) -> Cost {
     second: @second + other.second,
     third: @third + other.third,
     fourth: @fourth + other.fourth,
+    fifth: @fifth + other.fifth,
   }
 }
 
@@ -22,6 +23,7 @@ fn Cost.minus(self, other: Cost) -> Cost {
     second: @second - other.second,
     third: @third - other.third,
     fourth: @fourth - other.fourth,
+    fifth: @fifth - other.fifth,
   }
 }
 

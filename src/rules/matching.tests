@@ -20,7 +20,13 @@ fn cheapest_in(skip_costs: [Cost], columns: Size, costs: [List<Cost?>]) -> List<
 
 // Small numbers make many ties.
 fn random_cost(edit rng: random.Rng) -> Cost {
-  Cost { first: rng.below(3), second: rng.below(2), third: rng.below(20), fourth: rng.below(2) }
+  Cost {
+    first: rng.below(3),
+    second: rng.below(2),
+    third: rng.below(20),
+    fourth: rng.below(2),
+    fifth: rng.below(3),
+  }
 }
 
 test "no other matching is cheaper" {

@@ -1,8 +1,9 @@
 // Chooses which machines should close which units. In order, it:
 // 1. closes the most urgent units that it can,
 // 2. borrows the fewest machines from units that aren't due yet,
-// 3. runs up the least in charges for missing parts, and
-// 4. makes the fewest swaps.
+// 3. runs up the least in charges for missing parts,
+// 4. makes the fewest swaps, and
+// 5. borrows from the units with the least overdue rent.
 part proofs/plan
 
 import time { Date }
@@ -68,9 +69,13 @@ pub fn make(open_units: [OpenUnit], ready: [ReadyMachine], window: Window) -> Pl
 
   usable = in_hand(ready, window.on)
   due = queue(open_units, window)
-  needed_later =
-    Set.of(open_units.filter(open => not window.has(open)).map(open => open.unit.original))
-  is_needed_later = usable.map(machine => needed_later.has(machine.id))
+  later_rents = Map.of(
+    open_units.filter(open => not window.has(open)),
+    open => (open.unit.original, open.rent.overdue_daily_rent),
+  )
+
+  // If a machine's own unit will need closing later, this has that unit's overdue rent.
+  rents_at_risk: List<Price?> = usable.map(machine => later_rents.get(machine.id))
 
   skip_costs = costs_of_waiting(due, window.on)
   chosen = matching.cheapest(
@@ -78,7 +83,7 @@ pub fn make(open_units: [OpenUnit], ready: [ReadyMachine], window: Window) -> Pl
     usable.size,
     (row, column) => {
       if swaps.refusal(usable[column], due[row].unit) is not none { return none }
-      cost_of_match(due[row], usable[column], is_needed_later[column])
+      cost_of_match(due[row], usable[column], rents_at_risk[column])
     },
     proof_only(permitted_pairs(due, usable)),
   )
@@ -102,7 +107,7 @@ pub fn make(open_units: [OpenUnit], ready: [ReadyMachine], window: Window) -> Pl
     if chosen[row] is some(column) {
       machine = usable[column]
       pairing = swaps.pair(machine, open.unit) catch _ { panic("only permitted pairs have a cost") }
-      source = source_of(open, machine, is_needed_later[column])
+      source = source_of(open, machine, rents_at_risk[column] is not none)
       matches.push(Match { pairing, source, parts_charge: parts_charge(open, machine) })
     } else {
       left_open.push(open.unit.id)
@@ -189,11 +194,11 @@ fn costs_of_waiting(due: [OpenUnit], on: Date) -> List<Cost> {
   costs
 }
 
-fn cost_of_match(open: OpenUnit, machine: Machine, is_needed_later: Bool) -> Cost {
-  match source_of(open, machine, is_needed_later) {
-    :original => Cost { third: parts_charge(open, machine).units }
-    :swapped => Cost { fourth: 1 }
-    :borrowed => Cost { second: 1, fourth: 1 }
+fn cost_of_match(open: OpenUnit, machine: Machine, rent_at_risk: Price?) -> Cost {
+  if machine.id == open.unit.original { return Cost { third: parts_charge(open, machine).units } }
+  match rent_at_risk {
+    none => Cost { fourth: 1 }
+    some(rent) => Cost { second: 1, fourth: 1, fifth: rent.units }
   }
 }
 

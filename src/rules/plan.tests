@@ -85,6 +85,15 @@ test "a machine is borrowed from a later lease if nothing else stops the rent" {
   expect plan_for([Leased { has: none }, Leased { due_in: 200 }]).matches[0].source == :borrowed
 }
 
+test "a machine is borrowed from the cheapest unit, unless that takes another swap" {
+  waiting = Leased { needs: tower(128), has: none }
+  dear = Leased { has: tower(128), due_in: 200, rent: 500 }
+  expect moves([waiting, dear, Leased { ..dear, rent: 499.99 }]) == [(2, 0)]
+
+  too_small = Leased { due_in: 200, rent: 0 }
+  expect moves([waiting, dear, too_small, Leased { has: tower(128) }]) == [(1, 0), (3, 3)]
+}
+
 // ## A model, which tries every way of sending the machines
 // It calls none of the rules.
 
@@ -140,14 +149,16 @@ fn Studio.may_go(self, machine: Int, unit: Int) -> Bool {
       and lacking(has, to.needs).sum() == 0)
 }
 
-// The machines that are borrowed, the charges and the swaps. Less is better.
-type Costs = (Int, Money, Int)
+// The machines that are borrowed, the charges, the swaps, and the overdue rent of the units that
+// are borrowed from. Less is better.
+type Costs = (Int, Money, Int, Money)
 
 fn Studio.plus_move(self, costs: Costs, machine: Int, unit: Int) -> Costs {
   (
     costs.0 + if @is_borrowed(machine) { 1 } else { 0 },
     costs.1 + @all[unit].charge_for(@all[machine].has else panic("it's ready")),
     costs.2 + if machine != unit { 1 } else { 0 },
+    costs.3 + if @is_borrowed(machine) { @all[machine].rent } else { 0 },
   )
 }
 
@@ -165,7 +176,7 @@ fn Studio.score(self, closed: [Int], costs: Costs) -> Score {
 // cheapest has to be followed.
 fn Studio.best_score(self) -> Score {
   var cheapest = Map<List<Int>, Costs>()
-  cheapest[[]] = (0, 0, 0)
+  cheapest[[]] = (0, 0, 0, 0)
   for machine in 0..@all.size {
     before = copy cheapest
     for unit in 0..@all.size {
@@ -185,11 +196,11 @@ fn Studio.best_score(self) -> Score {
 // Checks all that a plan says, and returns its score.
 fn Studio.check_plan(self) -> Score {
   plan = plan_for(@all, @within_days)
-  var costs: Costs = (0, 0, 0)
+  var costs: Costs = (0, 0, 0, 0)
   for each in plan.matches {
     (machine, unit) = move_of(each)
     expect @may_go(machine, unit)
-    expect each.parts_charge == @plus_move((0, 0, 0), machine, unit).1
+    expect each.parts_charge == @plus_move((0, 0, 0, 0), machine, unit).1
     expect (each.source is :original) == (machine == unit)
     expect (each.source is :borrowed) == @is_borrowed(machine)
     costs = @plus_move(costs, machine, unit)
@@ -313,7 +324,7 @@ test "among 100 machines, a plan does as well as serving the most urgent unit fi
     _ = studio.make_room(unit, edit unit_of, edit tried)
   }
 
-  expect studio.check_plan().0 == studio.score(unit_of.values(), (0, 0, 0)).0
+  expect studio.check_plan().0 == studio.score(unit_of.values(), (0, 0, 0, 0)).0
 }
 
 test "the check on a plan's inputs refuses a machine or a unit that's listed twice" {
