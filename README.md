@@ -66,7 +66,7 @@ A lease's `terms` are `same_serial` or `equal_or_better`. Each serial number on 
 - **Equipment** is a workstation, as above, or `{"kind": "monitor", "screen_inches": 27, "width_px": 3840, "height_px": 2160, "has_stand": true}`. A `graphics_memory_gb` of 0 means no card.
 - **A return** has the current `found`, which its charge follows, and the `first_found` of its first inspection. Both are null until then.
 - **`part_prices`** may have `processor`, `graphics_card`, `screen` and `stand`, and `memory_gb` and `storage_gb` for each GB.
-- **A proposal** closes overdue units first, dearest first, and then the others by due date. Among plans that do that equally well, it borrows the fewest machines from units that aren't due, then has the lowest charges, and then makes the fewest swaps. After that, it borrows from the units with the lowest total `overdue_daily_rent`. Each return's `source` is `original`, `swapped` or `borrowed`. The server allows a proposal five minutes, so a large studio's client and proxy should too.
+- **A proposal** closes overdue units first, dearest first, and then the others by due date. Among plans that do that equally well, it borrows the fewest machines from units that aren't due, then has the lowest charges, and then makes the fewest swaps. After that, it borrows from the units with the lowest total `overdue_daily_rent`. Last, it keeps the better machine: it sends no substitute if a plainer one that it leaves unused could close that unit with the plan no worse. A plainer machine is of the same kind, with no value higher and at least one lower. **It doesn't plan for units that aren't due,** so it may still borrow the only machine that could close one. Each return's `source` is `original`, `swapped` or `borrowed`. The server allows a proposal five minutes, so a large studio's client and proxy should too.
 - **A statement** has the `daily_rent` that's running on that day, the `remaining_rent` from then to the due date, and the `overdue_rent` that has built up before it. Its `expected_parts_charge` comes from the technicians' records, and `inspected_parts_charge` from the lessor's. `on` is today in UTC, by default.
 - **Lists** take `limit`, and `after` with the last page's `next`. A 409 has a `code`, such as `below_minimums`. A write may have an `idempotency-key` header.
 

@@ -242,6 +242,37 @@ test "a proposal borrows from the cheaper unit, even if it has the better machin
   })
 }
 
+test "a proposal borrows the plainer machine, but never borrows just to keep a better one" {
+  with_due_unit_and(later_lease("BIG", 256), later_lease("SMALL", 64), people => {
+    _ = people.record("BIG", tower(256))
+    _ = people.record("SMALL", tower(64))
+    proposal = people.finance.get("/proposal?on=2026-12-10")
+    expect moves(proposal) == ["SMALL for DUE"]
+      and proposal.text_at("returns.0.source") == "borrowed"
+
+    _ = people.record("DUE", tower(256))
+    expect moves(people.finance.get("/proposal?on=2026-12-10")) == ["DUE for DUE"]
+  })
+}
+
+test "a proposal borrows the smaller monitor" {
+  sizes = each([24, 27, 32], [24, 32, 27])
+  with_people(people => {
+    for inches in sizes {
+      monitor = panel.replace("27.0", "{inches}")
+      lease = TestLease {
+        serials: ["M{inches}"],
+        due_on: if inches == 24 { "2026-12-01" } else { "2027-06-01" },
+      }
+
+      _ = people.finance.post("/leases", lease.body().replace(tower(64), monitor))
+      expect people.record("M{inches}", monitor, is_ready: inches != 24).status() == 204
+    }
+
+    expect moves(people.finance.get("/proposal?on=2026-12-10")) == ["M27 for M24"]
+  })
+}
+
 // ## Against the statement
 
 data LeaseFigures { reference: Text, daily_rent: Money, overdue_rent: Money }

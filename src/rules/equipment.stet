@@ -55,6 +55,20 @@ pub fn Equipment.meets(self, minimums: Equipment) -> Bool {
   @is_same_kind(minimums) and shortfall(self, minimums) == Shortfall {}
 }
 
+// Sorting by this puts a machine before any that's better.
+pub fn Equipment.sort_key(self) -> (Int, Int, Int, Int) {
+  match self {
+    :workstation(has) => (has.cpu_cores, has.memory_gb, has.storage_gb, has.graphics_memory_gb)
+    :monitor(has) =>
+      (has.screen_inches.units, has.width_px, has.height_px, if has.has_stand { 1 } else { 0 })
+  }
+}
+
+// It's of the same kind, with no value higher and at least one lower.
+pub spec fn Equipment.is_plainer_than(self, other: Equipment) -> Bool {
+  other.meets(self) and not @meets(other)
+}
+
 // How many of each part a machine lacks. A part that's too weak counts as missing.
 pub data Shortfall is Json {
   processor: Amount = 0,

@@ -29,6 +29,7 @@ fn Cost.minus(self, other: Cost) -> Cost {
 
 // Returns each row's column. `skip_costs` has each row's cost of going without, and `pair_cost` is
 // none for a forbidden pair. It's quickest if the rows that are dearest to skip come first.
+// Ties go to earlier columns: none is left free that would cost a row no more than its later one.
 // `firsts` is only for the proof, and lists the `first` field of each pair's cost.
 pub fn cheapest(
   skip_costs: [Cost],
@@ -204,6 +205,7 @@ fn Matching.shortest_path(
 
       step = path.steps[column] else continue
       if holder is none {
+        // Free columns have no offsets, so this keeps the first of a row's cheapest.
         if step.distance < path.distance { path.end_at(:free_column(column), step.distance) }
       } else if step.distance < nearest_distance {
         nearest = column

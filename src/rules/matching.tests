@@ -62,3 +62,23 @@ test "a row moves over, at any lesser cost, to let another in" {
   chosen = cheapest_in([Cost { first: 2 }, Cost { first: 1 }], 2, costs)
   expect chosen == [some(1), some(0)]
 }
+
+test "no row passes over a free column that would cost it no more" (seed: u64) {
+  var rng = random.new(seed)
+  for rows in 0..20 {
+    columns = rng.below(30)
+    few = List.filled_by(3, _ => random_cost(edit rng))
+    skip_costs = List.filled_by(rows, _ => Cost { first: 1 + rng.below(3) })
+    costs: List<List<Cost?>> =
+      List.filled_by(rows, _ => List.filled_by(columns, _ => copy few.get(rng.below(6))))
+
+    chosen = cheapest_in(skip_costs, columns, costs)
+    for row, held in chosen {
+      column = held else continue
+      paid = costs[row][column] else panic("that pair is forbidden")
+      for earlier in 0..column {
+        if costs[row][earlier] is some(cost) and cost <= paid { expect chosen.has(some(earlier)) }
+      }
+    }
+  }
+}

@@ -2,8 +2,9 @@
 // 1. closes the most urgent units that it can,
 // 2. borrows the fewest machines from units that aren't due yet,
 // 3. runs up the least in charges for missing parts,
-// 4. makes the fewest swaps, and
-// 5. borrows from the units with the least overdue rent.
+// 4. makes the fewest swaps,
+// 5. borrows from the units with the least overdue rent, and
+// 6. sends no substitute whose place a plainer, unused machine could take.
 part proofs/plan
 
 import time { Date }
@@ -142,12 +143,20 @@ spec fn dear_ones_closed(pairings: [Pairing], units: [OpenUnit], on: Date, amoun
   units.count(open => open.is_dear(on, amount) and closes(pairings, open))
 }
 
+// The matching gives ties to its earlier columns, so this order is what keeps the better machines.
+// Making it a cost would do away with the ties that keep most searches short.
 fn in_hand(ready: [ReadyMachine], on: Date) -> List<Machine> {
   proved require ready.all_distinct(each => each.machine.id)
   claim result.all_distinct(machine => machine.id)
   claim every machine: Machine { result.has(machine) == is_in_hand(machine, ready, on) }
+  claim every at in 0..result.size {
+    every later in at..result.size {
+      not result[later].contents.is_plainer_than(result[at].contents)
+    }
+  }
 
-  ready.filter(each => each.starts_on <= on).map(each => each.machine)
+  started = ready.filter(each => each.starts_on <= on).map(each => each.machine)
+  started.sorted_by(machine => machine.contents.sort_key())
 }
 
 fn queue(open_units: [OpenUnit], window: Window) -> List<OpenUnit> {

@@ -193,6 +193,22 @@ fn Studio.best_score(self) -> Score {
   cheapest.map((closed, costs) => @score(closed, costs)).min() else panic("keeping all is a plan")
 }
 
+fn Studio.is_plainer(self, machine: Int, than: Int) -> Bool {
+  (some(plain), some(better)) = (@all[machine].has, @all[than].has) else return false
+  lacking(better, plain).sum() == 0 and lacking(plain, better).sum() > 0
+}
+
+// Any plainer machine that's kept would have made the plan worse in a substitute's place.
+fn Studio.check_machines_kept(self, sent: [(Int, Int)]) {
+  for kept in 0..@all.size {
+    if sent.any(each => each.0 == kept) { continue }
+    for (machine, unit) in sent {
+      if machine == unit or not @may_go(kept, unit) or not @is_plainer(kept, machine) { continue }
+      expect @plus_move((0, 0, 0, 0), kept, unit) > @plus_move((0, 0, 0, 0), machine, unit)
+    }
+  }
+}
+
 // Checks all that a plan says, and returns its score.
 fn Studio.check_plan(self) -> Score {
   plan = plan_for(@all, @within_days)
@@ -205,6 +221,8 @@ fn Studio.check_plan(self) -> Score {
     expect (each.source is :borrowed) == @is_borrowed(machine)
     costs = @plus_move(costs, machine, unit)
   }
+
+  @check_machines_kept(plan.matches.map(move_of))
 
   closed = plan.matches.map(each => move_of(each).1)
   left_open = plan.left_open.map(id => Int(id))
@@ -296,6 +314,21 @@ test "nor is one, among up to 14 machines that differ in every way" (seed: u64) 
   var rng = random.new(seed)
   for size in 0..=14 {
     studio = any_studio(edit rng, size)
+    expect studio.check_plan() == studio.best_score()
+  }
+}
+
+test "nor is one where many machines would do equally well, and the better are kept" (seed: u64) {
+  set_time_limit(2m)
+  var rng = random.new(seed)
+  for size in 0..=14 {
+    all = List.filled_by(size, _ => {
+      leased = any_leased(edit rng)
+      if rng.below(3) == 0 { return Leased { ..leased, has: none } }
+      Leased { ..leased, due_in: 400, rent: Money(rng.below(2)), is_open: rng.below(3) != 0 }
+    })
+
+    studio = Studio { all, within_days: 30 }
     expect studio.check_plan() == studio.best_score()
   }
 }
