@@ -99,7 +99,7 @@ test "monitors are matched with monitors, and a missing stand is charged" {
 }
 
 // The nth unit's search is proved to go through the machines at most n times. Looking at one has
-// been measured at 6 ns, so this leaves room for a slower server.
+// been measured at 6 to 11 ns, so this leaves room for a slower server.
 test "the route has time for the longest search that the largest studio could need" {
   size = leases.max_machines
   looks = size * size * (size + 1) / 2

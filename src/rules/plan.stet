@@ -78,12 +78,14 @@ pub fn make(open_units: [OpenUnit], ready: [ReadyMachine], window: Window) -> Pl
   // If a machine's own unit will need closing later, this has that unit's overdue rent.
   rents_at_risk: List<Price?> = usable.map(machine => later_rents.get(machine.id))
 
+  // The searches may look at one pair thousands of times.
+  may_close = due.map(open => usable.map(machine => swaps.refusal(machine, open.unit) is none))
   skip_costs = costs_of_waiting(due, window.on)
   chosen = matching.cheapest(
     skip_costs,
     usable.size,
     (row, column) => {
-      if swaps.refusal(usable[column], due[row].unit) is not none { return none }
+      if not may_close[row][column] { return none }
       cost_of_match(due[row], usable[column], rents_at_risk[column])
     },
     proof_only(permitted_pairs(due, usable)),
