@@ -111,6 +111,16 @@ def run():
     assert total["inspected_parts_charge"] == proposal["parts_charge"] > 0
     assert call(finance, "GET", "/leases/1/statement?on=2021-01-21")["total"] == total
 
+    # Finance lowers a finding as far as its verdict allows, and the lessor puts it back.
+    def correct(each):
+        path = f"/returns/{each['id']}/inspection"
+        least = tower(0) if each["serial"] == each["original_serial"] else each["minimums"]
+        for side, found in [(finance, least), (lessor, each["declared"])]:
+            assert call(side, "PUT", path, {"found": found})["first_found"] == each["declared"]
+
+    at_once(booked[::10], correct)
+    assert call(finance, "GET", "/statement?on=2021-01-21")["total"] == total
+
     # The machines that have gone make room for more.
     call(finance, "POST", "/leases", one_more, 201)
 
