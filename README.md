@@ -74,7 +74,7 @@ A lease's `terms` are `same_serial` or `equal_or_better`. Each serial number on 
 **Proved,** for every input on which the code returns. These are about the decisions in src/rules/, and about turning a unit's row into its figures. No proof sees the SQL, so loading the inputs, and saving or showing the answers, is only tested.
 - A machine is paired with a unit only if it's of the line's kind, and either is the unit's original, or meets every minimum where both leases accept substitutes. Every such pairing is allowed. A proposal and a booking both take these pairings. That they're given each machine's and unit's true terms is only tested.
 - A proposal's plan uses only the ready machines and open units that it was given, and none of them twice. It uses no machine whose own lease starts after the proposal's day. That it's given each machine's true start is only tested.
-- A plan stops the dearest overdue rent. For any amount, no other permitted use of the ready machines whose leases have started closes more of the overdue units that cost that much a day or more. The proof stops there: it says nothing of units that aren't overdue, of the list of those left open, or of borrowing, charges and swaps.
+- A plan stops the dearest overdue rent. For any amount, no other permitted use of the ready machines whose leases have started closes more of the overdue units that cost that much a day or more. The proof stops there: it says nothing of units that aren't overdue, of the list of those left open, or of borrowing, charges, swaps and which machines are kept.
 - At inspection, a substitute passes exactly when it meets every minimum, and an original always passes.
 - From its arrival date on, a unit has no daily or remaining rent, and its overdue rent is fixed at the days from its due date to that date, whether or not it has been inspected.
 - Before that date, or if it has none, a unit counts as out. Its rent for a day is nothing before its lease starts, then its ordinary rate, and its overdue rate on just the days when it counts as overdue. Its remaining rent is for the days of the term that are still to come, and its overdue rent for the days past since its due date, both only up to any arrival.
@@ -93,9 +93,11 @@ A lease's `terms` are `same_serial` or `equal_or_better`. Each serial number on 
 
 **Only tested.**
 - That a plan is the best one in every other way. It's compared with every permitted plan on thousands of studios of up to 14 machines, of both kinds and with any minimums, prices and dates. On studios of 100, only the choice of units is compared.
-- That each unit gets the arrival date and the contents of its own standing return, and that a proposal is made from the right machines and units. The server and a plain model take the same drawn steps with workstations, from records and bookings to rejections and new leases. After each, their machines' records and their statements have to agree, and the proposal has to stop as much overdue rent as any plan could.
+- That a plan keeps the better machine, and gives up nothing for it. On those same studios, each plainer, unused machine is tried in each substitute's place. It's only proved that the planner lists plainer machines first.
+- That each unit gets the arrival date and the contents of its own standing return, and that a proposal is made from the right machines and units. The server and a plain model take the same drawn steps with workstations, from records and bookings to rejections, corrections by either side and new leases. After each, their machines' records and their statements have to agree, and the proposal has to stop as much overdue rent as any plan could.
+- That a correction leaves `inspected_at` alone, and that no other route moves a settled parts charge.
 - That one arrival doesn't close two units when a machine is leased again. The proofs and the database count it as a new machine on each lease.
 - That a proposal's `is_overdue`, its order of overdue units and its two rent totals agree with the statement. They're compared on drawn studios, for each day around their due dates.
 - That the lessor's replies don't depend on our other machines, on the record of a machine that we hold, or on our rents, due dates and prices. Scenes are played with and without each, and the lessor has to be sent the same bytes. How long a reply takes isn't compared.
 - The statements' totals, the roles, the ending of tokens, and requests that race or are retried.
-- The largest studio, of 3,000 machines. With shuffled memory, its proposal takes 4 to 10 seconds. The hardest that's known takes about 80, and is in slow/hardest_proposal.py, which the gate doesn't run.
+- The largest studio, of 3,000 machines. With shuffled memory, its proposal takes 3 to 10 seconds, and borrowing 1,000 machines at different rents has taken up to about 30. The hardest that's known takes about 90, and is in slow/hardest_proposal.py, which the gate doesn't run.
