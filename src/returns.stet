@@ -9,6 +9,7 @@ import server/owned
 import server/row_ids { Id }
 import server/verbs { Verbs }
 import ./access { Finance, Returns, Studio, StudioOrLessor }
+import ./holds
 import ./machines { Machine }
 import ./rules/arrivals { Side }
 import ./rules/equipment { Equipment }
@@ -97,70 +98,23 @@ pub fn all() -> sql.Rows<Return> {
 
 pub fn find(edit tx: Tx, id: Int) -> Return { error.found(tx.find<Return>(all(), id)) }
 
-data Wanted { serial: Serial, unit_id: UnitId }
-data Booking is Json { returns: List<Wanted> }
+data Booking is Json { returns: List<holds.Wanted> }
 data Booked is Json { returns: List<ShownReturn> }
 
 // It books all of them or none, since half of a swap can leave a machine with nowhere to go.
 fn book(finance: Finance, edit tx: Tx, booking: Booking) -> Created<Booked> {
-  serials = booking.returns.map(wanted => wanted.serial)
-  unit_ids = booking.returns.map(wanted => wanted.unit_id)
-  error.check(
-    Set.of(serials.map(serial => serial.text())).size == serials.size,
-    "a machine is listed twice",
-  )
-  error.check(Set.of(unit_ids).size == unit_ids.size, "a unit is listed twice")
-
-  machine_rows = tx.all<Machine>("select * from {machines.all().where("serial = any({serials})")}")
-  unit_rows = tx.all<Unit>("select * from {units.all().where("id = any({unit_ids})")}")
-  by_serial = Map.of(machine_rows, machine => (machine.serial.text(), machine))
-  by_id = Map.of(unit_rows, unit => (unit.id, unit))
-
-  var pairings = List<Pairing>()
-  for at, wanted in booking.returns {
-    pairing = {
-      machine = by_serial.get(wanted.serial.text())
-        else fail error.conflict("the studio has no such machine", code: "unknown_machine")
-      unit = by_id.get(wanted.unit_id)
-        else fail error.conflict("there's no such unit", code: "unknown_unit")
-      pair(machine, unit)
-    } catch e {
-      fail error.with_field(e, "returns[{at}]")
-    }
-
-    pairings.push(pairing)
-  }
-
+  pairings = holds.pair_all(edit tx, booking.returns, "returns", pair)
   access.book_returns(finance, edit tx, pairings)
+  unit_ids = booking.returns.map(wanted => wanted.unit_id)
   rows = all().where("status = 'booked' and unit_id = any({unit_ids})")
   booked = tx.all<Return>("select * from {rows} order by id")
   Created(Booked { returns: booked.map(sent => sent.shown_to(:studio)) })
 }
 
 fn pair(machine: Machine, unit: Unit) -> Pairing {
-  if machine.return_id is not none {
-    fail error.conflict("the machine is on another return", code: "machine_taken")
-  }
-
-  if unit.return_id is not none {
-    fail error.conflict("the unit has another return", code: "unit_taken")
-  }
-
   ready = machine.if_ready()
     else fail error.conflict("no technician has marked the machine ready", code: "not_ready")
-  swaps.pair(ready, unit.for_swaps()) catch reason { fail explain(reason) }
-}
-
-fn explain(reason: swaps.Refusal) -> error.Error {
-  match reason {
-    :wrong_kind => error.conflict("the line is for another kind of machine", code: "wrong_kind")
-    :line_demands_original =>
-      error.conflict("the unit's lease demands its original machine", code: "line_demands_original")
-    :machine_is_demanded_back =>
-      error.conflict("the machine's own lease demands it back", code: "machine_is_demanded_back")
-    :below_minimums =>
-      error.conflict("the machine doesn't meet the line's minimums", code: "below_minimums")
-  }
+  swaps.pair(ready, unit.for_swaps()) catch reason { fail holds.explain(reason) }
 }
 
 data Filter is http.Query { status: Status? = none, serial: Serial? = none }

@@ -1,0 +1,71 @@
+// A return holds one machine and one unit. This checks the pairs that finance asks to hold.
+import error
+import server/db { Tx }
+import ./machines { Machine }
+import ./rules/swaps { UnitId }
+import ./serials { Serial }
+import ./units { Unit }
+
+pub data Wanted { serial: Serial, unit_id: UnitId }
+
+// Calls `pair` with each machine and its unit, in order, if nothing holds either. `field` is where
+// the list is in the request, so that a refusal can point to one of its items.
+pub fn pair_all<T: Owned>(
+  edit tx: Tx,
+  list: [Wanted],
+  field: Str,
+  pair: fn(Machine, Unit) -> T fails error.Error,
+) -> List<T> {
+  serials = list.map(wanted => wanted.serial)
+  unit_ids = list.map(wanted => wanted.unit_id)
+  error.check(
+    Set.of(serials.map(serial => serial.text())).size == serials.size,
+    "a machine is listed twice",
+  )
+  error.check(Set.of(unit_ids).size == unit_ids.size, "a unit is listed twice")
+
+  machine_rows = tx.all<Machine>("select * from {machines.all().where("serial = any({serials})")}")
+  unit_rows = tx.all<Unit>("select * from {units.all().where("id = any({unit_ids})")}")
+  by_serial = Map.of(machine_rows, machine => (machine.serial.text(), machine))
+  by_id = Map.of(unit_rows, unit => (unit.id, unit))
+
+  var pairs = List<T>()
+  for at, wanted in list {
+    paired = {
+      machine = by_serial.get(wanted.serial.text())
+        else fail error.conflict("the studio has no such machine", code: "unknown_machine")
+      unit = by_id.get(wanted.unit_id)
+        else fail error.conflict("there's no such unit", code: "unknown_unit")
+      check_free(machine, unit)
+      pair(machine, unit)
+    } catch e {
+      fail error.with_field(e, "{field}[{at}]")
+    }
+
+    pairs.push(paired)
+  }
+
+  pairs
+}
+
+fn check_free(machine: Machine, unit: Unit) {
+  if machine.return_id is not none {
+    fail error.conflict("the machine is on another return", code: "machine_taken")
+  }
+
+  if unit.return_id is not none {
+    fail error.conflict("the unit has another return", code: "unit_taken")
+  }
+}
+
+pub fn explain(reason: swaps.Refusal) -> error.Error {
+  match reason {
+    :wrong_kind => error.conflict("the line is for another kind of machine", code: "wrong_kind")
+    :line_demands_original =>
+      error.conflict("the unit's lease demands its original machine", code: "line_demands_original")
+    :machine_is_demanded_back =>
+      error.conflict("the machine's own lease demands it back", code: "machine_is_demanded_back")
+    :below_minimums =>
+      error.conflict("the machine doesn't meet the line's minimums", code: "below_minimums")
+  }
+}
