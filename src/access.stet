@@ -14,7 +14,8 @@ import server/tables
 import server/verbs { Caller, NoDatabase }
 import ./rules/arrivals { Side }
 import ./rules/equipment { Equipment }
-import ./rules/swaps { MachineId, Pairing, UnitId }
+import ./rules/money { Price }
+import ./rules/swaps { MachineId, Pairing, Purchase, UnitId }
 
 // ## Callers
 
@@ -249,4 +250,38 @@ pub fn correct_machine(_: FinanceOrLessor, return_id: Int, found: Equipment) -> 
     where (id, recorded_at) in (
       select sent.machine_id, sent.inspected_at from {returns()} sent where sent.id = {return_id})
     """
+}
+
+pub type Buyouts {}
+
+Buyouts is tables.Shared {
+  name = "buyout"
+  fixed = ["machine_id", "unit_id", "price"]
+}
+
+pub Buyouts is row_ids.Table {
+  Key = Int
+  fn column() -> row_ids.Column { Buyouts.whole().ids_in("id") }
+}
+
+// A machine has at most one of these, and so does a unit.
+pub fn buyouts() -> sql.Rows<Buyouts> { Buyouts.rows().read_only() }
+
+data NewBuyout is Row { machine_id: MachineId, unit_id: UnitId, price: Price }
+
+// This is the only way to add a buy-out, so each has passed the rule on purchases.
+pub fn offer_buyouts(_: Finance, edit tx: Tx, purchases: [Purchase], prices: [Price]) {
+  require purchases.size == prices.size
+
+  rows = List.filled_by(purchases.size, at => NewBuyout {
+    machine_id: purchases[at].machine.id,
+    unit_id: purchases[at].unit.id,
+    price: prices[at],
+  })
+
+  _ = tx.insert_all(Buyouts.rows(), rows)
+}
+
+pub fn delete_offer(_: FinanceOrLessor, id: Int) -> sql.Statement {
+  "delete from {Buyouts.rows()} where id = {id} and ends_on is null"
 }

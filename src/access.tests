@@ -29,6 +29,10 @@ const routes: List<(Str, Str, List<Role>)> = [
   ("PUT", "/returns/9/arrival", [:finance, :lessor]),
   ("DELETE", "/returns/9/arrival", [:finance]),
   ("PUT", "/returns/9/inspection", [:finance, :lessor]),
+  ("POST", "/buyouts", [:finance]),
+  ("GET", "/buyouts", [:finance, :lessor]),
+  ("GET", "/buyouts/9", [:finance, :lessor]),
+  ("DELETE", "/buyouts/9", [:finance, :lessor]),
 ]
 
 test "each route admits just its own roles" {
@@ -57,7 +61,7 @@ fn set_up_studio(name: Str) -> Customer {
     lessor: new_user("{name}-lee", "lessor"),
   }
 
-  serials = List.filled_by(4, i => "{name}-{i}")
+  serials = List.filled_by(5, i => "{name}-{i}")
   unit_ids = people.enter(TestLease { serials })
   for serial in serials { _ = people.record(serial, tower(64)) }
   rejected = people.book([(serials[3], unit_ids[0])]).int_at("returns.0.id")
@@ -68,10 +72,14 @@ fn set_up_studio(name: Str) -> Customer {
   ids = List.filled_by(3, i => people.book([(serials[i], unit_ids[i])]).int_at("returns.0.id"))
   for id in ids[..2] { _ = arrive(people.lessor, id, "2027-02-10") }
   _ = people.inspect(ids[0], tower(64))
+  _ = people.offer([(serials[4], unit_ids[4], 500)])
 
   Customer {
     people: [people.finance, people.technician, people.lessor],
-    refused: [(people.lessor, "/* except /returns/* /healthz")],
+    refused: [
+      (people.lessor, "/* except /returns/* /buyouts/* /healthz"),
+      (people.technician, "/buyouts/*"),
+    ],
     never_changes: [
       ([people.technician], "select id, found from machine_return where found is not null"),
       ([people.finance], "select id, found from machine_return where status = 'rejected'"),
@@ -85,7 +93,7 @@ fn set_up_studio(name: Str) -> Customer {
 }
 
 // This finds the routes by itself, so it covers any that are added later.
-test "the lessor only reaches returns, and nobody else inspects one or corrects a rejection" {
+test "the lessor only reaches returns and buy-outs, and nobody else inspects or corrects a rejection" {
   set_time_limit(5m)
   access_test.run(
     with_server,
@@ -99,7 +107,8 @@ test "the lessor only reaches returns, and nobody else inspects one or corrects 
 // Each scene is played in two worlds. The lessor then tries every route, and has to be sent the
 // same bytes in both.
 
-// Makes a return of each status. C goes for B's unit and is rejected, and B stays with us.
+// Makes a return of each status, and an offer for F. C goes for B's unit and is rejected, and B
+// stays with us.
 fn People.send_machines(self, unit_ids: [Int]) {
   for serial in ["A", "C", "D", "E"] { _ = @record(serial, tower(64)) }
   wanted = [("A", unit_ids[0]), ("C", unit_ids[1]), ("D", unit_ids[3]), ("E", unit_ids[4])]
@@ -107,9 +116,10 @@ fn People.send_machines(self, unit_ids: [Int]) {
   for id in 1..=3 { expect arrive(@lessor, id, "2027-02-10").status() == 200 }
   expect @inspect(1, tower(32)).text_at("status") == "accepted"
   expect @inspect(2, tower(32)).text_at("status") == "rejected"
+  expect @offer([("F", unit_ids[5], 500)]).status() == 201
 }
 
-fn returned_lease() -> TestLease { TestLease { serials: ["A", "B", "C", "D", "E"] } }
+fn returned_lease() -> TestLease { TestLease { serials: ["A", "B", "C", "D", "E", "F"] } }
 
 // Refusals could give something away too.
 fn People.probe_as_lessor(self) {
@@ -178,7 +188,7 @@ test "the lessor can't tell what rent or charges we have worked out" {
       ),
     )
 
-    people.send_machines([1, 2, 3, 4, 5])
+    people.send_machines([1, 2, 3, 4, 5, 6])
     people.probe_as_lessor()
   })
 }

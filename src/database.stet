@@ -217,5 +217,52 @@ pub Migrations is db.Schema {
         update machine_return set first_found = found where found is not null
         """,
     ),
+    // A buy-out is an offer until it has an `ends_on`.
+    db.step(
+      "create_buyouts",
+      """
+        create table buyout (
+          id bigserial primary key,
+          machine_id bigint not null unique references machine,
+          unit_id bigint not null unique references unit,
+          price numeric(8, 2) not null check (price between 0 and 100000),
+          ends_on date)
+        """,
+    ),
+    db_rules.always(
+      "buyouts_exclude_returns",
+      "buyout",
+      """
+        not exists (
+          select 1 from machine_return sent
+          where sent.machine_id = buyout.machine_id and sent.status <> 'rejected')
+        and not exists (
+          select 1 from machine_return sent
+          where sent.unit_id = buyout.unit_id and sent.status <> 'rejected')
+        """,
+    ),
+    db_rules.on_insert(
+      "buyouts_honor_serial_numbers",
+      "buyout",
+      """
+        not exists (
+          select 1 from unit
+          join line on line.id = unit.line_id
+          join lease on lease.id = line.lease_id
+          where unit.id = new.unit_id and unit.machine_id <> new.machine_id
+            and lease.terms = 'same_serial')
+        and not exists (
+          select 1 from unit
+          join line on line.id = unit.line_id
+          join lease on lease.id = line.lease_id
+          where unit.machine_id = new.machine_id and unit.id <> new.unit_id
+            and lease.terms = 'same_serial')
+        """,
+    ),
+    db_rules.on_update(
+      "offers_are_fixed",
+      "buyout",
+      "new.machine_id = old.machine_id and new.unit_id = old.unit_id and new.price = old.price",
+    ),
   ]
 }

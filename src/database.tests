@@ -118,6 +118,37 @@ test "the database itself refuses an arrival before the unit's lease starts, or 
   })
 }
 
+fn is_offered(machine_id: Int, unit_id: Int) -> Bool {
+  is_saved("insert into buyout (machine_id, unit_id, price) values ({machine_id}, {unit_id}, 5)")
+}
+
+test "the database itself ends no unit twice, and lets no machine end two" {
+  with_line(tower(64), _ => {
+    expect is_booked(2, tower(64))
+    expect not is_offered(2, 2) and not is_offered(1, 1)
+    expect is_offered(1, 2)
+    expect not is_saved("update machine_return set machine_id = 1")
+    expect not is_saved("update machine_return set unit_id = 2")
+
+    expect is_saved("delete from machine_return")
+    expect not is_offered(1, 1) and not is_offered(2, 2) and not is_booked(1, tower(64))
+    expect is_offered(2, 1)
+    expect is_saved("delete from buyout where unit_id = 2") and not is_booked(1, tower(64))
+  })
+}
+
+test "the database itself keeps an offer as it was made, and honors serial numbers in it" {
+  with_line(tower(64), people => {
+    _ = people.enter(TestLease { serials: ["S"], terms: "same_serial" })
+    expect not is_offered(3, 1) and not is_offered(1, 3)
+    expect is_offered(1, 1)
+    expect not is_saved("update buyout set price = 6")
+    expect not is_saved("update buyout set machine_id = 2")
+    expect not is_saved("update buyout set unit_id = 2")
+    expect is_offered(3, 3)
+  })
+}
+
 // A and B were each rejected with 3 GB, which was corrected to 32. B has been recorded since.
 test "an upgrade brings stored records into line with their corrected inspections" {
   inserts: Sql = """

@@ -1,4 +1,4 @@
-// A return holds one machine and one unit. This checks the pairs that finance asks to hold.
+// A return or a buy-out holds a machine and a unit. This checks the pairs that finance asks for.
 import error
 import server/db { Tx }
 import ./machines { Machine }
@@ -53,8 +53,16 @@ fn check_free(machine: Machine, unit: Unit) {
     fail error.conflict("the machine is on another return", code: "machine_taken")
   }
 
+  if machine.buyout_id is not none {
+    fail error.conflict("the machine is on a buy-out", code: "machine_taken")
+  }
+
   if unit.return_id is not none {
     fail error.conflict("the unit has another return", code: "unit_taken")
+  }
+
+  if unit.buyout_id is not none {
+    fail error.conflict("the unit has a buy-out", code: "unit_taken")
   }
 }
 

@@ -143,8 +143,8 @@ fn show_lease(_: Finance, edit tx: Tx, id: Int) -> LeaseDetails {
 
 data UnitIds is Row { id: UnitId, machine_id: MachineId }
 
-// This is how to mend a lease that was entered wrongly. A return relies on the terms of both of its
-// leases, so neither can go once it's booked.
+// This is how to mend a lease that was entered wrongly. A return or a buy-out relies on the terms
+// of both of its leases, so neither can go once it has one.
 fn delete_lease(finance: Finance, edit tx: Tx, id: Int) {
   line_ids = tx.all<Int>("select id from {access.lines()} where lease_id = {id}")
   units =
@@ -155,6 +155,12 @@ fn delete_lease(finance: Finance, edit tx: Tx, id: Int) {
     where unit_id = any({unit_ids}) or machine_id = any({machine_ids}) limit 1
     """)
   if in_use is not none { fail error.conflict("it has returns", code: "has_returns") }
+
+  buyout = tx.one<Int>("""
+    select id from {access.buyouts()}
+    where unit_id = any({unit_ids}) or machine_id = any({machine_ids}) limit 1
+    """)
+  if buyout is not none { fail error.conflict("it has buy-outs", code: "has_buyouts") }
 
   tx.execute("delete from {access.units_for(finance)} where id = any({unit_ids})")
   tx.execute("delete from {access.machines_for(finance)} where id = any({machine_ids})")

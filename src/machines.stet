@@ -28,6 +28,7 @@ pub data Machine is Row {
   recorded_at: Moment?,
   is_ready: Bool,
   return_id: Int?,
+  buyout_id: Int?,
 }
 
 pub Machine is Json { writes_null = true }
@@ -36,12 +37,14 @@ pub Machine is Json { writes_null = true }
 pub fn all() -> sql.Rows<Machine> {
   """
     select machine.id, machine.serial, unit.id as unit_id, lease.terms, line.minimums,
-      machine.contents, machine.recorded_at, machine.is_ready, machine_return.id as return_id
+      machine.contents, machine.recorded_at, machine.is_ready, machine_return.id as return_id,
+      buyout.id as buyout_id
     from {access.machines()}
     join {access.units()} on unit.machine_id = machine.id
     join {access.lines()} on line.id = unit.line_id
     join {access.leases()} on lease.id = line.lease_id
     left join {access.standing_returns()} on machine_return.machine_id = machine.id
+    left join {access.buyouts()} on buyout.machine_id = machine.id
     where not machine.is_returned
     """
 }
@@ -50,6 +53,11 @@ pub fn Machine.if_ready(self) -> swaps.Machine? {
   if not @is_ready { return none }
   contents = @contents else panic("a constraint says that a ready machine has been recorded")
   swaps.Machine { id: @id, terms: @terms, contents: contents.value }
+}
+
+// A machine that has never been recorded is taken to be as it was delivered.
+pub fn Machine.presumed(self) -> swaps.Machine {
+  swaps.Machine { id: @id, terms: @terms, contents: (@contents else @minimums).value }
 }
 
 fn find(edit tx: Tx, serial: Serial) -> Machine? {
@@ -77,6 +85,10 @@ fn record_contents(technician: Technician, edit tx: Tx, serial: Serial, record: 
   // Its return was checked against the last record.
   if machine.return_id is not none {
     fail error.conflict("it's booked on a return, so cancel that first", code: "machine_taken")
+  }
+
+  if machine.buyout_id is not none {
+    fail error.conflict("it's on a buy-out, so delete that first", code: "machine_taken")
   }
 
   if not record.contents.is_same_kind(machine.minimums.value) {

@@ -10,6 +10,7 @@ import server/db { Db, Tx }
 import server/http
 import ./access { Role }
 import ./accounts
+import ./buyouts
 import ./database
 import ./proposals
 import ./statements
@@ -24,6 +25,7 @@ fn add_routes(edit router: http.Router<Text>) {
   machines.add_routes(edit router)
   returns.add_routes(edit router)
   receiving.add_routes(edit router)
+  buyouts.add_routes(edit router)
   statements.add_routes(edit router)
   proposals.add_routes(edit router)
   router.health("/healthz", () => true)

@@ -55,10 +55,12 @@ fn propose(_: Finance, request: http.Request, wanted: Wanted) -> Proposal {
   due_by = error.check_field("within_days", on.plus_days(wanted.within_days), "is too many")
   (open, ready) = db.snapshot(
     tx => (
-      tx.all<Unit>("select * from {units.all().where("return_id is null")} order by id"),
+      tx.all<Unit>("""
+        select * from {units.all().where("return_id is null and buyout_id is null")} order by id
+        """),
       tx.all<Ready>("""
         select ready.*, own_unit.starts_on
-        from {machines.all().where("is_ready and return_id is null")} ready
+        from {machines.all().where("is_ready and return_id is null and buyout_id is null")} ready
         join {units.all()} own_unit on own_unit.id = ready.unit_id
         order by ready.id
         """),

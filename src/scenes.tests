@@ -67,6 +67,17 @@ pub data TestLease {
   overdue_daily_rent: Money = 15,
 }
 
+// One machine's lease, which is overdue from 1 December at its ordinary rate.
+pub fn own_lease(serial: Str, memory_gb: Int = 64, rent: Money = 10) -> TestLease {
+  TestLease {
+    serials: [serial],
+    due_on: "2026-12-01",
+    memory_gb,
+    daily_rent: rent,
+    overdue_daily_rent: rent,
+  }
+}
+
 pub fn TestLease.body(self) -> Text {
   """
     \{"reference": "L-{@serials.first() else "empty"}", "terms": "{@terms}",
@@ -103,6 +114,15 @@ pub fn People.book(self, wanted: [(Str, Int)]) -> Reply {
   items =
     wanted.map(((serial, id)) => json.object().put("serial", serial).put("unit_id", id).finish())
   @finance.post("/returns", "\{\"returns\": [{items.join(",")}]}")
+}
+
+// Each offer has a serial number, a unit's id and a price.
+pub fn People.offer(self, offers: [(Str, Int, Money)]) -> Reply {
+  items = offers.map(((serial, id, price)) => {
+    json.object().put("serial", serial).put("unit_id", id).put("price", price).finish()
+  })
+
+  @finance.post("/buyouts", "\{\"buyouts\": [{items.join(",")}]}")
 }
 
 pub fn People.inspect(self, id: Int, found: Str) -> Reply { send_finding(@lessor, id, found) }

@@ -23,7 +23,8 @@ pub data Unit {
   daily_rent: Price,
   overdue_daily_rent: Price,
   part_prices: AsText<PartPrices>,
-  return_id: Int?,  // This is none while the unit is open.
+  return_id: Int?,  // This and `buyout_id` are none while the unit is open.
+  buyout_id: Int?,
 }
 
 pub Unit is Row
@@ -33,12 +34,13 @@ pub fn all() -> sql.Rows<Unit> {
     select unit.id, machine.id as original_id, machine.serial as original_serial,
       lease.id as lease_id, lease.reference, lease.terms, lease.starts_on, lease.due_on,
       line.id as line_id, line.minimums, line.daily_rent, line.overdue_daily_rent, line.part_prices,
-      machine_return.id as return_id
+      machine_return.id as return_id, buyout.id as buyout_id
     from {access.units()}
     join {access.machines()} on machine.id = unit.machine_id
     join {access.lines()} on line.id = unit.line_id
     join {access.leases()} on lease.id = line.lease_id
     left join {access.standing_returns()} on machine_return.unit_id = unit.id
+    left join {access.buyouts()} on buyout.unit_id = unit.id
     """
 }
 

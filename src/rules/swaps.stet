@@ -63,6 +63,29 @@ pub fn pair(machine: Machine, unit: Unit) -> Pairing {
   Pairing { machine, unit }
 }
 
+// A buy-out's machine stays with the studio, so it's only its kind and the terms that matter.
+spec fn may_be_bought_for(machine: Machine, unit: Unit) -> Bool {
+  machine.contents.is_same_kind(unit.minimums)
+    and (machine.id == unit.original
+      or (unit.terms is :equal_or_better and machine.terms is :equal_or_better))
+}
+
+// A machine that the studio may keep, and the unit that this ends. Buy-outs are only offered as
+// these.
+pub type Purchase { pub readonly machine: Machine, pub readonly unit: Unit }
+  claim may_be_bought_for(@machine, @unit)
+
+pub fn purchase(machine: Machine, unit: Unit) -> Purchase {
+  claim succeeds == may_be_bought_for(machine, unit)
+  claim if succeeds { result.machine == machine and result.unit == unit }
+
+  // A unit that's owed its own machine never loses it to a buy-out, which would strand it.
+  claim if succeeds and machine.terms is :same_serial { machine.id == unit.original }
+
+  if refusal(machine, unit) is some(reason) and reason is not :below_minimums { fail reason }
+  Purchase { machine, unit }
+}
+
 // Whether a machine still closes its unit, now that the lessor has looked inside it.
 pub fn passes_inspection(machine: MachineId, found: Equipment, unit: Unit) -> Bool {
   claim if machine != unit.original { result == found.meets(unit.minimums) }

@@ -1,0 +1,126 @@
+// A buy-out ends one unit at a price, and the studio keeps one machine. Finance offers it.
+import error
+import json { Json }
+import sql { Row }
+import time { Date }
+import server/db { Page, Tx }
+import server/http { Created }
+import server/owned
+import server/row_ids { Id }
+import server/verbs { Verbs }
+import ./access { Buyouts, Finance, FinanceOrLessor }
+import ./holds
+import ./machines { Machine }
+import ./rules/arrivals { Side }
+import ./rules/money { Price }
+import ./rules/swaps { MachineId, Purchase, UnitId }
+import ./serials { Serial }
+import ./units { Unit }
+
+pub fn add_routes(edit router: http.Router<Text>) {
+  // Other fields are ignored, so that a proposal's stranded units only need their prices added.
+  options = http.Options { max_body: 8 << 20, ignores_unknown_names: true }
+  router.with(options, group => group.change("POST /buyouts", offer))
+  router.read("GET /buyouts", list_buyouts)
+  router.read("GET /buyouts/:id", show_buyout)
+  router.change("DELETE /buyouts/:id", delete_offer)
+}
+
+type Status = offered | agreed
+Status is Json
+Status is Row
+
+// This isn't Json, so a reply has to go through `shown_to`.
+data Buyout is Row {
+  id: Id<Buyouts>,
+  status: Status,
+  machine_id: MachineId,
+  serial: Serial,
+  unit_id: UnitId,
+  original_serial: Serial,
+  reference: Text,
+  price: Price,
+  ends_on: Date?,
+}
+
+data ShownBuyout {
+  id: Id<Buyouts>,
+  status: Status,
+  serial: Serial,
+  unit_id: UnitId??,  // If this is none, it's left out.
+  original_serial: Serial,
+  reference: Text,
+  price: Price,
+  ends_on: Date?,
+}
+
+ShownBuyout is Json { writes_null = true }
+
+// Our ids count the machines that we've entered, so the lessor only gets serial numbers.
+fn Buyout.shown_to(self, side: Side) -> ShownBuyout {
+  ShownBuyout {
+    id: @id,
+    status: @status,
+    serial: @serial,
+    unit_id: if side is :studio { some(some(@unit_id)) } else { none },
+    original_serial: @original_serial,
+    reference: @reference,
+    price: @price,
+    ends_on: @ends_on,
+  }
+}
+
+fn all() -> sql.Rows<Buyout> {
+  """
+    select buyout.*, case when buyout.ends_on is null then 'offered' else 'agreed' end as status,
+      machine.serial, units.original_serial, units.reference
+    from {access.buyouts()}
+    join {access.machines()} on machine.id = buyout.machine_id
+    join {units.all()} units on units.id = buyout.unit_id
+    """
+}
+
+fn find(edit tx: Tx, id: Int) -> Buyout { error.found(tx.find<Buyout>(all(), id)) }
+
+data Offer { serial: Serial, unit_id: UnitId, price: Price }
+data Offers is Json { buyouts: List<Offer> }
+data Offered is Json { buyouts: List<ShownBuyout> }
+
+fn offer(finance: Finance, edit tx: Tx, offers: Offers) -> Created<Offered> {
+  wanted = offers.buyouts.map(each => holds.Wanted { serial: each.serial, unit_id: each.unit_id })
+  purchases = holds.pair_all(edit tx, wanted, "buyouts", purchase)
+  access.offer_buyouts(finance, edit tx, purchases, offers.buyouts.map(each => each.price))
+
+  rows = all().where("unit_id = any({wanted.map(each => each.unit_id)})")
+  offered = tx.all<Buyout>("select * from {rows} order by id")
+  Created(Offered { buyouts: offered.map(buyout => buyout.shown_to(:studio)) })
+}
+
+fn purchase(machine: Machine, unit: Unit) -> Purchase {
+  swaps.purchase(machine.presumed(), unit.for_swaps()) catch reason { fail holds.explain(reason) }
+}
+
+data Filter is http.Query { status: Status? = none }
+
+fn list_buyouts(
+  caller: FinanceOrLessor,
+  filter: Filter,
+  paging: owned.Wanted<500>,
+) -> Page<ShownBuyout> {
+  var rows = all()
+  if filter.status is some(status) { rows = rows.where("status = {status}") }
+  page = db.page<Buyout>(rows, "id", paging.page())
+  Page { items: page.items.map(buyout => buyout.shown_to(caller.side)), next: page.next }
+}
+
+fn show_buyout(caller: FinanceOrLessor, id: Int) -> ShownBuyout {
+  error.found(db.find<Buyout>(all(), id)).shown_to(caller.side)
+}
+
+fn delete_offer(caller: FinanceOrLessor, edit tx: Tx, id: Int) {
+  if find(edit tx, id).status is :agreed {
+    fail error.conflict("the lessor has agreed to it", code: "already_agreed")
+  }
+
+  tx.must_change(access.delete_offer(caller, id))
+}
