@@ -285,3 +285,14 @@ pub fn offer_buyouts(_: Finance, edit tx: Tx, purchases: [Purchase], prices: [Pr
 pub fn delete_offer(_: FinanceOrLessor, id: Int) -> sql.Statement {
   "delete from {Buyouts.rows()} where id = {id} and ends_on is null"
 }
+
+pub fn record_agreement(_: FinanceOrLessor, id: Int, ends_on: Date) -> sql.Statement {
+  "update {Buyouts.rows()} set ends_on = {ends_on} where id = {id}"
+}
+
+// A machine that's bought out is no longer leased, so it's marked as an accepted one is.
+pub fn release_machine(caller: FinanceOrLessor, id: MachineId) -> sql.Statement {
+  proved require caller.side is :lessor
+
+  "update {Machines.rows()} set is_returned = true where id = {id}"
+}

@@ -3,8 +3,8 @@ import server/scenarios { anonymous }
 import server/test_db
 import server/two_worlds
 import ./scenes {
-  People, TestLease, admin, arrive, new_people, new_user, panel, test_keys, tower, with_people,
-  with_server,
+  People, TestLease, admin, agree, arrive, new_people, new_user, panel, test_keys, tower,
+  with_people, with_server,
 }
 
 with scenarios, Keys, keys.KeyChecks = test_keys()
@@ -33,6 +33,7 @@ const routes: List<(Str, Str, List<Role>)> = [
   ("GET", "/buyouts", [:finance, :lessor]),
   ("GET", "/buyouts/9", [:finance, :lessor]),
   ("DELETE", "/buyouts/9", [:finance, :lessor]),
+  ("PUT", "/buyouts/9/agreement", [:finance, :lessor]),
 ]
 
 test "each route admits just its own roles" {
@@ -61,7 +62,7 @@ fn set_up_studio(name: Str) -> Customer {
     lessor: new_user("{name}-lee", "lessor"),
   }
 
-  serials = List.filled_by(5, i => "{name}-{i}")
+  serials = List.filled_by(7, i => "{name}-{i}")
   unit_ids = people.enter(TestLease { serials })
   for serial in serials { _ = people.record(serial, tower(64)) }
   rejected = people.book([(serials[3], unit_ids[0])]).int_at("returns.0.id")
@@ -72,7 +73,11 @@ fn set_up_studio(name: Str) -> Customer {
   ids = List.filled_by(3, i => people.book([(serials[i], unit_ids[i])]).int_at("returns.0.id"))
   for id in ids[..2] { _ = arrive(people.lessor, id, "2027-02-10") }
   _ = people.inspect(ids[0], tower(64))
-  _ = people.offer([(serials[4], unit_ids[4], 500)])
+  offered = people.offer([(serials[4], unit_ids[4], 500), (serials[5], unit_ids[5], 500)])
+  agreed = offered.int_at("buyouts.0.id")
+  _ = agree(people.lessor, agreed, "2027-02-10")
+  deleted = people.offer([(serials[6], unit_ids[6], 500)]).int_at("buyouts.0.id")
+  _ = people.finance.delete("/buyouts/{deleted}")
 
   Customer {
     people: [people.finance, people.technician, people.lessor],
@@ -88,6 +93,8 @@ fn set_up_studio(name: Str) -> Customer {
         "select id, status, first_found, inspected_at from machine_return where found is not null",
       ),
       ([people.lessor], "select first_found, inspected_at from machine_return where id = {ids[0]}"),
+      ([people.finance, people.technician], "select id from buyout where ends_on is not null"),
+      ([people.finance, people.lessor], "select price from buyout where id = {agreed}"),
     ],
   }
 }
@@ -107,8 +114,8 @@ test "the lessor only reaches returns and buy-outs, and nobody else inspects or 
 // Each scene is played in two worlds. The lessor then tries every route, and has to be sent the
 // same bytes in both.
 
-// Makes a return of each status, and an offer for F. C goes for B's unit and is rejected, and B
-// stays with us.
+// Makes a return of each status, and offers for F and G. C goes for B's unit and is rejected, and
+// B stays with us.
 fn People.send_machines(self, unit_ids: [Int]) {
   for serial in ["A", "C", "D", "E"] { _ = @record(serial, tower(64)) }
   wanted = [("A", unit_ids[0]), ("C", unit_ids[1]), ("D", unit_ids[3]), ("E", unit_ids[4])]
@@ -116,10 +123,10 @@ fn People.send_machines(self, unit_ids: [Int]) {
   for id in 1..=3 { expect arrive(@lessor, id, "2027-02-10").status() == 200 }
   expect @inspect(1, tower(32)).text_at("status") == "accepted"
   expect @inspect(2, tower(32)).text_at("status") == "rejected"
-  expect @offer([("F", unit_ids[5], 500)]).status() == 201
+  expect @offer([("F", unit_ids[5], 500), ("G", unit_ids[6], 500)]).status() == 201
 }
 
-fn returned_lease() -> TestLease { TestLease { serials: ["A", "B", "C", "D", "E", "F"] } }
+fn returned_lease() -> TestLease { TestLease { serials: ["A", "B", "C", "D", "E", "F", "G"] } }
 
 // Refusals could give something away too.
 fn People.probe_as_lessor(self) {
@@ -130,6 +137,9 @@ fn People.probe_as_lessor(self) {
       _ = arrive(@lessor, id, day)
     }
   }
+
+  for day in ["2025-12-31", "2027-01-31", "2027-02-11"] { _ = agree(@lessor, 1, day) }
+  for path in ["/buyouts/1", "/buyouts/2", "/leases/1"] { _ = @lessor.delete(path) }
 
   for serial in ["B", "C", "KEPT"] { _ = @lessor.get("/returns?serial={serial}") }
   _ = @lessor.get("/returns?limit=1")
@@ -188,7 +198,7 @@ test "the lessor can't tell what rent or charges we have worked out" {
       ),
     )
 
-    people.send_machines([1, 2, 3, 4, 5, 6])
+    people.send_machines([1, 2, 3, 4, 5, 6, 7])
     people.probe_as_lessor()
   })
 }

@@ -1,4 +1,5 @@
-// A buy-out ends one unit at a price, and the studio keeps one machine. Finance offers it.
+// A buy-out ends one unit at a price, and the studio keeps one machine. Finance offers it, and
+// the lessor agrees.
 import error
 import json { Json }
 import sql { Row }
@@ -9,6 +10,7 @@ import server/owned
 import server/row_ids { Id }
 import server/verbs { Verbs }
 import ./access { Buyouts, Finance, FinanceOrLessor }
+import ./endings { Ending }
 import ./holds
 import ./machines { Machine }
 import ./rules/arrivals { Side }
@@ -24,6 +26,7 @@ pub fn add_routes(edit router: http.Router<Text>) {
   router.read("GET /buyouts", list_buyouts)
   router.read("GET /buyouts/:id", show_buyout)
   router.change("DELETE /buyouts/:id", delete_offer)
+  router.change("PUT /buyouts/:id/agreement", record_agreement)
 }
 
 type Status = offered | agreed
@@ -123,4 +126,31 @@ fn delete_offer(caller: FinanceOrLessor, edit tx: Tx, id: Int) {
   }
 
   tx.must_change(access.delete_offer(caller, id))
+}
+
+data Agreement is Json { ends_on: Date }
+
+// It may be sent again to correct the date.
+fn record_agreement(
+  caller: FinanceOrLessor,
+  edit tx: Tx,
+  id: Int,
+  agreement: Agreement,
+) -> ShownBuyout {
+  buyout = find(edit tx, id)
+  ending = Ending {
+    machine_id: buyout.machine_id,
+    serial: buyout.serial,
+    unit_id: buyout.unit_id,
+    recorded: buyout.ends_on,
+    inspected_at: none,
+  }
+
+  ending.check_date(edit tx, caller.side, agreement.ends_on)
+  if buyout.ends_on is none {
+    tx.must_change(access.release_machine(caller, buyout.machine_id))
+  }
+
+  tx.must_change(access.record_agreement(caller, id, agreement.ends_on))
+  find(edit tx, id).shown_to(caller.side)
 }

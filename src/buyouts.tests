@@ -1,7 +1,9 @@
 import keys
 import tasks
 import server/scenarios
-import ./scenes { People, TestLease, is_refused, own_lease, panel, test_keys, tower, with_people }
+import ./scenes {
+  People, TestLease, agree, arrive, is_refused, own_lease, panel, test_keys, tower, with_people,
+}
 
 with scenarios, Keys, keys.KeyChecks = test_keys()
 
@@ -133,5 +135,110 @@ test "a retry doesn't offer twice, even if a reply is lost" {
     _ = simulate(only: [:lost_reply], () => retrying.offer([("A", 1, 1)]))
     expect retrying.offer([("A", 1, 1)]).status() == 201
     expect people.finance.get("/buyouts").int_at("items.size") == 1
+  })
+}
+
+// ## Agreements
+
+// LOST has never been recorded, and buy-out 1 offers it for its own unit.
+fn with_offer(scene: fn(People)) {
+  with_people(people => {
+    _ = people.enter(own_lease("LOST"))
+    expect people.offer([("LOST", 1, 800)]).status() == 201
+    scene(people)
+  })
+}
+
+test "only the lessor agrees, and the machine is then gone and the buy-out stays" {
+  with_offer(people => {
+    expect agree(people.finance, 1, "2026-12-11").status() == 403
+    expect agree(people.lessor, 9, "2026-12-11").status() == 404
+    expect people.finance.get("/machines/LOST").status() == 200
+
+    agreed = agree(people.lessor, 1, "2026-12-11")
+    expect agreed.text_at("status") == "agreed" and agreed.text_at("ends_on") == "2026-12-11"
+    expect not agreed.contains("unit_id")
+    expect people.lessor.get("/buyouts?status=agreed").json_at("items.0") == agreed.body
+    expect people.lessor.get("/buyouts?status=offered").int_at("items.size") == 0
+
+    expect people.finance.get("/machines/LOST").status() == 404
+    expect is_refused(people.offer([("LOST", 1, 1)]), "unknown_machine")
+    for side in [people.finance, people.lessor] {
+      expect is_refused(side.delete("/buyouts/1"), "already_agreed")
+    }
+
+    expect is_refused(people.finance.delete("/leases/1"), "has_buyouts")
+  })
+}
+
+test "each side can only correct an agreed date at its own cost, and within an arrival's limits" {
+  with_offer(people => {
+    _ = agree(people.lessor, 1, "2026-12-11")
+    expect is_refused(agree(people.lessor, 1, "2026-12-12"), "in_own_favor")
+    expect is_refused(agree(people.finance, 1, "2026-12-10"), "in_own_favor")
+    expect agree(people.lessor, 1, "2025-12-31").status() == 400
+    for day in ["2027-03-02", "2099-01-01"] { expect agree(people.finance, 1, day).status() == 400 }
+
+    expect agree(people.lessor, 1, "2026-12-09").text_at("ends_on") == "2026-12-09"
+    expect agree(people.finance, 1, "2026-12-15").text_at("ends_on") == "2026-12-15"
+  })
+}
+
+test "a buy-out can be offered before either lease starts, but can't end until then" {
+  (serial, unit_id) = each(("NEW", 1), ("OLD", 2))
+  scenes.with_late_starter(people => {
+    expect people.offer([(serial, unit_id, 1)]).status() == 201
+    expect agree(people.lessor, 1, "2026-12-19").status() == 400
+    expect agree(people.lessor, 1, "2026-12-20").status() == 200
+  })
+}
+
+test "an offer that's deleted as it's agreed is one or the other" {
+  with_offer(people => {
+    statuses = tasks.map_index(2, i => {
+      if i == 0 { return agree(people.lessor, 1, "2026-12-11").status() }
+      people.finance.delete("/buyouts/1").status()
+    })
+
+    shown = people.finance.get("/machines/LOST").status()
+    expect (statuses, shown) == ([200, 409], 404) or (statuses, shown) == ([404, 204], 200)
+  })
+}
+
+test "a machine that's bought out and leased again has to arrive later" {
+  with_offer(people => {
+    again = TestLease { serials: ["OTHER", "LOST"], starts_on: "2026-12-01" }
+    expect is_refused(people.finance.post("/leases", again.body()), "serial_taken")
+
+    _ = agree(people.lessor, 1, "2026-12-15")
+    units = people.enter(again)
+    _ = people.record("LOST", tower(64))
+    expect people.book([("LOST", units[1])]).status() == 201
+    expect is_refused(arrive(people.lessor, 1, "2026-12-15"), "arrivals_out_of_order")
+    expect arrive(people.lessor, 1, "2026-12-16").status() == 200
+    expect is_refused(agree(people.finance, 1, "2026-12-16"), "arrivals_out_of_order")
+
+    // A correction is about the machine as it was first leased.
+    expect agree(people.lessor, 1, "2026-12-14").status() == 200
+    expect people.finance.get("/machines/LOST").status() == 200
+  })
+}
+
+test "a machine that's leased again has to be bought out later than it last ended a unit" {
+  with_offer(people => {
+    if each(true, false) {
+      _ = agree(people.lessor, 1, "2026-12-15")
+    } else {
+      _ = people.finance.delete("/buyouts/1")
+      _ = people.record("LOST", tower(64))
+      _ = people.book([("LOST", 1)])
+      _ = arrive(people.lessor, 1, "2026-12-15")
+      _ = people.inspect(1, tower(64))
+    }
+
+    units = people.enter(TestLease { serials: ["OTHER", "LOST"] })
+    expect people.offer([("LOST", units[1], 1)]).int_at("buyouts.0.id") == 2
+    expect is_refused(agree(people.lessor, 2, "2026-12-15"), "arrivals_out_of_order")
+    expect agree(people.lessor, 2, "2026-12-16").status() == 200
   })
 }

@@ -264,5 +264,33 @@ pub Migrations is db.Schema {
       "buyout",
       "new.machine_id = old.machine_id and new.unit_id = old.unit_id and new.price = old.price",
     ),
+    db_rules.on_delete("agreements_are_kept", "buyout", "old.ends_on is null"),
+    db_rules.on_update(
+      "agreements_keep_a_date",
+      "buyout",
+      "old.ends_on is null or new.ends_on is not null",
+    ),
+    // This is `arrivals_follow_both_starts` for buy-outs.
+    db.step(
+      "agreements_follow_both_starts",
+      """
+        create function check_agreement() returns trigger
+        language plpgsql set search_path from current as $$
+        begin
+          if exists (
+            select 1 from unit
+            join line on line.id = unit.line_id
+            join lease on lease.id = line.lease_id
+            where (unit.id = new.unit_id or unit.machine_id = new.machine_id)
+              and new.ends_on < lease.starts_on)
+          then
+            raise check_violation using message = 'a buy-out can''t end before either lease starts';
+          end if;
+          return null;
+        end $$;
+        create trigger agreements_follow_both_starts after insert or update of ends_on on buyout
+          for each row when (new.ends_on is not null) execute function check_agreement()
+        """,
+    ),
   ]
 }

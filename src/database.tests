@@ -149,6 +149,18 @@ test "the database itself keeps an offer as it was made, and honors serial numbe
   })
 }
 
+test "the database itself keeps an agreement, and refuses one before either lease starts" {
+  (of_unit, of_machine) = each(("2026-12-20", "2026-01-01"), ("2026-01-01", "2026-12-20"))
+  with_people(people => {
+    _ = people.enter(TestLease { serials: ["A"], starts_on: of_unit })
+    _ = people.enter(TestLease { serials: ["B"], starts_on: of_machine })
+    expect is_offered(2, 1)
+    expect not is_saved("update buyout set ends_on = '2026-12-19'")
+    expect is_saved("update buyout set ends_on = '2026-12-20'")
+    expect not is_saved("update buyout set ends_on = null") and not is_saved("delete from buyout")
+  })
+}
+
 // A and B were each rejected with 3 GB, which was corrected to 32. B has been recorded since.
 test "an upgrade brings stored records into line with their corrected inspections" {
   inserts: Sql = """

@@ -33,7 +33,7 @@ pub data Machine is Row {
 
 pub Machine is Json { writes_null = true }
 
-// A machine that the lessor has accepted is left out, so its serial number can be leased again.
+// A machine that's accepted or bought out is left out, so its serial number can be leased again.
 pub fn all() -> sql.Rows<Machine> {
   """
     select machine.id, machine.serial, unit.id as unit_id, lease.terms, line.minimums,
@@ -88,7 +88,7 @@ fn record_contents(technician: Technician, edit tx: Tx, serial: Serial, record: 
   }
 
   if machine.buyout_id is not none {
-    fail error.conflict("it's on a buy-out, so delete that first", code: "machine_taken")
+    fail error.conflict("it's on a buy-out, so delete the offer first", code: "machine_taken")
   }
 
   if not record.contents.is_same_kind(machine.minimums.value) {

@@ -7,8 +7,8 @@ import server/http
 import server/row
 import server/verbs { Verbs }
 import ./access { Finance, FinanceOrLessor }
+import ./endings { Ending }
 import ./returns { Return, ShownReturn }
-import ./rules/arrivals
 import ./rules/equipment { Equipment }
 import ./rules/inspections { Stage }
 import ./rules/swaps
@@ -24,45 +24,17 @@ data Arrival is Json { arrived_on: Date }
 
 fn record_arrival(caller: FinanceOrLessor, edit tx: Tx, id: Int, arrival: Arrival) -> ShownReturn {
   sent = returns.find(edit tx, id)
-  match arrivals.refusal(caller.side, sent.arrived_on, arrival.arrived_on) {
-    some(:only_lessor_records) => fail error.forbidden("only the lessor records an arrival")
-    some(:in_own_favor) =>
-      fail error.conflict("only the other side may move the date that way", code: "in_own_favor")
-    none => {}
+  ending = Ending {
+    machine_id: sent.machine_id,
+    serial: sent.serial,
+    unit_id: sent.unit_id,
+    recorded: sent.arrived_on,
+    inspected_at: sent.inspected_at,
   }
 
-  unit = row.required(tx.find<Unit>(units.all(), sent.unit_id))
-  own_unit = row.required(
-    tx.one<Unit>("select * from {units.all().where("original_id = {sent.machine_id}")}")
-  )
-  now = row.required(tx.one<Moment>("select now()"))
-  latest = arrivals.latest_date_at(sent.inspected_at else now)
-  error.check(arrival.arrived_on >= unit.starts_on, "that's before the lease started")
-  error.check(arrival.arrived_on >= own_unit.starts_on, "that's before the machine's lease started")
-  error.check(arrival.arrived_on <= latest, "that's in the future, or after the inspection")
-  check_order_of_arrivals(edit tx, sent, arrival.arrived_on)
-
+  ending.check_date(edit tx, caller.side, arrival.arrived_on)
   tx.must_change(access.record_arrival(caller, id, arrival.arrived_on))
   returns.find(edit tx, id).shown_to(caller.side)
-}
-
-// A machine gets a higher id on each new lease, so the unique indexes can't see that it's the same
-// one. It has to arrive later each time, or one arrival would close two units.
-fn check_order_of_arrivals(edit tx: Tx, sent: Return, day: Date) {
-  clash = tx.one<Int>("""
-    select other.id from {access.machines()}
-    join {access.returns()} other on other.machine_id = machine.id
-    where machine.serial = {sent.serial}
-      and ((machine.id < {sent.machine_id} and other.arrived_on >= {day})
-        or (machine.id > {sent.machine_id} and other.arrived_on <= {day}))
-    limit 1
-    """)
-  if clash is not none {
-    fail error.conflict(
-      "a machine that's leased again has to arrive later than it did before",
-      code: "arrivals_out_of_order",
-    )
-  }
 }
 
 // This is for an arrival that was recorded on the wrong return. The rent runs again, so it's the

@@ -135,6 +135,10 @@ pub fn arrive(client: TestClient, id: Int, on: Str) -> Reply {
   client.put("/returns/{id}/arrival", json.object().put("arrived_on", on).finish())
 }
 
+pub fn agree(client: TestClient, id: Int, on: Str) -> Reply {
+  client.put("/buyouts/{id}/agreement", json.object().put("ends_on", on).finish())
+}
+
 pub fn is_refused(reply: Reply, code: Str) -> Bool {
   reply.status() == 409 and reply.text_at("code") == code
 }
