@@ -1,4 +1,4 @@
-// Shows finance the rent that's left and the charges for missing parts.
+// Shows finance the rent that's left, the charges for missing parts and the prices of buy-outs.
 import error
 import format { Flat }
 import json { AsText, Json }
@@ -10,7 +10,8 @@ import server/verbs { Verbs }
 import ./access { Finance }
 import ./returns { Status }
 import ./rules/equipment { Equipment, Shortfall }
-import ./rules/figures { Figures, PartsCharge }
+import ./rules/figures { Charge, Figures }
+import ./rules/money { Price }
 import ./rules/rent { Schedule }
 import ./rules/swaps { UnitId }
 import ./serials { Serial }
@@ -26,25 +27,33 @@ data Entry is Row {
   status: Status?,
   returned_serial: Serial?,
   arrived_on: Date?,
+  buyout_price: Price?,
+  ends_on: Date?,
   // The best that's known about the machine that closes the unit: the inspection, or else the
-  // booking. An open unit has its original's record, unless that has gone to another unit.
+  // booking. An open unit has its original's record, unless that has gone to another unit. A
+  // unit with a buy-out has none.
   contents: AsText<Equipment>?,
 }
 
 fn entries() -> sql.Rows<Entry> {
   """
     select units.*, closing.status, returned.serial as returned_serial, closing.arrived_on,
+      buyout.price as buyout_price, buyout.ends_on,
       coalesce(closing.found, closing.declared, original.contents) as contents
     from {units.all()} units
     left join {access.returns()} closing on closing.id = units.return_id
     left join {access.machines()} returned on returned.id = closing.machine_id
+    left join {access.buyouts()} on buyout.id = units.buyout_id
     left join {access.standing_returns()} leaving on leaving.machine_id = units.original_id
-    left join {access.machines()} original on original.id = units.original_id and leaving.id is null
+    left join {access.buyouts()} kept on kept.machine_id = units.original_id
+    left join {access.machines()} original on original.id = units.original_id
+      and leaving.id is null and kept.id is null and buyout.id is null
     """
 }
 
 fn Entry.figures_on(self, on: Date) -> Figures {
-  // The rent goes by the lease and the arrival date alone, whatever an inspection has found.
+  // The rent goes by the lease and the arrival or the agreed end alone, whatever an inspection has
+  // found or finance has offered.
   spec rent = Schedule {
     starts_on: @unit.starts_on,
     due_on: @unit.due_on,
@@ -52,23 +61,35 @@ fn Entry.figures_on(self, on: Date) -> Figures {
     overdue_daily_rent: @unit.overdue_daily_rent,
   }
 
-  claim Figures { ..result, expected_parts_charge: 0, inspected_parts_charge: 0 }
-    == figures.of_unit(rent, on, @arrived_on, :unknown)
+  claim Figures {
+    ..result,
+    expected_parts_charge: 0,
+    inspected_parts_charge: 0,
+    offered_buyout_price: 0,
+    agreed_buyout_price: 0,
+  } == figures.of_unit(rent, on, @arrived_on else @ends_on, :unknown)
 
-  // What the machine lacks is charged at its line's prices, as an estimate until it's accepted.
-  claim if @contents is some(contents) {
+  // A buy-out has its price and no charge for parts. Otherwise, what the machine lacks is charged
+  // at its line's prices, as an estimate until it's accepted.
+  claim if @buyout_price is some(price) {
+    result.charges() == if @ends_on is none { (0, 0, price, 0) } else { (0, 0, 0, price) }
+  } else if @contents is some(contents) {
     spec charge =
       equipment.parts_charge(contents.value, @unit.minimums.value, @unit.part_prices.value)
-    (result.expected_parts_charge, result.inspected_parts_charge)
-      == if @status is some(:accepted) { (0, charge) } else { (charge, 0) }
+    result.charges()
+      == if @status is some(:accepted) { (0, charge, 0, 0) } else { (charge, 0, 0, 0) }
   } else {
-    result.expected_parts_charge == 0 and result.inspected_parts_charge == 0
+    result.charges() == (0, 0, 0, 0)
   }
 
-  figures.of_unit(@unit.schedule(), on, @arrived_on, @parts_charge())
+  figures.of_unit(@unit.schedule(), on, @arrived_on else @ends_on, @charge())
 }
 
-fn Entry.parts_charge(self) -> PartsCharge {
+fn Entry.charge(self) -> Charge {
+  if @buyout_price is some(price) {
+    return if @ends_on is none { :offered(price) } else { :agreed(price) }
+  }
+
   contents = @contents else return :unknown
   charge = equipment.parts_charge(contents.value, @unit.minimums.value, @unit.part_prices.value)
   if @status is some(:accepted) { :inspected(charge) } else { :expected(charge) }
@@ -107,6 +128,8 @@ data UnitLine {
   returned_serial: Serial?,
   return_status: Status?,
   arrived_on: Date?,
+  buyout_id: Int?,
+  ends_on: Date?,
   missing: Shortfall?,
   figures: Flat<Figures>,
 }
@@ -126,6 +149,8 @@ fn show_lease(_: Finance, edit tx: Tx, id: Int, when: When) -> LeaseStatement {
     returned_serial: entry.returned_serial,
     return_status: entry.status,
     arrived_on: entry.arrived_on,
+    buyout_id: entry.unit.buyout_id,
+    ends_on: entry.ends_on,
     missing: entry.contents.map(
       contents => equipment.shortfall(contents.value, entry.unit.minimums.value)
     ),

@@ -1,6 +1,6 @@
 import keys
 import server/scenarios
-import ./scenes { People, TestLease, arrive, test_keys, tower, with_people }
+import ./scenes { People, TestLease, agree, arrive, own_lease, test_keys, tower, with_people }
 
 with scenarios, Keys, keys.KeyChecks = test_keys()
 
@@ -111,6 +111,86 @@ test "a corrected rejection corrects the charge that's expected for the machine'
       expect people.inspect(1, tower(memory_gb)).status() == 200
       expect people.total("expected_parts_charge") == charge
       expect people.technician.get("/machines/A").json_at("contents") == tower(memory_gb)
+    }
+  })
+}
+
+// ## Buy-outs
+
+fn People.december_total(self, name: Str, day: Int = 31) -> Text {
+  @finance.get("/statement?on=2026-12-{day.zero_pad(2)}").json_at("total.{name}")
+}
+
+test "a buy-out stops no rent until it's agreed, and its price counts whatever the day" {
+  with_people(people => {
+    _ = people.enter(own_lease("LOST"))
+    expect people.offer([("LOST", 1, 800)]).status() == 201
+    for (name, amount) in [
+      ("daily_rent", "10.00"),
+      ("overdue_rent", "300.00"),
+      ("offered_buyout_price", "800.00"),
+      ("agreed_buyout_price", "0.00"),
+    ] {
+      expect people.december_total(name) == amount
+    }
+
+    proposal = people.finance.get("/proposal?on=2026-12-10")
+    expect proposal.int_at("returns.size") == 0 and proposal.int_at("left_open.size") == 0
+
+    expect agree(people.lessor, 1, "2026-12-11").status() == 200
+    for (name, day, amount) in [
+      ("units_out", 31, "0"),
+      ("daily_rent", 31, "0.00"),
+      ("overdue_rent", 31, "100.00"),
+      ("offered_buyout_price", 31, "0.00"),
+      ("agreed_buyout_price", 31, "800.00"),
+      ("units_out", 5, "1"),
+      ("overdue_rent", 5, "40.00"),
+      ("offered_buyout_price", 5, "0.00"),
+      ("agreed_buyout_price", 5, "800.00"),
+    ] {
+      expect people.december_total(name, day) == amount
+    }
+
+    _ = agree(people.lessor, 1, "2026-12-09")
+    expect people.december_total("overdue_rent") == "80.00"
+    _ = agree(people.finance, 1, "2026-12-15")
+    expect people.december_total("overdue_rent") == "140.00"
+  })
+}
+
+test "no parts are charged for a unit with a buy-out, or for a machine that's on one" {
+  (serial, unit_id) = each(("A", 2), ("B", 1), ("A", 1))
+  with_people(people => {
+    for name in ["A", "B"] { _ = people.enter(own_lease(name)) }
+    _ = people.record("A", tower(32))
+    _ = people.record("B", tower(64))
+    expect people.total("expected_parts_charge") == "128.00"
+
+    _ = people.offer([(serial, unit_id, 500)])
+    expect people.total("expected_parts_charge") == "0.00"
+    for lease_id in [1, unit_id] {
+      expect people.finance.get("/leases/{lease_id}/statement").json_at("units.0.missing") == "null"
+    }
+
+    _ = people.lessor.delete("/buyouts/1")
+    expect people.total("expected_parts_charge") == "128.00"
+  })
+}
+
+test "a unit shows its buy-out, which isn't a return" {
+  with_people(people => {
+    _ = people.enter(TestLease { serials: ["A", "B"] })
+    _ = people.offer([("A", 2, 500)])
+    _ = agree(people.lessor, 1, "2027-02-11")
+    shown = people.finance.get("/leases/1/statement")
+    expect shown.int_at("units.1.buyout_id") == 1
+      and shown.text_at("units.1.ends_on") == "2027-02-11"
+    expect shown.json_at("units.1.agreed_buyout_price") == "500.00"
+    for name in [
+      "0.buyout_id", "0.ends_on", "1.returned_serial", "1.return_status", "1.arrived_on",
+    ] {
+      expect shown.json_at("units.{name}") == "null"
     }
   })
 }

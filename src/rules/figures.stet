@@ -4,8 +4,9 @@ import time { Date }
 import ./money { Money }
 import ./rent { Schedule }
 
-// A charge for missing parts is only an estimate until the lessor has inspected the machine.
-pub type PartsCharge = unknown | expected(Money) | inspected(Money)
+// A charge for missing parts is only an estimate until the lessor has inspected the machine. A
+// unit with a buy-out has that one's price instead.
+pub type Charge = unknown | expected(Money) | inspected(Money) | offered(Money) | agreed(Money)
 
 pub data Figures is Json {
   units_out: Int = 0,  // Those that haven't arrived.
@@ -14,9 +15,12 @@ pub data Figures is Json {
   overdue_rent: Money = 0,
   expected_parts_charge: Money = 0,
   inspected_parts_charge: Money = 0,
+  offered_buyout_price: Money = 0,
+  agreed_buyout_price: Money = 0,
 }
 
-pub fn of_unit(rent: Schedule, on: Date, arrived_on: Date?, parts: PartsCharge) -> Figures {
+// An agreed buy-out's `ends_on` is passed as the arrival date.
+pub fn of_unit(rent: Schedule, on: Date, arrived_on: Date?, charge: Charge) -> Figures {
   // From its arrival on, a unit's rent is settled, whether or not it has been inspected.
   claim if arrived_on is some(day) and day <= on {
     result.units_out == 0
@@ -48,13 +52,13 @@ pub fn of_unit(rent: Schedule, on: Date, arrived_on: Date?, parts: PartsCharge) 
   // A part is never charged both as expected and as inspected.
   claim result.expected_parts_charge == 0 or result.inspected_parts_charge == 0
 
-  // The charge for parts is shown in full, under its own heading, whatever the day.
-  claim match parts {
-    :unknown => result.expected_parts_charge == 0 and result.inspected_parts_charge == 0
-    :expected(charge) =>
-      result.expected_parts_charge == charge and result.inspected_parts_charge == 0
-    :inspected(charge) =>
-      result.inspected_parts_charge == charge and result.expected_parts_charge == 0
+  // The charge is shown in full, under its own heading alone, whatever the day.
+  claim result.charges() == match charge {
+    :unknown => (0, 0, 0, 0)
+    :expected(amount) => (amount, 0, 0, 0)
+    :inspected(amount) => (0, amount, 0, 0)
+    :offered(amount) => (0, 0, amount, 0)
+    :agreed(amount) => (0, 0, 0, amount)
   }
 
   Figures {
@@ -62,21 +66,27 @@ pub fn of_unit(rent: Schedule, on: Date, arrived_on: Date?, parts: PartsCharge) 
     daily_rent: rent.rent_for_day(on, arrived_on),
     remaining_rent: rent.remaining_rent(on, arrived_on),
     overdue_rent: rent.overdue_rent(on, arrived_on),
-    expected_parts_charge: if parts is :expected(charge) { charge } else { 0 },
-    inspected_parts_charge: if parts is :inspected(charge) { charge } else { 0 },
+    expected_parts_charge: if charge is :expected(amount) { amount } else { 0 },
+    inspected_parts_charge: if charge is :inspected(amount) { amount } else { 0 },
+    offered_buyout_price: if charge is :offered(amount) { amount } else { 0 },
+    agreed_buyout_price: if charge is :agreed(amount) { amount } else { 0 },
   }
+}
+
+pub spec fn Figures.charges(self) -> (Money, Money, Money, Money) {
+  (@expected_parts_charge, @inspected_parts_charge, @offered_buyout_price, @agreed_buyout_price)
 }
 
 // Proposals go by `is_overdue`. For a unit that's still out, it holds on just those days for which
 // finance is charged the overdue rate.
-pub proof fn overdue_agrees_with_the_charges(rent: Schedule, on: Date, parts: PartsCharge) {
-  spec shown = of_unit(rent, on, none, parts)
+pub proof fn overdue_agrees_with_the_charges(rent: Schedule, on: Date, charge: Charge) {
+  spec shown = of_unit(rent, on, none, charge)
   claim if rent.starts_on <= on {
     shown.daily_rent == if rent.is_overdue(on) { rent.overdue_daily_rent } else { rent.daily_rent }
   }
 
   claim if on.plus_days(1) is some(next_day) {
-    of_unit(rent, next_day, none, parts).overdue_rent - shown.overdue_rent
+    of_unit(rent, next_day, none, charge).overdue_rent - shown.overdue_rent
       == if rent.is_overdue(on) { rent.overdue_daily_rent } else { 0 }
   }
 }
@@ -120,6 +130,8 @@ pub fn Figures.add(edit self, other: Figures) {
     and @overdue_rent == old @overdue_rent + other.overdue_rent
     and @expected_parts_charge == old @expected_parts_charge + other.expected_parts_charge
     and @inspected_parts_charge == old @inspected_parts_charge + other.inspected_parts_charge
+    and @offered_buyout_price == old @offered_buyout_price + other.offered_buyout_price
+    and @agreed_buyout_price == old @agreed_buyout_price + other.agreed_buyout_price
 
   @units_out += other.units_out
   @daily_rent += other.daily_rent
@@ -127,4 +139,6 @@ pub fn Figures.add(edit self, other: Figures) {
   @overdue_rent += other.overdue_rent
   @expected_parts_charge += other.expected_parts_charge
   @inspected_parts_charge += other.inspected_parts_charge
+  @offered_buyout_price += other.offered_buyout_price
+  @agreed_buyout_price += other.agreed_buyout_price
 }
