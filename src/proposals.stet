@@ -11,7 +11,8 @@ import ./access { Finance }
 import ./machines { Machine }
 import ./rules/money { Money, Price }
 import ./rules/plan { OpenUnit, ReadyMachine, Source, Window }
-import ./rules/swaps { UnitId }
+import ./rules/stranding
+import ./rules/swaps { MachineId, UnitId }
 import ./serials { Serial }
 import ./units { Unit }
 
@@ -31,11 +32,23 @@ data Proposal is Json {
   overdue_daily_rent_stopped: Money,
   overdue_daily_rent_left: Money,
   parts_charge: Money,
+  stranded_daily_rent_before: Money,
+  stranded_daily_rent_after: Money,
   returns: List<ProposedReturn>,
   left_open: List<DueUnit>,
+  stranded: List<StrandedUnit>,
 }
 
-data ProposedReturn { serial: Serial, source: Source, parts_charge: Money, unit: Flat<DueUnit> }
+data ProposedReturn {
+  serial: Serial,
+  source: Source,
+  parts_charge: Money,
+  strands: Bool,
+  unit: Flat<DueUnit>,
+}
+
+// `serial` is that of a machine that's left over, which could be offered for it in a buy-out.
+data StrandedUnit { serial: Serial, unit: Flat<DueUnit> }
 
 data DueUnit {
   unit_id: UnitId,
@@ -47,53 +60,70 @@ data DueUnit {
   overdue_daily_rent: Price,
 }
 
-// `starts_on` is that of the machine's own lease, whose unit may have been closed already.
-data Ready is Row { machine: Machine, starts_on: Date }
+// A machine that's on no return or buy-out. `starts_on` is that of its own lease, whose unit may
+// have been closed already.
+data Free is Row { machine: Machine, starts_on: Date }
 
 fn propose(_: Finance, request: http.Request, wanted: Wanted) -> Proposal {
   on = wanted.on else time.date(Clock.now())
   due_by = error.check_field("within_days", on.plus_days(wanted.within_days), "is too many")
-  (open, ready) = db.snapshot(
+  (open, free) = db.snapshot(
     tx => (
       tx.all<Unit>("""
         select * from {units.all().where("return_id is null and buyout_id is null")} order by id
         """),
-      tx.all<Ready>("""
-        select ready.*, own_unit.starts_on
-        from {machines.all().where("is_ready and return_id is null and buyout_id is null")} ready
-        join {units.all()} own_unit on own_unit.id = ready.unit_id
-        order by ready.id
+      tx.all<Free>("""
+        select free.*, own_unit.starts_on
+        from {machines.all().where("return_id is null and buyout_id is null")} free
+        join {units.all()} own_unit on own_unit.id = free.unit_id
+        order by free.id
         """),
     )
   )
 
-  request.compute(() => proposal_for(open, ready, Window { on, due_by }))
+  request.compute(() => proposal_for(open, free, Window { on, due_by }))
 }
 
-fn proposal_for(open: [Unit], ready: [Ready], window: Window) -> Proposal {
+fn proposal_for(open: [Unit], free: [Free], window: Window) -> Proposal {
   open_units = open.map(unit => OpenUnit {
     unit: unit.for_swaps(),
     rent: unit.schedule(),
     part_prices: unit.part_prices.value,
   })
 
-  ready_machines = ready.filter_map(each => ReadyMachine {
+  ready_machines = free.filter_map(each => ReadyMachine {
     machine: try each.machine.if_ready(),
     starts_on: each.starts_on,
   })
 
   chosen = plan.make(open_units, ready_machines, window)
+  outlook = stranding.assess(
+    open_units,
+    free.map(each => each.machine.presumed()),
+    chosen.matches.map(each => each.pairing),
+  )
 
-  serials = Map.of(ready, each => (each.machine.id, each.machine.serial))
-  shown = Map.of(open, unit => (unit.id, show(unit, window.on)))
-  proposed = chosen.matches.map(each => ProposedReturn {
-    serial: serials.get(each.pairing.machine.id) else panic("the plan was given this machine"),
-    source: each.source,
-    parts_charge: each.parts_charge,
-    unit: Flat(shown.get(each.pairing.unit.id) else panic("the plan was given this unit")),
+  labels = Labels {
+    serials: Map.of(free, each => (each.machine.id, each.machine.serial)),
+    units: Map.of(open, unit => (unit.id, show(unit, window.on))),
+  }
+
+  proposed = List.filled_by(chosen.matches.size, at => {
+    each = chosen.matches[at]
+    ProposedReturn {
+      serial: labels.serial(each.pairing.machine.id),
+      source: each.source,
+      parts_charge: each.parts_charge,
+      strands: outlook.strands[at],
+      unit: Flat(labels.unit(each.pairing.unit.id)),
+    }
   })
 
-  left_open = chosen.left_open.map(id => shown.get(id) else panic("the plan was given this unit"))
+  left_open = chosen.left_open.map(id => labels.unit(id))
+  stranded = outlook.stranded.map(each => StrandedUnit {
+    serial: labels.serial(each.machine.id),
+    unit: Flat(labels.unit(each.unit.id)),
+  })
 
   Proposal {
     on: window.on,
@@ -101,9 +131,23 @@ fn proposal_for(open: [Unit], ready: [Ready], window: Window) -> Proposal {
     overdue_daily_rent_stopped: proposed.sum(each => each.unit.value.overdue_rent_running()),
     overdue_daily_rent_left: left_open.sum(unit => unit.overdue_rent_running()),
     parts_charge: proposed.sum(each => each.parts_charge),
+    stranded_daily_rent_before: outlook.rent_before,
+    stranded_daily_rent_after: outlook.rent_after,
     returns: proposed,
     left_open,
+    stranded,
   }
+}
+
+// How each machine and unit is shown. The rules only know them by their ids.
+data Labels { serials: Map<MachineId, Serial>, units: Map<UnitId, DueUnit> }
+
+fn Labels.serial(self, id: MachineId) -> Serial {
+  @serials.get(id) else panic("the rules were given this machine")
+}
+
+fn Labels.unit(self, id: UnitId) -> DueUnit {
+  @units.get(id) else panic("the rules were given this unit")
 }
 
 fn show(unit: Unit, on: Date) -> DueUnit {

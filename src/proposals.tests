@@ -3,7 +3,8 @@ import random
 import server/scenarios { Reply }
 import ./leases
 import ./scenes {
-  People, TestLease, arrive, is_refused, panel, test_keys, tower, with_late_starter, with_people,
+  People, TestLease, agree, arrive, is_refused, own_lease, panel, test_keys, tower,
+  with_late_starter, with_people,
 }
 
 with scenarios, Keys, keys.KeyChecks = test_keys()
@@ -270,6 +271,112 @@ test "a proposal borrows the smaller monitor" {
     }
 
     expect moves(people.finance.get("/proposal?on=2026-12-10")) == ["M27 for M24"]
+  })
+}
+
+// ## Stranding
+
+fn later(lease: TestLease) -> TestLease { TestLease { ..lease, due_on: "2027-06-01" } }
+
+// The machine has its line's minimums, unless it's given other memory.
+fn People.enter_ready(self, lease: TestLease, memory_gb: Int? = none) {
+  _ = @enter(lease)
+  expect @record(lease.serials[0], tower(memory_gb else lease.memory_gb)).status() == 204
+}
+
+fn People.proposal(self) -> Reply { @finance.get("/proposal?on=2026-12-10") }
+
+// Each return's `strands`, and the stranded rent before and after.
+fn warnings(reply: Reply) -> (List<Bool>, Money, Money) {
+  proposal = json.decode<Proposal>(reply.body)
+  strands = proposal.returns.map(each => each.strands)
+  (strands, proposal.stranded_daily_rent_before, proposal.stranded_daily_rent_after)
+}
+
+// Each leftover machine, and the original of the stranded unit that it's listed with.
+fn stranded(reply: Reply) -> List<Text> {
+  json.decode<Proposal>(reply.body).stranded
+    .map(each => { "{each.serial} for {each.unit.value.original_serial}" })
+}
+
+// DUE has never been recorded.
+fn with_big_to_borrow(scene: fn(People)) {
+  with_people(people => {
+    _ = people.enter(own_lease("DUE"))
+    people.enter_ready(later(own_lease("BIG", 256, 45)))
+    scene(people)
+  })
+}
+
+test "a return strands a unit, unless a machine that isn't ready could close that" {
+  with_big_to_borrow(people => {
+    proposal = people.proposal()
+    expect moves(proposal) == ["BIG for DUE"] and warnings(proposal) == ([true], 0, 45)
+    expect proposal.json_at("stranded")
+      == """
+        [\{"serial":"DUE","unit_id":2,"original_serial":"BIG","reference":"L-BIG","line_id":2,
+        "due_on":"2027-06-01","is_overdue":false,"overdue_daily_rent":45.00}]
+        """.replace("\n", "")
+
+    _ = people.record("DUE", tower(256), is_ready: false)
+    safe = people.proposal()
+    expect moves(safe) == ["BIG for DUE"] and warnings(safe) == ([false], 0, 0)
+    expect stranded(safe).is_empty()
+  })
+}
+
+test "the stranded list can be offered with its prices, and then nothing is stranded" {
+  with_big_to_borrow(people => {
+    expect people.finance.post("/returns", people.proposal().body).status() == 201
+    next = people.proposal()
+    expect warnings(next) == ([], 45, 45)
+
+    priced = next.json_at("stranded").replace(`"serial"`, `"price":2000.00,"serial"`)
+    expect people.finance.post("/buyouts", "\{\"buyouts\": {priced}}").status() == 201
+    expect warnings(people.proposal()) == ([], 0, 0)
+
+    statement = "/leases/2/statement?on=2026-12-10"
+    expect people.finance.get(statement).json_at("total.remaining_rent") == "7785.00"
+    expect agree(people.lessor, 1, "2026-12-20").status() == 200
+    expect people.finance.get(statement).json_at("total.remaining_rent") == "450.00"
+  })
+}
+
+test "of two borrowings, the later strands the cheaper lender" {
+  with_people(people => {
+    for (serial, rent, memory_gb) in [("D1", Money(30), 256), ("D2", Money(20), 64)] {
+      _ = people.enter(own_lease(serial, rent: rent))
+      _ = people.record(serial, tower(memory_gb), is_ready: false)
+    }
+
+    people.enter_ready(later(own_lease("B1", 256, 45)))
+    people.enter_ready(later(own_lease("B2", 256, 40)))
+
+    proposal = people.proposal()
+    expect proposal.text_at("returns.0.original_serial") == "D1"
+    expect warnings(proposal) == ([false, true], 0, 40) and stranded(proposal) == ["D2 for B2"]
+  })
+}
+
+test "a machine whose lease hasn't started can save a unit, unless it's demanded back" {
+  terms = each("equal_or_better", "same_serial")
+  with_people(people => {
+    people.enter_ready(later(own_lease("X", 128, 50)))
+    people.enter_ready(own_lease("Y", 128, 5))
+    _ = people.enter(own_lease("Z"))
+    _ = people.record("Z", tower(32), is_ready: false)
+    expect people.book([("Y", 3)]).status() == 201
+    expect moves(people.proposal()) == ["X for Y"]
+      and warnings(people.proposal()) == ([true], 5, 50)
+
+    people.enter_ready(
+      TestLease { ..later(own_lease("N", 32)), starts_on: "2027-03-01", terms },
+      128,
+    )
+    proposal = people.proposal()
+    expect moves(proposal) == ["X for Y"]
+    expect warnings(proposal)
+      == if terms == "same_serial" { ([true], 5, 50) } else { ([false], 0, 0) }
   })
 }
 
