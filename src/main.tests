@@ -4,7 +4,7 @@ import json { Json }
 import random { Rng }
 import server/scenarios { Reply }
 import ./rules/money { Money }
-import ./scenes { People, arrive, send_finding, test_keys, tower, with_people }
+import ./scenes { People, agree, arrive, send_finding, test_keys, tower, with_people }
 
 with scenarios, Keys, keys.KeyChecks = test_keys()
 
@@ -41,7 +41,9 @@ data Sent {
   is_accepted: Bool? = none,
 }
 
-data Model { leased: List<Leased> = [], sent: List<Sent> = [] }
+data Bought { id: Int, machine: Int, unit: Int, price: Money, ends: Int? = none }
+
+data Model { leased: List<Leased> = [], sent: List<Sent> = [], bought: List<Bought> = [] }
 
 fn Parts.covers(self, minimums: Parts) -> Bool {
   @memory_gb >= minimums.memory_gb and @graphics_gb >= minimums.graphics_gb
@@ -57,7 +59,21 @@ fn Model.leaving(self, machine: Int) -> Sent? {
   @sent.first_where(sent => sent.stands() and sent.machine == machine)
 }
 
-fn Model.is_held(self, machine: Int) -> Bool { @leaving(machine)?.is_accepted != some(true) }
+fn Model.ending(self, unit: Int) -> Bought? { @bought.first_where(bought => bought.unit == unit) }
+
+fn Model.keeping(self, machine: Int) -> Bought? {
+  @bought.first_where(bought => bought.machine == machine)
+}
+
+fn Model.is_open(self, unit: Int) -> Bool { @closing(unit) is none and @ending(unit) is none }
+
+fn Model.is_free(self, machine: Int) -> Bool {
+  @leaving(machine) is none and @keeping(machine) is none
+}
+
+fn Model.is_held(self, machine: Int) -> Bool {
+  @leaving(machine)?.is_accepted != some(true) and @keeping(machine)?.ends is none
+}
 
 // A machine contains what the last person to look inside it now says that they found.
 fn Model.contents(self, machine: Int) -> Parts? {
@@ -67,25 +83,33 @@ fn Model.contents(self, machine: Int) -> Parts? {
   }
 }
 
-fn Model.may_book(self, machine: Int, unit: Int) -> Bool {
-  (from, to) = (@leased[machine], @leased[unit])
-  contents = @contents(machine) else return false
-  if not from.is_ready or @leaving(machine) is not none or @closing(unit) is not none {
-    return false
-  }
-
-  machine == unit or (from.is_swappable and to.is_swappable and contents.covers(to.minimums))
+fn Model.may_offer(self, machine: Int, unit: Int) -> Bool {
+  @is_free(machine)
+    and @is_open(unit)
+    and (machine == unit or (@leased[machine].is_swappable and @leased[unit].is_swappable))
 }
 
-fn Model.could_arrive(self, sent: Sent, day: Int) -> Bool {
-  for other in @sent {
-    if @leased[other.machine].serial != @leased[sent.machine].serial { continue }
-    arrived = other.arrived else continue
-    if other.machine < sent.machine and day <= arrived { return false }
-    if other.machine > sent.machine and day >= arrived { return false }
+// Whether it could be booked, if it were ready.
+fn Model.would_do(self, machine: Int, unit: Int) -> Bool {
+  contents = @contents(machine) else @leased[machine].minimums
+  @may_offer(machine, unit) and (machine == unit or contents.covers(@leased[unit].minimums))
+}
+
+fn Model.may_book(self, machine: Int, unit: Int) -> Bool {
+  @leased[machine].is_ready and @would_do(machine, unit)
+}
+
+fn Model.could_arrive(self, machine: Int, unit: Int, day: Int) -> Bool {
+  arrivals = @sent.map(sent => (sent.machine, sent.arrived))
+    + @bought.map(bought => (bought.machine, bought.ends))
+  for (other, recorded) in arrivals {
+    if @leased[other].serial != @leased[machine].serial { continue }
+    arrived = recorded else continue
+    if other < machine and day <= arrived { return false }
+    if other > machine and day >= arrived { return false }
   }
 
-  day >= @leased[sent.unit].starts and day >= @leased[sent.machine].starts
+  day >= @leased[unit].starts and day >= @leased[machine].starts
 }
 
 data Amounts is Json {
@@ -95,12 +119,14 @@ data Amounts is Json {
   overdue_rent: Money = 0,
   expected_parts_charge: Money = 0,
   inspected_parts_charge: Money = 0,
+  offered_buyout_price: Money = 0,
+  agreed_buyout_price: Money = 0,
 }
 
 // Adds a unit's figures, by walking through the calendar.
 fn Amounts.add_unit(edit self, model: Model, unit: Int, on: Int) {
   (leased, closing) = (model.leased[unit], model.closing(unit))
-  stop = closing?.arrived else 29
+  stop = closing?.arrived else model.ending(unit)?.ends else 29
   if on < stop { @units_out += 1 }
   for day in leased.starts..stop {
     rate = if day < leased.due { leased.rent } else { leased.overdue_rent }
@@ -109,7 +135,17 @@ fn Amounts.add_unit(edit self, model: Model, unit: Int, on: Int) {
     if leased.due <= day < on { @overdue_rent += rate }
   }
 
-  at_home = if model.leaving(unit) is none { model.contents(unit) } else { none }
+  if model.ending(unit) is some(bought) {
+    if bought.ends is none {
+      @offered_buyout_price += bought.price
+    } else {
+      @agreed_buyout_price += bought.price
+    }
+
+    return
+  }
+
+  at_home = if model.is_free(unit) { model.contents(unit) } else { none }
   contents = closing?.contents else at_home else return
   var charge = leased.memory_price * max(leased.minimums.memory_gb - contents.memory_gb, 0)
   if contents.graphics_gb < leased.minimums.graphics_gb { charge += leased.card_price }
@@ -169,7 +205,7 @@ fn Model.enter(edit self, people: People, edit rng: Rng, serial: Str) {
 
 fn Model.record(edit self, people: People, machine: Int, contents: Parts, is_ready: Bool) {
   reply = people.record(@leased[machine].serial, contents.body(), is_ready)
-  if not answered(reply, @leaving(machine) is none) { return }
+  if not answered(reply, @is_free(machine)) { return }
   @leased[machine].last_look = :by_technician(contents)
   @leased[machine].is_ready = is_ready
 }
@@ -188,12 +224,14 @@ fn Model.cancel(edit self, people: People, at: Int) {
 
 fn Model.set_arrival(edit self, people: People, at: Int, is_lessor: Bool, day: Int) {
   reply = arrive(if is_lessor { people.lessor } else { people.finance }, @sent[at].id, date(day))
-  may_say = match @sent[at].arrived {
-    none => is_lessor
-    some(before) => if is_lessor { day <= before } else { day >= before }
-  }
+  is_allowed = may_date(is_lessor, @sent[at].arrived, day)
+    and @could_arrive(@sent[at].machine, @sent[at].unit, day)
+  if answered(reply, is_allowed) { @sent[at].arrived = day }
+}
 
-  if answered(reply, may_say and @could_arrive(@sent[at], day)) { @sent[at].arrived = day }
+fn may_date(is_lessor: Bool, recorded: Int?, day: Int) -> Bool {
+  before = recorded else return is_lessor
+  if is_lessor { day <= before } else { day >= before }
 }
 
 fn Model.withdraw(edit self, people: People, at: Int) {
@@ -285,6 +323,34 @@ fn Model.change_a_return(edit self, people: People, edit rng: Rng) {
   }
 }
 
+// Offers a machine that we hold for any unit, or tries anything on a buy-out, usually the latest.
+fn Model.take_buyout_step(edit self, people: People, edit rng: Rng) {
+  if @bought.is_empty() or rng.below(3) == 0 {
+    (machine, unit) = (rng.below(@leased.size), rng.below(@leased.size))
+    if not @is_held(machine) { return }
+    price = Money(rng.below(900))
+    reply = people.offer([(@leased[machine].serial, unit + 1, price)])
+    if answered(reply, @may_offer(machine, unit)) {
+      @bought.push(Bought { id: reply.int_at("buyouts.0.id"), machine, unit, price })
+    }
+
+    return
+  }
+
+  at = if rng.below(2) == 0 { @bought.size - 1 } else { rng.below(@bought.size) }
+  (bought, is_lessor, day) = (copy @bought[at], rng.below(3) != 0, 1 + rng.below(24))
+  client = if is_lessor { people.lessor } else { people.finance }
+  if rng.below(4) == 0 {
+    reply = client.delete("/buyouts/{bought.id}")
+    if answered(reply, bought.ends is none) { _ = @bought.remove(at) }
+    return
+  }
+
+  is_allowed =
+    may_date(is_lessor, bought.ends, day) and @could_arrive(bought.machine, bought.unit, day)
+  if answered(agree(client, bought.id, date(day)), is_allowed) { @bought[at].ends = day }
+}
+
 // ## What the studio is shown
 
 fn Model.compare_records(self, people: People) {
@@ -295,6 +361,7 @@ fn Model.compare_records(self, people: People) {
     contents = @contents(machine).map(parts => parts.body()) else "null"
     expect shown.json_at("items.{at}.contents") == contents
     expect shown.json_at("items.{at}.is_ready") == json.encode(@leased[machine].is_ready)
+    expect shown.json_at("items.{at}.buyout_id") == json.encode(@keeping(machine)?.id)
   }
 }
 
@@ -332,6 +399,9 @@ fn Model.compare_statements(self, people: People, on: Int, detailed: Int) {
   expect amounts_at(details, "total") == amounts_at(details, "units.0")
   expect details.json_at("units.0.arrived_on")
     == json.encode(closing?.arrived.map(day => date(day)))
+  expect details.json_at("units.0.buyout_id") == json.encode(@ending(detailed)?.id)
+  expect details.json_at("units.0.ends_on")
+    == json.encode(@ending(detailed)?.ends.map(day => date(day)))
   expect details.json_at("units.0.returned_serial")
     == json.encode(closing.map(sent => @leased[sent.machine].serial))
 }
@@ -349,18 +419,63 @@ fn Model.most_stopped(self, on: Int, machine: Int, closed: [Int]) -> Money {
   most
 }
 
+// The least overdue rent that's left, of the units from `unit` on, if every machine were ready.
+fn Model.stranded_rent(self, unit: Int = 0, used: [Int] = []) -> Money {
+  if unit == @leased.size { return 0 }
+  if not @is_open(unit) { return @stranded_rent(unit + 1, used) }
+  var least = @leased[unit].overdue_rent + @stranded_rent(unit + 1, used)
+  for machine in 0..@leased.size {
+    if used.has(machine) or not @would_do(machine, unit) { continue }
+    least = min(least, @stranded_rent(unit + 1, used + [machine]))
+  }
+
+  least
+}
+
+fn Model.with_booked(self, machine: Int, unit: Int) -> Model {
+  Model { ..self, sent: @sent + [Sent { id: 0, machine, unit, contents: @leased[unit].minimums }] }
+}
+
+// The machine and the unit of one of a proposal's items.
+fn Model.pair_at(self, proposal: Reply, path: Str) -> (Int, Int) {
+  serial = proposal.text_at("{path}.serial")
+  machine = @leased.find_last_where(leased => leased.serial == serial) else panic("it's leased")
+  (machine, proposal.int_at("{path}.unit_id") - 1)
+}
+
+fn Model.compare_stranding(self, proposal: Reply) {
+  var with_all = self, with_harmless = self
+  for at in 0..proposal.int_at("returns.size") {
+    (machine, unit) = @pair_at(proposal, "returns.{at}")
+    tried = with_harmless.with_booked(machine, unit)
+    strands = tried.stranded_rent() > with_harmless.stranded_rent()
+    expect proposal.json_at("returns.{at}.strands") == json.encode(strands)
+    if not strands { with_harmless = tried }
+    with_all = with_all.with_booked(machine, unit)
+  }
+
+  expect proposal.json_at("stranded_daily_rent_before") == json.encode(@stranded_rent())
+  expect proposal.json_at("stranded_daily_rent_after") == json.encode(with_all.stranded_rent())
+  for at in 0..proposal.int_at("stranded.size") {
+    (machine, unit) = @pair_at(proposal, "stranded.{at}")
+    expect with_all.may_offer(machine, unit)
+    with_all.bought.push(Bought { id: 0, machine, unit, price: 0 })
+  }
+
+  expect with_all.stranded_rent() == 0
+}
+
 fn Model.compare_proposal(self, people: People, on: Int) {
   proposal = people.finance.get("/proposal?on={date(on)}")
   var stopped: Money = 0
   for at in 0..proposal.int_at("returns.size") {
-    serial = proposal.text_at("returns.{at}.serial")
-    machine = @leased.find_last_where(leased => leased.serial == serial) else panic("it's leased")
-    unit = proposal.int_at("returns.{at}.unit_id") - 1
+    (machine, unit) = @pair_at(proposal, "returns.{at}")
     expect @may_book(machine, unit) and @leased[machine].starts <= on
     if @leased[unit].due <= on { stopped += @leased[unit].overdue_rent }
   }
 
   expect stopped == @most_stopped(on, 0, [])
+  @compare_stranding(proposal)
 }
 
 test "after each step, the records, the statements and the proposal agree with a plain model" (
@@ -372,6 +487,7 @@ test "after each step, the records, the statements and the proposal agree with a
     for serial in ["A", "B", "C", "D"] { model.enter(people, edit rng, serial) }
     for _ in 0..50 {
       model.take_step(people, edit rng)
+      if rng.below(3) == 0 { model.take_buyout_step(people, edit rng) }
       on = 1 + rng.below(28)
       expect_one_unit_for_each_arrival(people)
       model.compare_records(people)
