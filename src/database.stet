@@ -229,16 +229,29 @@ pub Migrations is db.Schema {
           ends_on date)
         """,
     ),
-    db_rules.always(
+    // No machine or unit is on both a buy-out and a standing return. The new row is one of the two.
+    // This isn't from db_rules, which would slow every arrival and inspection, so it's only safe
+    // from races because every transaction is serializable.
+    db.step(
       "buyouts_exclude_returns",
-      "buyout",
       """
-        not exists (
-          select 1 from machine_return sent
-          where sent.machine_id = buyout.machine_id and sent.status <> 'rejected')
-        and not exists (
-          select 1 from machine_return sent
-          where sent.unit_id = buyout.unit_id and sent.status <> 'rejected')
+        create function check_ended_once() returns trigger
+        language plpgsql set search_path from current as $$
+        begin
+          if exists (select 1 from buyout where machine_id = new.machine_id or unit_id = new.unit_id)
+            and exists (
+              select 1 from machine_return
+              where (machine_id = new.machine_id or unit_id = new.unit_id) and status <> 'rejected')
+          then
+            raise check_violation using message = 'a buy-out can''t share with a standing return';
+          end if;
+          return null;
+        end $$;
+        create trigger buyouts_exclude_returns after insert on buyout
+          for each row execute function check_ended_once();
+        create trigger returns_exclude_buyouts
+          after insert or update of machine_id, unit_id on machine_return
+          for each row execute function check_ended_once()
         """,
     ),
     db_rules.on_insert(
