@@ -2,7 +2,7 @@
 
 An HTTP service on Postgres that matches a studio's returned workstations and monitors to its expiring lease lines, using permitted swaps to stop the most expensive overdue rent first.
 
-Finance enters the leases, and technicians record what each machine now contains. The service proposes which machines should close which units, and finance books those returns. The lessor records each arrival, which stops the rent, and later an inspection, which settles the charge for missing parts.
+Finance enters the leases, and technicians record what each machine now contains. The service proposes which machines should close which units, and finance books those returns. The lessor records each arrival, which stops the rent, and later an inspection, which settles the charge for missing parts. If a machine is lost, or nothing that's left can close a unit, finance offers to buy the unit out.
 
 ## Running it
 It needs Postgres 14 or later.
@@ -41,8 +41,17 @@ api $lessor PUT /returns/1/inspection --json '{"found": '"$(tower 128)"'}'
 api $finance GET /leases/1/statement
 ```
 
+WS-2 has gone for unit 1. Now say that WS-1 is lost before it's sent. Finance cancels its return and offers to buy unit 2 out, and the rent stops on the date that the lessor agrees to.
+
+```sh
+api $finance DELETE /returns/2
+api $finance POST /buyouts --json '{"buyouts": [{"serial": "WS-1", "unit_id": 2, "price": 800}]}'
+api $lessor PUT /buyouts/1/agreement --json '{"ends_on": "2026-12-11"}'
+api $finance GET /leases/1/statement
+```
+
 ## The API
-A lease's `terms` are `same_serial` or `equal_or_better`. Each serial number on one of its lines is a *unit*, which is open until a return is booked for it. Rents are for one unit and one day. A unit is *overdue* from its due date on, since that's the first day on which its `overdue_daily_rent` runs.
+A lease's `terms` are `same_serial` or `equal_or_better`. Each serial number on one of its lines is a *unit*, which is open until a return is booked or a buy-out is offered for it. Rents are for one unit and one day. A unit is *overdue* from its due date on, since that's the first day on which its `overdue_daily_rent` runs.
 
 | Route | Who | What it does |
 |-|-|-|
@@ -50,8 +59,8 @@ A lease's `terms` are `same_serial` or `equal_or_better`. Each serial number on 
 | `POST /accounts/:id/token` | admin | Gives it a new token, and ends its last one. Account 1 is refused, since its only token is `ADMIN_TOKEN` |
 | `POST /leases` | finance | Enters a lease, with its lines and machines |
 | `GET /leases`, `GET /leases/:id` | finance | Lists them, or shows one with its units' ids |
-| `DELETE /leases/:id` | finance | Deletes one that no return relies on |
-| `GET /machines?is_ready=`, `GET /machines/:serial` | technician, finance | Shows what the studio holds |
+| `DELETE /leases/:id` | finance | Deletes one that no return or buy-out relies on |
+| `GET /machines?is_ready=`, `GET /machines/:serial` | technician, finance | Shows what the studio holds, with any `return_id` or `buyout_id` |
 | `PUT /machines/:serial` | technician | Records its `contents`, and whether it `is_ready` to go back |
 | `GET /proposal?on=&within_days=` | finance | Proposes returns for the units that are overdue, or due within 30 days by default |
 | `POST /returns` | finance | Books `{"returns": [{"serial": …, "unit_id": …}]}`, all or none. A proposal can be sent as it is |
@@ -60,19 +69,29 @@ A lease's `terms` are `same_serial` or `equal_or_better`. Each serial number on 
 | `PUT /returns/:id/arrival` | lessor, finance | Records `arrived_on`. Only the lessor records it first, and may then move it earlier. Finance may move it later |
 | `DELETE /returns/:id/arrival` | finance | Withdraws a mistaken arrival, before its inspection |
 | `PUT /returns/:id/inspection` | lessor, finance | Records what was `found`. Only the lessor records it first, or corrects a rejected return. On an accepted one, the lessor may only raise values, and finance may only lower them |
+| `POST /buyouts` | finance | Offers `{"buyouts": [{"serial": …, "unit_id": …, "price": …}]}`, all or none. Each would end that unit, and the studio would keep that machine. A booking's refusals apply, but the machine needn't be recorded, be ready or meet the minimums |
+| `GET /buyouts?status=`, `GET /buyouts/:id` | finance, lessor | Shows buy-outs, which are `offered` or `agreed`. The lessor isn't sent `unit_id` |
+| `DELETE /buyouts/:id` | finance, lessor | Removes an offer that hasn't been agreed |
+| `PUT /buyouts/:id/agreement` | lessor, finance | Records `ends_on`, which is limited and corrected as an arrival is. Only the lessor sends it first, which agrees to the offer. The machine is then no longer shown, and its serial number can be leased again |
 | `GET /statement?on=` | finance | Shows the rent and charges of each lease, and their total |
 | `GET /leases/:id/statement?on=` | finance | The same for each of a lease's units, with its missing parts |
 
 - **Equipment** is a workstation, as above, or `{"kind": "monitor", "screen_inches": 27, "width_px": 3840, "height_px": 2160, "has_stand": true}`. A `graphics_memory_gb` of 0 means no card.
 - **A return** has the current `found`, which its charge follows, and the `first_found` of its first inspection. Both are null until then.
 - **`part_prices`** may have `processor`, `graphics_card`, `screen` and `stand`, and `memory_gb` and `storage_gb` for each GB.
-- **A proposal** closes overdue units first, dearest first, and then the others by due date. Among plans that do that equally well, it borrows the fewest machines from units that aren't due, then has the lowest charges, and then makes the fewest swaps. After that, it borrows from the units with the lowest total `overdue_daily_rent`. Last, it keeps the better machine: it sends no substitute if a plainer one that it leaves unused could close that unit with the plan no worse. A plainer machine is of the same kind, with no value higher and at least one lower. **It doesn't plan for units that aren't due,** so it may still borrow the only machine that could close one. Each return's `source` is `original`, `swapped` or `borrowed`. The server allows a proposal five minutes, so a large studio's client and proxy should too.
-- **A statement** has the `daily_rent` that's running on that day, the `remaining_rent` from then to the due date, and the `overdue_rent` that has built up before it. Its `expected_parts_charge` comes from the technicians' records, and `inspected_parts_charge` from the lessor's. `on` is today in UTC, by default.
+- **A proposal** closes overdue units first, dearest first, and then the others by due date. Among plans that do that equally well, it borrows the fewest machines from units that aren't due, then has the lowest charges, and then makes the fewest swaps. After that, it borrows from the units with the lowest total `overdue_daily_rent`. Last, it keeps the better machine: it sends no substitute if a plainer one that it leaves unused could close that unit with the plan no worse. A plainer machine is of the same kind, with no value higher and at least one lower. **It doesn't plan for units that aren't due,** so it may still borrow the only machine that could close one, and only warns of that. Each return's `source` is `original`, `swapped` or `borrowed`. The server allows a proposal five minutes, so a large studio's client and proxy should too.
+- **Stranded units** are those that would stay open even if every machine that's on no standing return or buy-out were ready, and every lease had started. That's after closing as many units as possible, due or not, leaving the least `overdue_daily_rent`, whose total is the *stranded rent*. A machine with no record counts as having its own line's minimums. A proposal has:
+  - `stranded_daily_rent_before` and `stranded_daily_rent_after`: the stranded rent now, and once all of its returns are booked.
+  - `strands`, on each return: whether booking it, with the earlier ones that are false, would raise the stranded rent. Booking just those that are false leaves it as it was.
+  - `stranded`: the units that are stranded once all of its returns are booked, dearest first, each with the `serial` of a leftover machine. After those bookings, add a `price` to each, and the list can be offered as `buyouts`.
+- **The warning has two limits.** A lost machine counts as held until it's on a buy-out, so it can hide a stranded unit. And the returns that don't strand may stop less rent than another plan could.
+- **A statement** has the `daily_rent` that's running on that day, the `remaining_rent` from then to the due date, and the `overdue_rent` that has built up before it. Its `expected_parts_charge` comes from the technicians' records, and `inspected_parts_charge` from the lessor's. A unit with a buy-out has no parts charge. Its price is the `offered_buyout_price` or the `agreed_buyout_price`, by its current status, and its `ends_on` stops the rent as an arrival does. `on` is today in UTC, by default.
 - **Lists** take `limit`, and `after` with the last page's `next`. A 409 has a `code`, such as `below_minimums`. A write may have an `idempotency-key` header.
 
 ## What's proved, checked and tested
 **Proved,** for every input on which the code returns. These are about the decisions in src/rules/, and about turning a unit's row into its figures. No proof sees the SQL, so loading the inputs, and saving or showing the answers, is only tested.
 - A machine is paired with a unit only if it's of the line's kind, and either is the unit's original, or meets every minimum where both leases accept substitutes. Every such pairing is allowed. A proposal and a booking both take these pairings. That they're given each machine's and unit's true terms is only tested.
+- A buy-out may pair a machine with a unit exactly when it's of the line's kind, and either is the unit's original or both leases accept substitutes. An offer and a proposal's `stranded` list both take these pairs.
 - A proposal's plan uses only the ready machines and open units that it was given, and none of them twice. It uses no machine whose own lease starts after the proposal's day. That it's given each machine's true start is only tested.
 - A plan stops the dearest overdue rent. For any amount, no other permitted use of the ready machines whose leases have started closes more of the overdue units that cost that much a day or more. The proof stops there: it says nothing of units that aren't overdue, of the list of those left open, or of borrowing, charges, swaps and which machines are kept.
 - At inspection, a substitute passes exactly when it meets every minimum, and an original always passes.
@@ -80,8 +99,8 @@ A lease's `terms` are `same_serial` or `equal_or_better`. Each serial number on 
 - Before that date, or if it has none, a unit counts as out. Its rent for a day is nothing before its lease starts, then its ordinary rate, and its overdue rate on just the days when it counts as overdue. Its remaining rent is for the days of the term that are still to come, and its overdue rent for the days past since its due date, both only up to any arrival.
 - Each day's rent either comes off the remaining rent or is added to the overdue rent, once. An earlier arrival never makes any of the three amounts larger.
 - A machine's missing parts are just what it lacks of the minimums, and the charge is each of those at its price. It's never negative, and is nothing if the machine meets the minimums.
-- A unit's figures show that charge in full, at its own line's prices: as inspected if its return has been accepted, and otherwise as expected. Which contents and which arrival date are the unit's is only tested.
-- The rule on arrivals lets only the lessor set a date first, and lets neither side then move it in its own favor. That the route follows it is only tested. A rejection or a withdrawal is outside that rule, and lets the lessor give a new date.
+- A unit's figures show that charge in full, at its own line's prices: as inspected if its return has been accepted, and otherwise as expected. A unit with a buy-out shows its price instead, as offered until it has an `ends_on` and then as agreed. That date acts as an arrival date, and the offer alone changes no rent. Which contents, dates and buy-out are the unit's is only tested.
+- The rule on arrivals lets only the lessor set a date first, and lets neither side then move it in its own favor. It's the rule for a buy-out's `ends_on` too. That the routes follow it is only tested. A rejection or a withdrawal is outside that rule, and lets the lessor give a new date.
 - The rule on inspections lets only the lessor make the first, or correct a rejection. It lets an accepted return be corrected exactly when the kind and the verdict stay, and no value moves in the sender's favor. So at any prices, the lessor can't raise its parts charge that way, and finance can't lower it. That the route follows the rule, and which refusal it gives, is only tested.
 - Each of the planner's searches ends, and passes no more machines than there are units ahead of its own. That this fits in a proposal's five minutes rests on a measurement.
 
@@ -89,15 +108,18 @@ A lease's `terms` are `same_serial` or `equal_or_better`. Each serial number on 
 - The planner is given no machine or unit twice, and the database refuses a second return for either.
 - The database refuses to book or accept a substitute that's below a minimum. It goes by the contents that are saved with the return, and doesn't look again at returns from before it had this rule.
 - It also refuses a booking that swaps to or from a `same_serial` lease, any update of a lease, a line or a unit, a new arrival date that's before either lease starts, an inspection that moves the arrival date, a changed verdict, and the deletion of a return that has arrived.
+- Each stranded unit is listed with a machine that may be offered for it, or else the proposal fails.
+- The database refuses a second buy-out for a machine or a unit, and a buy-out and a standing return that share either. It also refuses a buy-out that swaps to or from a `same_serial` lease, a changed price, an `ends_on` before either lease starts, and the removal of an agreement.
 - The database sets `first_found` itself, and no statement can change it.
 
 **Only tested.**
 - That a plan is the best one in every other way. It's compared with every permitted plan on thousands of studios of up to 14 machines, of both kinds and with any minimums, prices and dates. On studios of 100, only the choice of units is compared.
 - That a plan keeps the better machine, and gives up nothing for it. On those same studios, each plainer, unused machine is tried in each substitute's place. It's only proved that the planner lists plainer machines first.
-- That each unit gets the arrival date and the contents of its own standing return, and that a proposal is made from the right machines and units. The server and a plain model take the same drawn steps with workstations, from records and bookings to rejections, corrections by either side and new leases. After each, their machines' records and their statements have to agree, and the proposal has to stop as much overdue rent as any plan could.
+- Which units are stranded, both stranded rents, `strands`, and that offering `stranded` leaves nothing stranded. They're compared with every way of closing the units, on drawn studios of up to 9 machines. The search behind them is compared with the planner's, on up to 79.
+- That each unit gets the arrival date and the contents of its own standing return, and that a proposal is made from the right machines and units. The server and a plain model take the same drawn steps with workstations, from records and bookings to rejections, corrections by either side, buy-outs and new leases. After each, their machines' records and their statements have to agree, and the proposal has to stop as much overdue rent as any plan could, and give the model's warnings of stranding.
 - That a correction leaves `inspected_at` alone, and that no other route moves a settled parts charge.
-- That one arrival doesn't close two units when a machine is leased again. The proofs and the database count it as a new machine on each lease.
+- That one arrival or buy-out doesn't end two units when a machine is leased again. The proofs and the database count it as a new machine on each lease.
 - That a proposal's `is_overdue`, its order of overdue units and its two rent totals agree with the statement. They're compared on drawn studios, for each day around their due dates.
 - That the lessor's replies don't depend on our other machines, on the record of a machine that we hold, or on our rents, due dates and prices. Scenes are played with and without each, and the lessor has to be sent the same bytes. How long a reply takes isn't compared.
 - The statements' totals, the roles, the ending of tokens, and requests that race or are retried.
-- The largest studio, of 3,000 machines. With shuffled memory, its proposal takes 3 to 10 seconds, and borrowing 1,000 machines at different rents has taken up to about 30. The hardest that's known takes about 90, and is in slow/hardest_proposal.py, which the gate doesn't run.
+- The largest studio, of 3,000 machines, where 2,999 stranded units are also bought out. With shuffled memory, its proposal takes 3 to 10 seconds, and borrowing 1,000 machines at different rents has taken up to about 30. The hardest that's known takes about 100, and is in slow/hardest_proposal.py, which the gate doesn't run.
