@@ -3,7 +3,7 @@
 ## Open questions
 Each says what the program does until the owner decides otherwise.
 
-- **Should a mistaken agreement to a buy-out be withdrawn, as a mistaken arrival can be?** It can't be. Only its date can be corrected, since the machine's serial number may have been leased again by then.
+- **May a truck's reply tell the lessor which machines we hold?** The ticket gives `not_booked` to any machine that we know, but the lessor could then list our stock by sending serial numbers, against rule 7. So `not_booked` is only for a serial number that the lessor is shown on a return or a buy-out, as its `serial` or its `original_serial`. Any other gets `unknown_machine`, even if we hold it, or its return was canceled.
 
 ## What must always hold
 1. No unit is ended twice, and no machine ends two units, by any mix of returns and buy-outs.
@@ -20,6 +20,8 @@ Each says what the program does until the owner decides otherwise.
 12. A buy-out stops no rent until the lessor agrees, and its price never changes.
 13. Booking just the returns whose `strands` is false leaves the stranded rent as it was.
 14. Once a proposal's returns are booked, its whole `stranded` list can be offered, and that leaves nothing stranded.
+15. Recording a truck never changes an arrival date that's already recorded.
+16. Each arrival that a truck records has the same effect as if the lessor had sent it alone.
 
 ## Other rules
 - "Most expensive" means the highest overdue rent per day, and not the most that has built up.
@@ -32,6 +34,7 @@ Each says what the program does until the owner decides otherwise.
 - A unit that no leased machine can close stays open, and its rent runs, until it's bought out. The studio can't send machines of its own.
 - `strands` goes by rent alone. It's false for a return that only strands a unit with no overdue rent, though that unit is listed in `stranded`.
 - A buy-out's machine isn't a substitute, so it needn't meet the line's minimums. Its `reference` is that of the unit's lease.
+- An agreed buy-out is final, since both sides have agreed to it. Only its date can be corrected.
 - A unit or a machine whose lease hasn't started can be on an offer, but the lessor can't agree until it has.
 - Leases aren't extended or repriced. One can only be deleted and entered again, until a return or a buy-out relies on it, as even a rejected return does.
 - A unit's original closes it whatever it has lost, and the missing parts are charged. A substitute is never charged for parts, since it can't lack any.
@@ -43,6 +46,8 @@ Each says what the program does until the owner decides otherwise.
 - The lessor can only record the arrival of a machine that's booked. If one turns up unannounced, finance books it, and the lessor then gives the true date.
 - An arrival can't be before the start of the unit's lease or of the machine's own, after the inspection, or on a date that hasn't begun in any time zone. A buy-out's `ends_on` has the same limits, apart from the inspection.
 - A machine that's leased again has to arrive on a later day than it did before, and neither date can be moved onto or past the other. A buy-out's `ends_on` counts as an arrival.
+- A truck's limit of 3,000 counts different serial numbers, so scanning one twice doesn't put it over.
+- A serial number's "latest return" may be from an earlier lease. So a machine that was accepted and is leased again is `already_arrived` until it's booked again.
 - Arrival dates that are already stored are only checked when they're sent again.
 - An inspection can be corrected, but not so as to change its verdict, even for a substitute that was accepted by mistake. After a wrong rejection, record and book the machine again, and the lessor gives the first arrival date again.
 - A correction of an accepted return is compared with the current `found`, value by value, whatever the prices and minimums. A stand is more than none. Either side may send the current finding again.
