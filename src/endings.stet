@@ -4,10 +4,10 @@ import time { Date }
 import server/db { Tx }
 import server/row
 import ./access
-import ./rules/arrivals { Side }
+import ./rules/arrivals { Limits, Side }
 import ./rules/swaps { MachineId, UnitId }
 import ./serials { Serial }
-import ./units { Unit }
+import ./units
 
 // A return or a buy-out, with the date that it has so far.
 pub data Ending {
@@ -29,35 +29,51 @@ pub fn Ending.check_date(self, edit tx: Tx, side: Side, day: Date) {
     none => {}
   }
 
-  unit = row.required(tx.find<Unit>(units.all(), @unit_id))
-  own_unit =
-    row.required(tx.one<Unit>("select * from {units.all().where("original_id = {@machine_id}")}"))
+  limits = limits_of(edit tx, [self])[0]
   now = row.required(tx.one<Moment>("select now()"))
-  latest = arrivals.latest_date_at(@inspected_at else now)
-  error.check(day >= unit.starts_on, "that's before the lease started")
-  error.check(day >= own_unit.starts_on, "that's before the machine's lease started")
-  error.check(day <= latest, "that's in the future, or after the inspection")
-  @check_order_of_arrivals(edit tx, day)
-}
-
-// A machine gets a higher id on each new lease, so the unique indexes can't see that it's the same
-// one. It has to arrive later each time, or one arrival would close two units.
-fn Ending.check_order_of_arrivals(self, edit tx: Tx, day: Date) {
-  clash = tx.one<Int>("""
-    select machine.id from {access.machines()}
-    join (
-      select machine_id, arrived_on from {access.returns()}
-      union all select machine_id, ends_on from {access.buyouts()}
-    ) other on other.machine_id = machine.id
-    where machine.serial = {@serial}
-      and ((machine.id < {@machine_id} and other.arrived_on >= {day})
-        or (machine.id > {@machine_id} and other.arrived_on <= {day}))
-    limit 1
-    """)
-  if clash is not none {
+  misfit = limits.misfit(day)
+  error.check(misfit is not some(:before_units_lease), "that's before the lease started")
+  error.check(
+    misfit is not some(:before_machines_lease),
+    "that's before the machine's lease started",
+  )
+  error.check(
+    day <= arrivals.latest_date_at(@inspected_at else now),
+    "that's in the future, or after the inspection",
+  )
+  if misfit is not none {
     fail error.conflict(
       "a machine that's leased again has to arrive later than it did before",
       code: "arrivals_out_of_order",
     )
   }
+}
+
+// Returns each one's limits, in order. A machine gets a higher id on each new lease, so only its
+// serial number shows that it's the same one.
+pub fn limits_of(edit tx: Tx, endings: [Ending]) -> List<Limits> {
+  // Each list is in a subquery, which hides its size, or Postgres would plan this on every call.
+  tx.all<Limits>("""
+    select
+      (select starts_on from {units.all()} units where units.id = ending.unit_id) as unit_starts_on,
+      (select starts_on from {units.all()} units where units.original_id = ending.machine_id)
+        as machine_starts_on,
+      others.previous_arrival, others.next_arrival
+    from unnest(
+      (select {endings.map(ending => ending.machine_id)}::bigint[]),
+      (select {endings.map(ending => ending.serial)}::text[]),
+      (select {endings.map(ending => ending.unit_id)}::bigint[])
+    ) with ordinality ending (machine_id, serial, unit_id, place)
+    cross join lateral (
+      select max(arrived_on) filter (where machine.id < ending.machine_id) as previous_arrival,
+        min(arrived_on) filter (where machine.id > ending.machine_id) as next_arrival
+      from {access.machines()}
+      cross join lateral (
+        select arrived_on from {access.returns()} where machine_id = machine.id
+        union all select ends_on from {access.buyouts()} where machine_id = machine.id
+      ) other
+      where machine.serial = ending.serial
+    ) others
+    order by ending.place
+    """)
 }

@@ -7,7 +7,6 @@ import server/http
 import server/row
 import server/verbs { Verbs }
 import ./access { Finance, FinanceOrLessor }
-import ./endings { Ending }
 import ./returns { Return, ShownReturn }
 import ./rules/equipment { Equipment }
 import ./rules/inspections { Stage }
@@ -23,16 +22,7 @@ pub fn add_routes(edit router: http.Router<Text>) {
 data Arrival is Json { arrived_on: Date }
 
 fn record_arrival(caller: FinanceOrLessor, edit tx: Tx, id: Int, arrival: Arrival) -> ShownReturn {
-  sent = returns.find(edit tx, id)
-  ending = Ending {
-    machine_id: sent.machine_id,
-    serial: sent.serial,
-    unit_id: sent.unit_id,
-    recorded: sent.arrived_on,
-    inspected_at: sent.inspected_at,
-  }
-
-  ending.check_date(edit tx, caller.side, arrival.arrived_on)
+  returns.find(edit tx, id).ending().check_date(edit tx, caller.side, arrival.arrived_on)
   tx.must_change(access.record_arrival(caller, id, arrival.arrived_on))
   returns.find(edit tx, id).shown_to(caller.side)
 }

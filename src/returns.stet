@@ -9,6 +9,7 @@ import server/owned
 import server/row_ids { Id }
 import server/verbs { Verbs }
 import ./access { Finance, Returns, Studio, StudioOrLessor }
+import ./endings { Ending }
 import ./holds
 import ./machines { Machine }
 import ./rules/arrivals { Side }
@@ -84,6 +85,16 @@ pub fn Return.shown_to(self, side: Side) -> ShownReturn {
     arrived_on: @arrived_on,
     found: @found,
     first_found: @first_found,
+    inspected_at: @inspected_at,
+  }
+}
+
+pub fn Return.ending(self) -> Ending {
+  Ending {
+    machine_id: @machine_id,
+    serial: @serial,
+    unit_id: @unit_id,
+    recorded: @arrived_on,
     inspected_at: @inspected_at,
   }
 }

@@ -1,4 +1,5 @@
-// Who may set the date on which a unit's rent stops.
+// Who may set the date on which a unit's rent stops, and which dates fit.
+import sql { Row }
 import time { Date }
 
 pub type Side = lessor | studio
@@ -18,6 +19,34 @@ pub fn refusal(side: Side, recorded: Date?, new: Date) -> Refusal? {
   }
 
   if is_in_own_favor { :in_own_favor } else { none }
+}
+
+// The dates that limit when one machine may end one unit.
+pub data Limits {
+  unit_starts_on: Date,
+  machine_starts_on: Date,
+  previous_arrival: Date?,  // The last on its serial number's earlier leases.
+  next_arrival: Date?,      // The first on its later ones.
+}
+
+pub Limits is Row
+
+pub type Misfit = before_units_lease | before_machines_lease | out_of_order
+
+// A machine that's leased again has to arrive later each time, or one arrival would close two
+// units.
+pub fn Limits.misfit(self, day: Date) -> Misfit? {
+  spec have_started = day >= @unit_starts_on and day >= @machine_starts_on
+  spec follows_previous = if @previous_arrival is some(previous) { previous < day } else { true }
+  spec precedes_next = if @next_arrival is some(next) { day < next } else { true }
+  claim (result is none) == (have_started and follows_previous and precedes_next)
+  claim (result is some(:before_units_lease | :before_machines_lease)) == not have_started
+
+  if day < @unit_starts_on { return :before_units_lease }
+  if day < @machine_starts_on { return :before_machines_lease }
+  if @previous_arrival is some(previous) and day <= previous { return :out_of_order }
+  if @next_arrival is some(next) and day >= next { return :out_of_order }
+  none
 }
 
 // The lessor's time zone isn't known, and the first to begin a day is 14 hours ahead of UTC.
