@@ -16,6 +16,7 @@ import ./rules/arrivals { Side }
 import ./rules/equipment { Equipment }
 import ./rules/money { Price }
 import ./rules/swaps { MachineId, Pairing, Purchase, UnitId }
+import ./serials { Serial }
 
 // ## Callers
 
@@ -72,6 +73,16 @@ pub Technician is Caller<Text> {
   fn admit(take by: SignedIn<Text>, _given: (), edit _tx: NoDatabase) -> Technician {
     allow_only(by, [:technician])
     Technician {}
+  }
+}
+
+pub check Lessor {}
+
+pub Lessor is Caller<Text> {
+  checks = ["not a technician", "not finance", "not an admin"]
+  fn admit(take by: SignedIn<Text>, _given: (), edit _tx: NoDatabase) -> Lessor {
+    allow_only(by, [:lessor])
+    Lessor {}
   }
 }
 
@@ -200,6 +211,15 @@ pub fn record_arrival(_: FinanceOrLessor, id: Int, arrived_on: Date) -> sql.Stat
     update {Returns.rows()}
     set arrived_on = {arrived_on}, status = case status when 'booked' then 'arrived' else status end
     where id = {id}
+    """
+}
+
+// This only reaches booked returns, so it can't change a date that's been recorded.
+pub fn record_arrivals(_: Lessor, serials: [Serial], arrived_on: Date) -> sql.Statement {
+  """
+    update {Returns.rows()} set arrived_on = {arrived_on}, status = 'arrived'
+    where status = 'booked'
+      and machine_id in (select machine.id from {machines()} where machine.serial = any({serials}))
     """
 }
 

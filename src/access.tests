@@ -29,6 +29,7 @@ const routes: List<(Str, Str, List<Role>)> = [
   ("PUT", "/returns/9/arrival", [:finance, :lessor]),
   ("DELETE", "/returns/9/arrival", [:finance]),
   ("PUT", "/returns/9/inspection", [:finance, :lessor]),
+  ("POST", "/arrivals", [:lessor]),
   ("POST", "/buyouts", [:finance]),
   ("GET", "/buyouts", [:finance, :lessor]),
   ("GET", "/buyouts/9", [:finance, :lessor]),
@@ -82,7 +83,7 @@ fn set_up_studio(name: Str) -> Customer {
   Customer {
     people: [people.finance, people.technician, people.lessor],
     refused: [
-      (people.lessor, "/* except /returns/* /buyouts/* /healthz"),
+      (people.lessor, "/* except /returns/* /arrivals /buyouts/* /healthz"),
       (people.technician, "/buyouts/*"),
     ],
     never_changes: [
@@ -100,7 +101,7 @@ fn set_up_studio(name: Str) -> Customer {
 }
 
 // This finds the routes by itself, so it covers any that are added later.
-test "the lessor only reaches returns and buy-outs, and nobody else inspects or corrects a rejection" {
+test "the lessor only reaches returns, arrivals and buy-outs, and nobody else inspects or corrects a rejection" {
   set_time_limit(5m)
   access_test.run(
     with_server,

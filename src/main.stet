@@ -15,6 +15,7 @@ import ./database
 import ./proposals
 import ./statements
 import ./receiving
+import ./trucks
 import ./returns
 import ./machines
 import ./leases
@@ -25,6 +26,7 @@ fn add_routes(edit router: http.Router<Text>) {
   machines.add_routes(edit router)
   returns.add_routes(edit router)
   receiving.add_routes(edit router)
+  trucks.add_routes(edit router)
   buyouts.add_routes(edit router)
   statements.add_routes(edit router)
   proposals.add_routes(edit router)

@@ -135,6 +135,10 @@ pub fn arrive(client: TestClient, id: Int, on: Str) -> Reply {
   client.put("/returns/{id}/arrival", json.object().put("arrived_on", on).finish())
 }
 
+pub fn send_truck(client: TestClient, on: Str, serials: [Text]) -> Reply {
+  client.post("/arrivals", "\{\"arrived_on\": \"{on}\", \"serials\": {json.encode(serials)}}")
+}
+
 pub fn agree(client: TestClient, id: Int, on: Str) -> Reply {
   client.put("/buyouts/{id}/agreement", json.object().put("ends_on", on).finish())
 }

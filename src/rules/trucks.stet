@@ -1,0 +1,24 @@
+// Which of a truck's boxes are recorded, and why the others are set aside.
+import json { Json }
+import time { Date }
+import ./arrivals { Limits }
+
+// What's known of the serial number on a box. `booked` and `arrived` go by its latest return.
+pub type Label = booked(Limits) | arrived | unknown
+
+pub type Code = before_lease_start | arrivals_out_of_order | already_arrived | unknown_machine
+pub Code is Json
+
+// Returns none if the box's return is to be given that date.
+pub fn set_aside_code(label: Label, day: Date) -> Code? {
+  claim (result is none) == (label is :booked(limits) and limits.misfit(day) is none)
+
+  match label {
+    :booked(limits) => match try limits.misfit(day) {
+      :before_units_lease | :before_machines_lease => :before_lease_start
+      :out_of_order => :arrivals_out_of_order
+    }
+    :arrived => :already_arrived
+    :unknown => :unknown_machine
+  }
+}

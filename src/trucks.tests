@@ -1,0 +1,145 @@
+import keys
+import server/scenarios { Reply }
+import ./scenes { People, TestLease, arrive, own_lease, send_truck, test_keys, tower, with_people }
+
+with scenarios, Keys, keys.KeyChecks = test_keys()
+
+// Enters a lease of one machine, makes that ready, and returns its unit's id.
+fn People.make_ready(self, lease: TestLease) -> Int {
+  unit_id = @enter(lease)[0]
+  expect @record(lease.serials[0], tower(64)).status() == 204
+  unit_id
+}
+
+fn People.send_home(self, lease: TestLease) {
+  expect @book([(lease.serials[0], @make_ready(lease))]).status() == 201
+}
+
+// Each machine has a lease of its own, and is booked for its own unit. All three share an id.
+fn with_booked(serials: [Str], scene: fn(People)) {
+  with_people(people => {
+    for serial in serials { people.send_home(own_lease(serial)) }
+    scene(people)
+  })
+}
+
+// Lists each recorded return's serial number, and then each box that was set aside, with its code.
+fn summary(receipt: Reply) -> Text {
+  recorded =
+    List.filled_by(receipt.int_at("recorded.size"), at => receipt.text_at("recorded.{at}.serial"))
+  set_aside = List.filled_by(receipt.int_at("set_aside.size"), at => {
+    receipt.text_at("set_aside.{at}.serial") + ":" + receipt.text_at("set_aside.{at}.code")
+  })
+
+  expect receipt.status() == 200
+  (recorded + set_aside).join(" ")
+}
+
+fn People.unload(self, on: Str, serials: [Text]) -> Text {
+  summary(send_truck(@lessor, on, serials))
+}
+
+fn People.shown(self, id: Int, field: Str) -> Text { @lessor.get("/returns/{id}").text_at(field) }
+
+fn People.total(self, field: Str) -> Text {
+  @finance.get("/statement?on=2026-12-31").json_at("total.{field}")
+}
+
+test "a truck records each booked return once, in the order sent" {
+  with_booked(["A", "B", "C"], people => {
+    receipt = send_truck(people.lessor, "2026-12-11", ["b", "A", "B"])
+    (a, b) = (people.lessor.get("/returns/1").body, people.lessor.get("/returns/2").body)
+    expect receipt.status() == 200 and receipt.body == "\{\"recorded\":[{b},{a}],\"set_aside\":[]}"
+    for id in 1..=2 {
+      expect people.shown(id, "status") == "arrived"
+        and people.shown(id, "arrived_on") == "2026-12-11"
+    }
+
+    expect people.shown(3, "status") == "booked"
+    expect people.total("units_out") == "1" and people.total("overdue_rent") == "500.00"
+  })
+}
+
+test "a wrong box doesn't hold up the rest, and a recorded date stays" {
+  with_booked(["A", "B", "C"], people => {
+    _ = people.unload("2026-12-11", ["b", "A", "B"])
+    expect people.unload("2026-12-09", ["A", "TYPO", "C"])
+      == "C A:already_arrived TYPO:unknown_machine"
+    expect people.shown(1, "arrived_on") == "2026-12-11"
+    expect people.total("overdue_rent") == "280.00"
+
+    expect people.inspect(1, tower(64)).text_at("status") == "accepted"
+    expect people.unload("2026-12-09", ["A", "TYPO", "C"])
+      == "A:already_arrived TYPO:unknown_machine C:already_arrived"
+    expect people.total("overdue_rent") == "280.00"
+  })
+}
+
+test "a box is set aside until both its own lease and its unit's have started" {
+  (machine, unit) = each(("N", 2), ("N", 3), ("B", 2))
+  with_booked(["A"], people => {
+    _ = people.make_ready(TestLease {
+      ..own_lease("N"),
+      starts_on: "2026-12-15",
+      due_on: "2027-06-01",
+    })
+
+    _ = people.make_ready(own_lease("B"))
+    expect people.book([(machine, unit)]).status() == 201
+
+    expect people.unload("2026-12-11", [machine, "A"]) == "A {machine}:before_lease_start"
+    expect people.unload("2026-12-14", [machine]) == "{machine}:before_lease_start"
+    expect people.shown(2, "status") == "booked"
+    expect people.unload("2026-12-15", [machine]) == machine
+  })
+}
+
+test "a machine that's leased again has to come on a later truck" {
+  with_booked(["A"], people => {
+    _ = arrive(people.lessor, 1, "2026-12-11")
+    _ = people.inspect(1, tower(64))
+    again = TestLease { serials: ["X", "A"], starts_on: "2026-12-01", due_on: "2027-06-01" }
+    unit_id = people.enter(again)[1]
+    _ = people.record("A", tower(64))
+    expect people.unload("2026-12-12", ["A"]) == "A:already_arrived"
+
+    expect people.book([("A", unit_id)]).status() == 201
+    expect people.unload("2026-11-30", ["A"]) == "A:before_lease_start"  // It's out of order too.
+    expect people.unload("2026-12-11", ["A"]) == "A:arrivals_out_of_order"
+    expect send_truck(people.lessor, "2026-12-12", ["A"]).int_at("recorded.0.id") == 2
+    expect people.shown(1, "arrived_on") == "2026-12-11"
+    expect people.shown(2, "arrived_on") == "2026-12-12"
+  })
+}
+
+fn others(count: Size) -> List<Text> { List.filled_by(count, i => "OTHER-{i}") }
+
+test "a truck that's refused records nothing" {
+  with_booked(["A"], people => {
+    for client in [people.finance, people.technician] {
+      expect send_truck(client, "2026-12-11", ["A"]).status() == 403
+    }
+
+    expect send_truck(people.lessor, "2099-01-01", ["A"]).status() == 400
+    expect send_truck(people.lessor, "2026-12-11", []).status() == 400
+    expect send_truck(people.lessor, "2026-12-11", ["A", "CN/123"]).status() == 400
+    expect send_truck(people.lessor, "2026-12-11", others(3_000) + ["A"]).status() == 400
+    expect people.shown(1, "status") == "booked"
+  })
+}
+
+test "a second scan doesn't put a full truck over the limit" {
+  with_booked(["A"], people => {
+    receipt = send_truck(people.lessor, "2026-12-11", others(2_999) + ["A", "a"])
+    expect receipt.int_at("recorded.size") == 1 and receipt.int_at("set_aside.size") == 2_999
+  })
+}
+
+test "a truck's date has to have begun somewhere, even if nothing on it is booked" {
+  serial = each("A", "TYPO")
+  with_booked(["A"], people => {
+    expect send_truck(people.lessor, "2027-03-02", [serial]).status() == 400
+    scenarios.wait(1h)  // It's now past 10:00 UTC.
+    expect send_truck(people.lessor, "2027-03-02", [serial]).status() == 200
+  })
+}
