@@ -3,8 +3,8 @@ import server/scenarios { anonymous }
 import server/test_db
 import server/two_worlds
 import ./scenes {
-  People, TestLease, admin, agree, arrive, new_people, new_user, panel, test_keys, tower,
-  with_people, with_server,
+  People, TestLease, admin, agree, arrive, new_people, new_user, panel, send_truck, test_keys,
+  tower, with_people, with_server,
 }
 
 with scenarios, Keys, keys.KeyChecks = test_keys()
@@ -131,6 +131,7 @@ fn returned_lease() -> TestLease { TestLease { serials: ["A", "B", "C", "D", "E"
 
 // Refusals could give something away too.
 fn People.probe_as_lessor(self) {
+  _ = send_truck(@lessor, "2025-12-31", returned_lease().serials + ["KEPT", "KEPT-2", "TYPO"])
   for id in 1..=5 {
     _ = @inspect(id, panel)
     _ = @lessor.delete("/returns/{id}")

@@ -49,7 +49,8 @@ fn record_truck(lessor: Lessor, edit tx: Tx, truck: Truck) -> Receipt {
 
 // A serial number that's unknown is left out.
 fn read_labels(edit tx: Tx, serials: [Serial]) -> Map<Serial, Label> {
-  var labels = Map<Serial, Label>(), booked = List<endings.Ending>()
+  var labels = Map.of(listed_among(edit tx, serials), serial => (serial, Label.listed))
+  var booked = List<endings.Ending>()
   for sent in latest_returns(edit tx, serials) {
     match sent.status {
       :booked => booked.push(sent.ending())
@@ -63,6 +64,18 @@ fn read_labels(edit tx: Tx, serials: [Serial]) -> Map<Serial, Label> {
   }
 
   labels
+}
+
+// Returns those that the lessor is shown on a return or a buy-out, as its machine or as its unit's
+// original. To admit to knowing any other would let the lessor list our stock.
+fn listed_among(edit tx: Tx, serials: [Serial]) -> List<Serial> {
+  tx.all<Serial>("""
+    select machine.serial from {access.machines()}
+    join {access.units()} on unit.machine_id = machine.id
+    where machine.serial = any({serials})
+      and (exists (select 1 from {access.returns()} where machine_id = machine.id or unit_id = unit.id)
+        or exists (select 1 from {access.buyouts()} where machine_id = machine.id or unit_id = unit.id))
+    """)
 }
 
 // Returns the latest return of each serial number that has any, in order. If one is booked, that's

@@ -1,6 +1,8 @@
 import keys
 import server/scenarios { Reply }
-import ./scenes { People, TestLease, arrive, own_lease, send_truck, test_keys, tower, with_people }
+import ./scenes {
+  People, TestLease, agree, arrive, own_lease, send_truck, test_keys, tower, with_people,
+}
 
 with scenarios, Keys, keys.KeyChecks = test_keys()
 
@@ -72,6 +74,39 @@ test "a wrong box doesn't hold up the rest, and a recorded date stays" {
     expect people.unload("2026-12-09", ["A", "TYPO", "C"])
       == "A:already_arrived TYPO:unknown_machine C:already_arrived"
     expect people.total("overdue_rent") == "280.00"
+  })
+}
+
+test "a rejected machine isn't booked until it has a new return, which then gets the date" {
+  with_people(people => {
+    for serial in ["A", "B"] { _ = people.make_ready(own_lease(serial)) }
+    _ = people.book([("A", 2)])
+    _ = arrive(people.lessor, 1, "2026-12-11")
+    expect people.inspect(1, tower(32)).text_at("status") == "rejected"
+    expect people.unload("2026-12-15", ["A"]) == "A:not_booked"
+
+    _ = people.record("A", tower(64))
+    _ = people.book([("A", 2)])
+    expect send_truck(people.lessor, "2026-12-15", ["A"]).int_at("recorded.0.id") == 2
+    expect people.shown(1, "arrived_on") == "2026-12-11"
+    expect people.finance.get("/leases/2/statement?on=2026-12-31").json_at("total.overdue_rent")
+      == "140.00"
+  })
+}
+
+test "we only admit to knowing a machine that the lessor is shown on a return or a buy-out" {
+  with_people(people => {
+    for serial in ["A", "B", "C", "D", "KEPT"] { _ = people.make_ready(own_lease(serial)) }
+    _ = people.book([("A", 2)])
+    _ = people.offer([("C", 4, 500)])
+    truck: List<Text> = ["B", "C", "D", "KEPT"]
+    listed = "B:not_booked C:not_booked D:not_booked KEPT:unknown_machine"
+    expect people.unload("2026-12-11", truck) == listed
+    expect agree(people.lessor, 1, "2026-12-11").status() == 200
+    expect people.unload("2026-12-11", truck) == listed
+
+    expect people.finance.delete("/returns/1").status() == 204
+    expect people.unload("2026-12-11", ["A", "B"]) == "A:unknown_machine B:unknown_machine"
   })
 }
 

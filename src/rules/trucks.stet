@@ -3,10 +3,17 @@ import json { Json }
 import time { Date }
 import ./arrivals { Limits }
 
-// What's known of the serial number on a box. `booked` and `arrived` go by its latest return.
-pub type Label = booked(Limits) | arrived | unknown
+// What the lessor can see of the serial number on a box. `booked` and `arrived` go by its latest
+// return, and any other that's shown on a return or a buy-out is `listed`.
+pub type Label = booked(Limits) | arrived | listed | unknown
 
-pub type Code = before_lease_start | arrivals_out_of_order | already_arrived | unknown_machine
+pub type Code =
+  | before_lease_start
+  | arrivals_out_of_order
+  | already_arrived
+  | not_booked
+  | unknown_machine
+
 pub Code is Json
 
 // Returns none if the box's return is to be given that date.
@@ -19,6 +26,7 @@ pub fn set_aside_code(label: Label, day: Date) -> Code? {
       :out_of_order => :arrivals_out_of_order
     }
     :arrived => :already_arrived
+    :listed => :not_booked
     :unknown => :unknown_machine
   }
 }
