@@ -4,7 +4,7 @@ import json { Json }
 import random { Rng }
 import server/scenarios { Reply }
 import ./rules/money { Money }
-import ./scenes { People, agree, arrive, send_finding, test_keys, tower, with_people }
+import ./scenes { People, agree, arrive, send_finding, send_truck, test_keys, tower, with_people }
 
 with scenarios, Keys, keys.KeyChecks = test_keys()
 
@@ -227,6 +227,50 @@ fn Model.set_arrival(edit self, people: People, at: Int, is_lessor: Bool, day: I
   is_allowed = may_date(is_lessor, @sent[at].arrived, day)
     and @could_arrive(@sent[at].machine, @sent[at].unit, day)
   if answered(reply, is_allowed) { @sent[at].arrived = day }
+}
+
+// Why a box would be set aside. Of the machines that we know, the lessor only hears of those that
+// it's shown.
+fn Model.box_code(self, serial: Str, day: Int) -> Text? {
+  if @waiting(serial) is some(at) {
+    (machine, unit) = (@sent[at].machine, @sent[at].unit)
+    if day < @leased[machine].starts or day < @leased[unit].starts { return "before_lease_start" }
+    return if @could_arrive(machine, unit, day) { none } else { "arrivals_out_of_order" }
+  }
+
+  latest = @sent.last_where(sent => @leased[sent.machine].serial == serial)
+  if latest is some(sent) and sent.stands() { return "already_arrived" }
+
+  shown = @sent.flat_map(sent => [sent.machine, sent.unit])
+    + @bought.flat_map(bought => [bought.machine, bought.unit])
+  if shown.any(at => @leased[at].serial == serial) { "not_booked" } else { "unknown_machine" }
+}
+
+fn Model.waiting(self, serial: Str) -> Int? {
+  @sent.find_where(sent => @leased[sent.machine].serial == serial and sent.arrived is none)
+}
+
+fn Model.unload(edit self, people: People, edit rng: Rng) {
+  labels: List<Text> = ["A", "B", "C", "D", "TYPO"]
+  scans = List.filled_by(1 + rng.below(5), _ => labels[rng.below(labels.size)])
+  day = 1 + rng.below(if rng.below(2) == 0 { 6 } else { 24 })  // Leases start by the 6th.
+  receipt = send_truck(people.lessor, date(day), scans)
+
+  var recorded = List<Text>(), set_aside = List<Text>()
+  for place, serial in scans {
+    if scans[..place].has(serial) { continue }
+    if @box_code(serial, day) is some(code) {
+      set_aside.push(json.object().put("serial", serial).put("code", code).finish())
+      continue
+    }
+
+    at = @waiting(serial) else panic("it has no code")
+    @sent[at].arrived = day
+    recorded.push(people.lessor.get("/returns/{@sent[at].id}").body)
+  }
+
+  expect receipt.json_at("recorded") == "[{recorded.join(",")}]"
+  expect receipt.json_at("set_aside") == "[{set_aside.join(",")}]"
 }
 
 fn may_date(is_lessor: Bool, recorded: Int?, day: Int) -> Bool {
@@ -488,6 +532,7 @@ test "after each step, the records, the statements and the proposal agree with a
     for _ in 0..50 {
       model.take_step(people, edit rng)
       if rng.below(3) == 0 { model.take_buyout_step(people, edit rng) }
+      if rng.below(3) == 0 { model.unload(people, edit rng) }
       on = 1 + rng.below(28)
       expect_one_unit_for_each_arrival(people)
       model.compare_records(people)

@@ -1,7 +1,9 @@
 import keys
+import tasks
 import server/scenarios { Reply }
 import ./scenes {
-  People, TestLease, agree, arrive, own_lease, send_truck, test_keys, tower, with_people,
+  People, TestLease, agree, arrive, is_refused, own_lease, send_truck, test_keys, tower,
+  with_people,
 }
 
 with scenarios, Keys, keys.KeyChecks = test_keys()
@@ -144,6 +146,70 @@ test "a machine that's leased again has to come on a later truck" {
     expect send_truck(people.lessor, "2026-12-12", ["A"]).int_at("recorded.0.id") == 2
     expect people.shown(1, "arrived_on") == "2026-12-11"
     expect people.shown(2, "arrived_on") == "2026-12-12"
+  })
+}
+
+test "a machine that was bought out and leased again has to come after the buy-out ends" {
+  with_people(people => {
+    _ = people.offer([("A", people.make_ready(own_lease("A")), 500)])
+    _ = agree(people.lessor, 1, "2026-12-11")
+    unit_id = people.enter(TestLease { serials: ["X", "A"] })[1]
+    _ = people.record("A", tower(64))
+    _ = people.book([("A", unit_id)])
+    expect people.unload("2026-12-11", ["A"]) == "A:arrivals_out_of_order"
+    expect people.unload("2026-12-12", ["A"]) == "A"
+  })
+}
+
+test "an arrival from a truck is corrected and withdrawn as one that was sent alone is" {
+  is_by_truck = each(true, false)
+  with_booked(["A"], people => {
+    if is_by_truck {
+      _ = people.unload("2026-12-11", ["A"])
+    } else {
+      _ = arrive(people.lessor, 1, "2026-12-11")
+    }
+
+    expect is_refused(people.finance.delete("/returns/1"), "already_arrived")
+    expect is_refused(arrive(people.lessor, 1, "2026-12-12"), "in_own_favor")
+    expect arrive(people.lessor, 1, "2026-12-10").status() == 200
+    expect people.finance.delete("/returns/1/arrival").status() == 204
+    expect people.unload("2026-12-20", ["A"]) == "A"
+    expect people.total("overdue_rent") == "190.00"
+  })
+}
+
+test "a truck that's retried under its key gets the first reply" {
+  with_booked(["A"], people => {
+    dock = people.lessor.with_header("idempotency-key", "truck-1")
+    for _ in 0..2 {
+      expect summary(send_truck(dock, "2026-12-11", ["A", "TYPO"])) == "A TYPO:unknown_machine"
+    }
+  })
+}
+
+test "of two trucks at once, only one records a box that's on both" {
+  with_booked(["A", "B", "C"], people => {
+    days = ["2026-12-11", "2026-12-09"]
+    receipts =
+      tasks.map_index(2, i => people.unload(days[i], if i == 0 { ["A", "B"] } else { ["B", "C"] }))
+    winner = if receipts[0] == "A B" { 0 } else { 1 }
+    expect receipts
+      == if winner == 0 { ["A B", "C B:already_arrived"] } else { ["A B:already_arrived", "B C"] }
+    for id, day in [days[0], days[winner], days[1]] {
+      expect people.shown(id + 1, "arrived_on") == day
+    }
+  })
+}
+
+test "a return that's canceled as its truck is recorded is one or the other" {
+  with_booked(["A", "B"], people => {
+    answers = tasks.map_index(2, i => {
+      if i == 0 { return people.unload("2026-12-11", ["A", "B"]) }
+      "{people.finance.delete("/returns/1").status()}"
+    })
+
+    expect answers == ["A B", "409"] or answers == ["B A:unknown_machine", "204"]
   })
 }
 
