@@ -9,14 +9,13 @@ import time { Date }
 import server/auth
 import server/db { Tx }
 import server/http { SignedIn, Staff }
-import server/row_ids
+import server/row_ids { Id }
 import server/tables
 import server/verbs { Caller, NoDatabase }
 import ./rules/arrivals { Side }
 import ./rules/equipment { Equipment }
 import ./rules/money { Price }
 import ./rules/swaps { MachineId, Pairing, Purchase, UnitId }
-import ./serials { Serial }
 
 // ## Callers
 
@@ -215,11 +214,10 @@ pub fn record_arrival(_: FinanceOrLessor, id: Int, arrived_on: Date) -> sql.Stat
 }
 
 // This only reaches booked returns, so it can't change a date that's been recorded.
-pub fn record_arrivals(_: Lessor, serials: [Serial], arrived_on: Date) -> sql.Statement {
+pub fn record_arrivals(_: Lessor, ids: [Id<Returns>], arrived_on: Date) -> sql.Statement {
   """
     update {Returns.rows()} set arrived_on = {arrived_on}, status = 'arrived'
-    where status = 'booked'
-      and machine_id in (select machine.id from {machines()} where machine.serial = any({serials}))
+    where id = any({ids}) and status = 'booked'
     """
 }
 

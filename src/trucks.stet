@@ -5,9 +5,9 @@ import time { Date }
 import server/db { Tx }
 import server/http
 import server/row
-import server/row_ids
+import server/row_ids { Id }
 import server/verbs { Verbs }
-import ./access { Lessor }
+import ./access { Lessor, Returns }
 import ./endings
 import ./returns { Return, ShownReturn }
 import ./rules/arrivals
@@ -15,7 +15,7 @@ import ./rules/trucks { Code, Label }
 import ./serials { Serial }
 
 pub fn add_routes(edit router: http.Router<Text>) {
-  options = http.Options { max_body: 8 << 20 }
+  options = http.Options { max_body: 1 << 20 }  // A full truck is at most about 200 KB.
   router.with(options, group => group.change("POST /arrivals", record_truck))
 }
 
@@ -33,29 +33,42 @@ fn record_truck(lessor: Lessor, edit tx: Tx, truck: Truck) -> Receipt {
   now = row.required(tx.one<Moment>("select now()"))
   error.check(day <= arrivals.latest_date_at(now), "that's in the future")
 
-  labels = read_labels(edit tx, serials)
-  var arriving = List<Serial>(), set_aside = List<SetAside>()
+  latest = latest_returns(edit tx, serials)
+  labels = read_labels(edit tx, serials, latest)
+  var arriving = List<Id<Returns>>(), set_aside = List<SetAside>()
   for serial in serials {
     match trucks.set_aside_code(labels.get(serial) else :unknown, day) {
       some(code) => set_aside.push(SetAside { serial, code })
-      none => arriving.push(serial)
+      none => arriving.push((latest.get(serial) else panic("it's booked")).id)
     }
   }
 
   tx.execute(access.record_arrivals(lessor, arriving, day))
-  recorded = latest_returns(edit tx, arriving).map(sent => sent.shown_to(:lessor))
-  Receipt { recorded, set_aside }
+  recorded = tx.all<Return>("""
+    select * from {returns.all().where("id = any({arriving})")}
+    order by array_position({arriving}::bigint[], id)
+    """)
+  Receipt { recorded: recorded.map(sent => sent.shown_to(:lessor)), set_aside }
+}
+
+// If a serial number has a booked return, that's its latest, since it holds the only machine that
+// can be booked under that number.
+fn latest_returns(edit tx: Tx, serials: [Serial]) -> Map<Serial, Return> {
+  rows = returns.all().where("serial = any({serials})")
+  latest = tx.all<Return>("select distinct on (serial) * from {rows} order by serial, id desc")
+  Map.of(latest, sent => (sent.serial, sent))
 }
 
 // A serial number that's unknown is left out.
-fn read_labels(edit tx: Tx, serials: [Serial]) -> Map<Serial, Label> {
-  var labels = Map.of(listed_among(edit tx, serials), serial => (serial, Label.listed))
+fn read_labels(edit tx: Tx, serials: [Serial], latest: Map<Serial, Return>) -> Map<Serial, Label> {
+  unsent = serials.filter(serial => not latest.has(serial))
+  var labels = Map.of(listed_among(edit tx, unsent), serial => (serial, Label.listed))
   var booked = List<endings.Ending>()
-  for sent in latest_returns(edit tx, serials) {
+  for serial, sent in latest {
     match sent.status {
       :booked => booked.push(sent.ending())
-      :arrived | :accepted => labels[sent.serial] = :arrived
-      :rejected => {}
+      :arrived | :accepted => labels[serial] = :arrived
+      :rejected => labels[serial] = :listed
     }
   }
 
@@ -66,26 +79,15 @@ fn read_labels(edit tx: Tx, serials: [Serial]) -> Map<Serial, Label> {
   labels
 }
 
-// Returns those that the lessor is shown on a return or a buy-out, as its machine or as its unit's
-// original. To admit to knowing any other would let the lessor list our stock.
-fn listed_among(edit tx: Tx, serials: [Serial]) -> List<Serial> {
+// Of machines that have no return, the lessor is shown those that are on a buy-out, and those whose
+// unit has a return or a buy-out. To admit to knowing any other would let it list our stock.
+fn listed_among(edit tx: Tx, unsent: [Serial]) -> List<Serial> {
   tx.all<Serial>("""
     select machine.serial from {access.machines()}
     join {access.units()} on unit.machine_id = machine.id
-    where machine.serial = any({serials})
-      and (exists (select 1 from {access.returns()} where machine_id = machine.id or unit_id = unit.id)
-        or exists (select 1 from {access.buyouts()} where machine_id = machine.id or unit_id = unit.id))
-    """)
-}
-
-// Returns the latest return of each serial number that has any, in order. If one is booked, that's
-// the latest, since it holds the only machine that can be booked under that number.
-fn latest_returns(edit tx: Tx, serials: [Serial]) -> List<Return> {
-  tx.all<Return>("""
-    select sent.* from unnest({serials}::text[]) with ordinality scanned (serial, place)
-    cross join lateral (
-      select * from {returns.all()} sent where sent.serial = scanned.serial order by id desc limit 1
-    ) sent
-    order by scanned.place
+    where machine.serial = any({unsent})
+      and (exists (select 1 from {access.buyouts()} where machine_id = machine.id)
+        or exists (select 1 from {access.buyouts()} where unit_id = unit.id)
+        or exists (select 1 from {access.returns()} where unit_id = unit.id))
     """)
 }
