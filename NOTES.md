@@ -46,7 +46,8 @@ Each says what the program does until the owner decides otherwise.
 - The lessor can only record the arrival of a machine that's booked. If one turns up unannounced, finance books it, and the lessor then gives the true date.
 - An arrival can't be before the start of the unit's lease or of the machine's own, after the inspection, or on a date that hasn't begun in any time zone. A buy-out's `ends_on` has the same limits, apart from the inspection.
 - A machine that's leased again has to arrive on a later day than it did before, and neither date can be moved onto or past the other. A buy-out's `ends_on` counts as an arrival.
-- A truck's limit of 3,000 counts different serial numbers, so scanning one twice doesn't put it over.
+- A truck's limit of 3,000 counts different serial numbers, so scanning one twice doesn't put it over. A body of over 1 MB, which is five times a full truck's, gets 413.
+- A reply of over 1 MB isn't kept, so a truck of some 2,000 boxes or more that's retried under its `idempotency-key` may get 409 `already_done`. Sent with no key, its recorded boxes are `already_arrived`.
 - A serial number's "latest return" may be from an earlier lease. So a machine that was accepted and is leased again is `already_arrived` until it's booked again.
 - Arrival dates that are already stored are only checked when they're sent again.
 - An inspection can be corrected, but not so as to change its verdict, even for a substitute that was accepted by mistake. After a wrong rejection, record and book the machine again, and the lessor gives the first arrival date again.

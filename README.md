@@ -2,7 +2,7 @@
 
 An HTTP service on Postgres that matches a studio's returned workstations and monitors to its expiring lease lines, using permitted swaps to stop the most expensive overdue rent first.
 
-Finance enters the leases, and technicians record what each machine now contains. The service proposes which machines should close which units, and finance books those returns. The lessor records each arrival, which stops the rent, and later an inspection, which settles the charge for missing parts. If a machine is lost, or nothing that's left can close a unit, finance offers to buy the unit out.
+Finance enters the leases, and technicians record what each machine now contains. The service proposes which machines should close which units, and finance books those returns. The lessor records each arrival, alone or by the truck, which stops the rent, and later an inspection, which settles the charge for missing parts. If a machine is lost, or nothing that's left can close a unit, finance offers to buy the unit out.
 
 ## Running it
 It needs Postgres 14 or later.
@@ -36,10 +36,12 @@ api $technician PUT /machines/WS-2 --json '{"contents": '"$(tower 128)"', "is_re
 
 proposal=$(api $finance GET /proposal); echo "$proposal"
 api $finance POST /returns --json "$proposal"
-api $lessor PUT /returns/1/arrival --json '{"arrived_on": "2026-12-11"}'
+api $lessor POST /arrivals --json '{"arrived_on": "2026-12-11", "serials": ["ws-2", "W5-9"]}'
 api $lessor PUT /returns/1/inspection --json '{"found": '"$(tower 128)"'}'
 api $finance GET /leases/1/statement
 ```
+
+The lessor's dock scanned a truck, and misread one label. The reply has WS-2's return in `recorded`, and `{"serial": "W5-9", "code": "unknown_machine"}` in `set_aside`.
 
 WS-2 has gone for unit 1. Now say that WS-1 is lost before it's sent. Finance cancels its return and offers to buy unit 2 out, and the rent stops on the date that the lessor agrees to.
 
@@ -66,6 +68,7 @@ A lease's `terms` are `same_serial` or `equal_or_better`. Each serial number on 
 | `POST /returns` | finance | Books `{"returns": [{"serial": …, "unit_id": …}]}`, all or none. A proposal can be sent as it is |
 | `GET /returns?status=&serial=`, `GET /returns/:id` | finance, technician, lessor | Shows returns, which are `booked`, `arrived`, `accepted` or `rejected`. The lessor isn't sent `machine_id` or `unit_id`, here or in any reply |
 | `DELETE /returns/:id` | finance, technician | Cancels one that hasn't arrived |
+| `POST /arrivals` | lessor | Records a truck, `{"arrived_on": …, "serials": […]}`, of 1 to 3,000 different serial numbers. It replies with the returns that were `recorded` and the boxes that were `set_aside`, both in the order sent |
 | `PUT /returns/:id/arrival` | lessor, finance | Records `arrived_on`. Only the lessor records it first, and may then move it earlier. Finance may move it later |
 | `DELETE /returns/:id/arrival` | finance | Withdraws a mistaken arrival, before its inspection |
 | `PUT /returns/:id/inspection` | lessor, finance | Records what was `found`. Only the lessor records it first, or corrects a rejected return. On an accepted one, the lessor may only raise values, and finance may only lower them |
@@ -78,6 +81,12 @@ A lease's `terms` are `same_serial` or `equal_or_better`. Each serial number on 
 
 - **Equipment** is a workstation, as above, or `{"kind": "monitor", "screen_inches": 27, "width_px": 3840, "height_px": 2160, "has_stand": true}`. A `graphics_memory_gb` of 0 means no card.
 - **A return** has the current `found`, which its charge follows, and the `first_found` of its first inspection. Both are null until then.
+- **A truck** only dates `booked` returns, so arrivals are corrected and withdrawn one at a time. A second scan of a box is ignored. A date that hasn't begun in any time zone, or a malformed serial number, gets 400 and records nothing. A box that's set aside has its `serial`, and the first `code` that fits:
+  1. `before_lease_start`: its return is booked, but the date is before either lease starts.
+  2. `arrivals_out_of_order`: its return is booked, but it arrived or was bought out on that date or later, on an earlier lease.
+  3. `already_arrived`: its latest return is `arrived` or `accepted`.
+  4. `not_booked`: it's shown on a return or a buy-out, but no return is waiting for it.
+  5. `unknown_machine`: anything else. That may be a misread label, or **a machine of ours that's shown on no return or buy-out,** since the lessor mustn't learn our stock.
 - **`part_prices`** may have `processor`, `graphics_card`, `screen` and `stand`, and `memory_gb` and `storage_gb` for each GB.
 - **A proposal** closes overdue units first, dearest first, and then the others by due date. Among plans that do that equally well, it borrows the fewest machines from units that aren't due, then has the lowest charges, and then makes the fewest swaps. After that, it borrows from the units with the lowest total `overdue_daily_rent`. Last, it keeps the better machine: it sends no substitute if a plainer one that it leaves unused could close that unit with the plan no worse. A plainer machine is of the same kind, with no value higher and at least one lower. **It doesn't plan for units that aren't due,** so it may still borrow the only machine that could close one, and only warns of that. Each return's `source` is `original`, `swapped` or `borrowed`. The server allows a proposal five minutes, so a large studio's client and proxy should too.
 - **Stranded units** are those that would stay open even if every machine that's on no standing return or buy-out were ready, and every lease had started. That's after closing as many units as possible, due or not, leaving the least `overdue_daily_rent`, whose total is the *stranded rent*. A machine with no record counts as having its own line's minimums. A proposal has:
@@ -101,6 +110,7 @@ A lease's `terms` are `same_serial` or `equal_or_better`. Each serial number on 
 - A machine's missing parts are just what it lacks of the minimums, and the charge is each of those at its price. It's never negative, and is nothing if the machine meets the minimums.
 - A unit's figures show that charge in full, at its own line's prices: as inspected if its return has been accepted, and otherwise as expected. A unit with a buy-out shows its price instead, as offered until it has an `ends_on` and then as agreed. That date acts as an arrival date, and the offer alone changes no rent. Which contents, dates and buy-out are the unit's is only tested.
 - The rule on arrivals lets only the lessor set a date first, and lets neither side then move it in its own favor. It's the rule for a buy-out's `ends_on` too. That the routes follow it is only tested. A rejection or a withdrawal is outside that rule, and lets the lessor give a new date.
+- The rule on dates passes an arrival or an `ends_on` exactly when both leases have started, and it's after the serial number's arrival on any earlier lease and before that on any later one. The rule on trucks passes a box exactly when its return is booked and the date passes that same rule. Finding those dates and returns, saving the arrivals, refusing a future date and choosing a box's code are only tested.
 - The rule on inspections lets only the lessor make the first, or correct a rejection. It lets an accepted return be corrected exactly when the kind and the verdict stay, and no value moves in the sender's favor. So at any prices, the lessor can't raise its parts charge that way, and finance can't lower it. That the route follows the rule, and which refusal it gives, is only tested.
 - Each of the planner's searches ends, and passes no more machines than there are units ahead of its own. That this fits in a proposal's five minutes rests on a measurement.
 
@@ -116,7 +126,8 @@ A lease's `terms` are `same_serial` or `equal_or_better`. Each serial number on 
 - That a plan is the best one in every other way. It's compared with every permitted plan on thousands of studios of up to 14 machines, of both kinds and with any minimums, prices and dates. On studios of 100, only the choice of units is compared.
 - That a plan keeps the better machine, and gives up nothing for it. On those same studios, each plainer, unused machine is tried in each substitute's place. It's only proved that the planner lists plainer machines first.
 - Which units are stranded, both stranded rents, `strands`, and that offering `stranded` leaves nothing stranded. They're compared with every way of closing the units, on drawn studios of up to 9 machines. The search behind them is compared with the planner's, on up to 79.
-- That each unit gets the arrival date and the contents of its own standing return, and that a proposal is made from the right machines and units. The server and a plain model take the same drawn steps with workstations, from records and bookings to rejections, corrections by either side, buy-outs and new leases. After each, their machines' records and their statements have to agree, and the proposal has to stop as much overdue rent as any plan could, and give the model's warnings of stranding.
+- That each unit gets the arrival date and the contents of its own standing return, and that a proposal is made from the right machines and units. The server and a plain model take the same drawn steps with workstations, from records and bookings to trucks, rejections, corrections by either side, buy-outs and new leases. After each, their machines' records and their statements have to agree, and the proposal has to stop as much overdue rent as any plan could, and give the model's warnings of stranding.
+- That a truck leaves recorded dates alone, and that each of its arrivals acts as one sent alone. Its replies have to agree with that model's, and trucks are raced with each other, with a cancellation and with inspections. One of 3,000 machines takes under a second.
 - That a correction leaves `inspected_at` alone, and that no other route moves a settled parts charge.
 - That one arrival or buy-out doesn't end two units when a machine is leased again. The proofs and the database count it as a new machine on each lease.
 - That a proposal's `is_overdue`, its order of overdue units and its two rent totals agree with the statement. They're compared on drawn studios, for each day around their due dates.
