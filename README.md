@@ -98,24 +98,39 @@ A lease's `terms` are `same_serial` or `equal_or_better`. Each serial number on 
 - **Lists** take `limit`, and `after` with the last page's `next`. A 409 has a `code`, such as `below_minimums`. A write may have an `idempotency-key` header.
 
 ## What's proved, checked and tested
-**Proved,** for every input on which the code returns. These are about the decisions in src/rules/, and about turning a unit's row into its figures. No proof sees the SQL, so loading the inputs, and saving or showing the answers, is only tested.
-- A machine is paired with a unit only if it's of the line's kind, and either is the unit's original, or meets every minimum where both leases accept substitutes. Every such pairing is allowed. A proposal and a booking both take these pairings. That they're given each machine's and unit's true terms is only tested.
-- A buy-out may pair a machine with a unit exactly when it's of the line's kind, and either is the unit's original or both leases accept substitutes. An offer and a proposal's `stranded` list both take these pairs.
-- A proposal's plan uses only the ready machines and open units that it was given, and none of them twice. It uses no machine whose own lease starts after the proposal's day. That it's given each machine's true start is only tested.
-- A plan stops the dearest overdue rent. For any amount, no other permitted use of the ready machines whose leases have started closes more of the overdue units that cost that much a day or more. The proof stops there: it says nothing of units that aren't overdue, of the list of those left open, or of borrowing, charges, swaps and which machines are kept.
-- At inspection, a substitute passes exactly when it meets every minimum, and an original always passes.
-- From its arrival date on, a unit has no daily or remaining rent, and its overdue rent is fixed at the days from its due date to that date, whether or not it has been inspected.
-- Before that date, or if it has none, a unit counts as out. Its rent for a day is nothing before its lease starts, then its ordinary rate, and its overdue rate on just the days when it counts as overdue. Its remaining rent is for the days of the term that are still to come, and its overdue rent for the days past since its due date, both only up to any arrival.
-- Each day's rent either comes off the remaining rent or is added to the overdue rent, once. An earlier arrival never makes any of the three amounts larger.
-- A machine's missing parts are just what it lacks of the minimums, and the charge is each of those at its price. It's never negative, and is nothing if the machine meets the minimums.
-- A unit's figures show that charge in full, at its own line's prices: as inspected if its return has been accepted, and otherwise as expected. A unit with a buy-out shows its price instead, as offered until it has an `ends_on` and then as agreed. That date acts as an arrival date, and the offer alone changes no rent. Which contents, dates and buy-out are the unit's is only tested.
-- The rule on arrivals lets only the lessor set a date first, and lets neither side then move it in its own favor. It's the rule for a buy-out's `ends_on` too. That the routes follow it is only tested. A rejection or a withdrawal is outside that rule, and lets the lessor give a new date.
-- The rule on dates passes an arrival or an `ends_on` exactly when both leases have started, and it's after the serial number's arrival on any earlier lease and before that on any later one. The rule on trucks passes a box exactly when its return is booked and the date passes that same rule. Finding those dates and returns, saving the arrivals, refusing a future date and choosing a box's code are only tested.
-- The rule on inspections lets only the lessor make the first, or correct a rejection. It lets an accepted return be corrected exactly when the kind and the verdict stay, and no value moves in the sender's favor. So at any prices, the lessor can't raise its parts charge that way, and finance can't lower it. That the route follows the rule, and which refusal it gives, is only tested.
-- Each of the planner's searches ends, and passes no more machines than there are units ahead of its own. That this fits in a proposal's five minutes rests on a measurement.
+**Proved,** for every input on which the code returns. The proofs cover the decisions in src/rules/, and turning a unit's row into its figures. They all share one gap: no proof sees the SQL. So it's only tested that a route gives a rule the true machines, terms, contents and dates, obeys its answer, and saves and shows that. Which refusal or `code` it gives is only tested too.
+
+*Which machine may end which unit*
+- A machine may close a unit exactly when it's of the line's kind, and is either the unit's original or a permitted substitute. A substitute has to meet every minimum, and both leases have to accept substitutes. Proposals and bookings use only these pairs.
+- A buy-out follows the same rule, apart from the minimums. Offers and a proposal's `stranded` list use only those pairs.
+- At inspection, an original always passes, and a substitute passes exactly when it meets every minimum.
+
+*Proposals*
+- A proposal's plan uses only ready machines whose leases have started, and only open units. It uses none twice.
+- The plan stops the dearest rent that's overdue on the proposal's day. Pick any daily amount: no other permitted use of those machines closes more of the overdue units that cost that much or more. This doesn't protect a unit that falls due later, even the next day.
+- The planner's search for each unit's machine always ends. The rest of a proposal is only tested: its other choices, `left_open`, its totals, its warnings of stranding, and that it's done within five minutes.
+
+*Rent*
+- While a unit is out, it costs nothing before its lease starts, then its ordinary rate, and from its due date on its overdue rate. It counts as overdue on just the days when that rate runs.
+- A unit is out until its arrival date. From then on it has no daily or remaining rent, and its overdue rent is fixed, even if it hasn't been inspected. **A rejected substitute doesn't count as having arrived,** so its unit's rent runs as if it had never been sent. That part is only tested.
+- The remaining rent is for the days left until the due date, and the overdue rent is for the days since. Both stop at any arrival.
+- Each day's rent is counted once: it either comes off the remaining rent or is added to the overdue rent.
+- An earlier arrival never raises the daily, remaining or overdue rent.
+- A buy-out's offer changes no rent. Once it's agreed, its `ends_on` acts as an arrival date.
+
+*Charges*
+- A machine's missing parts are just what it lacks of the minimums, and the charge is each of those at the line's price. It's never negative, and is nothing if the machine meets the minimums.
+- A unit's figures show that charge in full: as inspected once its return is accepted, and as expected until then. A unit with a buy-out shows its price instead, as offered or as agreed.
+
+*Dates and corrections*
+- Only the lessor first gives an arrival date or a buy-out's `ends_on`. The lessor may then only move it earlier, and finance only later. If a machine is rejected and booked again, or its arrival is withdrawn, the lessor may give a later date than before.
+- A date fits exactly when the unit's lease and the machine's have both started, and it keeps that serial number's arrivals in order from one lease to the next. Refusing a date that's in the future, or after the inspection, is only tested.
+- A truck's box passes exactly when its return is booked and the date fits.
+- Only the lessor makes the first inspection, or corrects a rejection.
+- An accepted return can be corrected exactly when the kind and the verdict stay, and no value moves in the sender's favor. So at any prices, a correction by the lessor never raises the parts charge, and one by finance never lowers it.
 
 **Checked at run time.**
-- The planner is given no machine or unit twice, and the database refuses a second return for either.
+- The planner is given no machine or unit twice, and the database refuses a second return for either, unless the first was rejected.
 - The database refuses to book or accept a substitute that's below a minimum. It goes by the contents that are saved with the return, and doesn't look again at returns from before it had this rule.
 - It also refuses a booking that swaps to or from a `same_serial` lease, any update of a lease, a line or a unit, a new arrival date that's before either lease starts, an inspection that moves the arrival date, a changed verdict, and the deletion of a return that has arrived.
 - Each stranded unit is listed with a machine that may be offered for it, or else the proposal fails.
@@ -130,7 +145,7 @@ A lease's `terms` are `same_serial` or `equal_or_better`. Each serial number on 
 - That a truck leaves recorded dates alone, and that each of its arrivals acts as one sent alone. Its replies have to agree with that model's, and trucks are raced with each other, with a cancellation and with inspections. One of 3,000 machines takes under a second.
 - That a correction leaves `inspected_at` alone, and that no other route moves a settled parts charge.
 - That one arrival or buy-out doesn't end two units when a machine is leased again. The proofs and the database count it as a new machine on each lease.
-- That a proposal's `is_overdue`, its order of overdue units and its two rent totals agree with the statement. They're compared on drawn studios, for each day around their due dates.
+- That a proposal's `is_overdue`, its order of overdue units and its two rent totals agree with what the statement charges for open units. They're compared on drawn studios, for each day around their due dates. The totals leave out units that are booked or on an offer, though their rent still runs.
 - That the lessor's replies don't depend on our other machines, on the record of a machine that we hold, or on our rents, due dates and prices. Scenes are played with and without each, and the lessor has to be sent the same bytes. How long a reply takes isn't compared.
 - The statements' totals, the roles, the ending of tokens, and requests that race or are retried.
 - The largest studio, of 3,000 machines, where 2,999 stranded units are also bought out. With shuffled memory, its proposal takes 3 to 10 seconds, and borrowing 1,000 machines at different rents has taken up to about 30. The hardest that's known takes about 100, and is in slow/hardest_proposal.py, which the gate doesn't run.
