@@ -380,6 +380,64 @@ test "a machine whose lease hasn't started can save a unit, unless it's demanded
   })
 }
 
+// ## A machine's own unit
+
+fn People.proposal_on_the_11th(self) -> Reply { @finance.get("/proposal?on=2026-12-11") }
+
+fn leaves_open(proposal: Reply) -> List<Text> {
+  List.filled_by(
+    proposal.int_at("returns.size"),
+    at => proposal.json_at("returns.{at}.leaves_open"),
+  )
+}
+
+test "a return warns that it leaves its machine's own unit open, which is dear from the next day" {
+  with_people(people => {
+    _ = people.enter(own_lease("A", rent: 1))
+    _ = people.record("A", tower(64), is_ready: false)
+    people.enter_ready(TestLease { ..own_lease("B", rent: 1_000), due_on: "2026-12-12" })
+
+    proposal = people.proposal_on_the_11th()
+    own_unit = """
+      \{"unit_id":2,"original_serial":"B","reference":"L-B","line_id":2,
+      "due_on":"2026-12-12","is_overdue":false,"overdue_daily_rent":1000.00}
+      """.replace("\n", "")
+    expect moves(proposal) == ["B for A"] and leaves_open(proposal) == [own_unit]
+    expect proposal.json_at("left_open.0") == own_unit
+
+    _ = people.record("A", tower(64))
+    both = people.proposal_on_the_11th()
+    expect moves(both) == ["A for A", "B for B"] and leaves_open(both) == ["null", "null"]
+  })
+}
+
+test "it warns of an own unit that isn't due, and the proposal can still be sent as it is" {
+  with_people(people => {
+    _ = people.enter(own_lease("LOST", rent: 1))
+    people.enter_ready(later(own_lease("B", rent: 100)))
+
+    proposal = people.proposal_on_the_11th()
+    expect moves(proposal) == ["B for LOST"] and proposal.text_at("returns.0.source") == "borrowed"
+    expect proposal.json_at("left_open") == "[]"
+    expect proposal.text_at("returns.0.leaves_open.original_serial") == "B"
+    expect people.finance.post("/returns", proposal.body).int_at("returns.0.unit_id") == 1
+  })
+}
+
+test "it doesn't warn of an own unit that the proposal closes, or that's no longer open" {
+  with_people(people => {
+    people.enter_ready(own_lease("A", 128), 64)
+    people.enter_ready(own_lease("B"), 128)
+
+    swap = people.proposal_on_the_11th()
+    expect moves(swap) == ["B for A", "A for B"] and leaves_open(swap) == ["null", "null"]
+
+    expect people.book([("B", 1)]).status() == 201
+    rest = people.proposal_on_the_11th()
+    expect moves(rest) == ["A for B"] and leaves_open(rest) == ["null"]
+  })
+}
+
 // ## Against the statement
 
 data LeaseFigures { reference: Text, daily_rent: Money, overdue_rent: Money }
