@@ -509,8 +509,33 @@ fn Model.compare_stranding(self, proposal: Reply) {
   expect with_all.stranded_rent() == 0
 }
 
+// Whichever machines are sent, finance is told of each whose own unit would still be open.
+fn Model.compare_own_units(self, proposal: Reply, on: Int) {
+  pairs = List.filled_by(proposal.int_at("returns.size"), at => @pair_at(proposal, "returns.{at}"))
+  var after = self
+  for (machine, unit) in pairs { after = after.with_booked(machine, unit) }
+  for at, (machine, _) in pairs {
+    expect proposal.json_at("returns.{at}.leaves_open")
+      == if after.is_open(machine) { @shown_unit(machine, on) } else { "null" }
+  }
+}
+
+fn Model.shown_unit(self, unit: Int, on: Int) -> Text {
+  json.object()
+    .put("unit_id", unit + 1)
+    .put("original_serial", @leased[unit].serial)
+    .put("reference", "L-{unit}")
+    .put("line_id", unit + 1)
+    .put("due_on", date(@leased[unit].due))
+    .put("is_overdue", @leased[unit].due <= on)
+    .put("overdue_daily_rent", @leased[unit].overdue_rent)
+    .finish()
+}
+
 fn Model.compare_proposal(self, people: People, on: Int) {
-  proposal = people.finance.get("/proposal?on={date(on)}")
+  // Every lease is due within the usual 30 days, so odd days only look at what's overdue.
+  proposal =
+    people.finance.get("/proposal?on={date(on)}&within_days={if on % 2 == 0 { 30 } else { 0 }}")
   var stopped: Money = 0
   for at in 0..proposal.int_at("returns.size") {
     (machine, unit) = @pair_at(proposal, "returns.{at}")
@@ -520,6 +545,7 @@ fn Model.compare_proposal(self, people: People, on: Int) {
 
   expect stopped == @most_stopped(on, 0, [])
   @compare_stranding(proposal)
+  @compare_own_units(proposal, on)
 }
 
 test "after each step, the records, the statements and the proposal agree with a plain model" (
