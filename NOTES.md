@@ -22,6 +22,7 @@ Each says what the program does until the owner decides otherwise.
 14. Once a proposal's returns are booked, its whole `stranded` list can be offered, and that leaves nothing stranded.
 15. Recording a truck never changes an arrival date that's already recorded.
 16. Each arrival that a truck records has the same effect as if the lessor had sent it alone.
+17. Whenever a proposal sends a machine away and leaves its own unit open, that return says so.
 
 ## Other rules
 - "Most expensive" means the highest overdue rent per day, and not the most that has built up.
@@ -33,6 +34,7 @@ Each says what the program does until the owner decides otherwise.
 - A plainer machine "takes a substitute's place" only by closing the same unit. A proposal doesn't move other machines around to keep a better one.
 - A unit that no leased machine can close stays open, and its rent runs, until it's bought out. The studio can't send machines of its own.
 - `strands` goes by rent alone. It's false for a return that only strands a unit with no overdue rent, though that unit is listed in `stranded`.
+- `leaves_open` supposes that all of the proposal's returns are booked. Booking half of a swap leaves a unit open that it didn't show.
 - A buy-out's machine isn't a substitute, so it needn't meet the line's minimums. Its `reference` is that of the unit's lease.
 - An agreed buy-out is final, since both sides have agreed to it. Only its date can be corrected.
 - A unit or a machine whose lease hasn't started can be on an offer, but the lessor can't agree until it has.

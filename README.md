@@ -88,12 +88,13 @@ A lease's `terms` are `same_serial` or `equal_or_better`. Each serial number on 
   4. `not_booked`: it's shown on a return or a buy-out, but no return is waiting for it.
   5. `unknown_machine`: anything else. That may be a misread label, or **a machine of ours that's shown on no return or buy-out,** since the lessor mustn't learn our stock.
 - **`part_prices`** may have `processor`, `graphics_card`, `screen` and `stand`, and `memory_gb` and `storage_gb` for each GB.
-- **A proposal** closes overdue units first, dearest first, and then the others by due date. Among plans that do that equally well, it borrows the fewest machines from units that aren't due, then has the lowest charges, and then makes the fewest swaps. After that, it borrows from the units with the lowest total `overdue_daily_rent`. Last, it keeps the better machine: it sends no substitute if a plainer one that it leaves unused could close that unit with the plan no worse. A plainer machine is of the same kind, with no value higher and at least one lower. **It doesn't plan for units that aren't due,** so it may still borrow the only machine that could close one, and only warns of that. Each return's `source` is `original`, `swapped` or `borrowed`. The server allows a proposal five minutes, so a large studio's client and proxy should too.
+- **A proposal** closes overdue units first, dearest first, and then the others by due date, with the dearer first on the same day. Among plans that do that equally well, it borrows the fewest machines from units that aren't due, then has the lowest charges, and then makes the fewest swaps. After that, it borrows from the units with the lowest total `overdue_daily_rent`. Last, it keeps the better machine: it sends no substitute if a plainer one that it leaves unused could close that unit with the plan no worse. A plainer machine is of the same kind, with no value higher and at least one lower. **It doesn't plan for units that aren't due,** so it may still borrow the only machine that could close one, and only warns of that. Each return's `source` is `original`, `swapped` or `borrowed`. The server allows a proposal five minutes, so a large studio's client and proxy should too.
+- **`leaves_open`,** on each return, is its machine's own unit, shown as in `left_open`, if that's open and none of the proposal's returns closes it, whether it's due or not. Otherwise it's null. **Before booking, finance should compare the two units' rents,** and when they fall due. The service can't know when another machine will be ready, so it may stop 1.00 a day with a machine whose own unit costs 1,000.00 from the next. This only warns of a machine's own unit, and not of any other that the machine could have closed.
 - **Stranded units** are those that would stay open even if every machine that's on no standing return or buy-out were ready, and every lease had started. That's after closing as many units as possible, due or not, leaving the least `overdue_daily_rent`, whose total is the *stranded rent*. A machine with no record counts as having its own line's minimums. A proposal has:
   - `stranded_daily_rent_before` and `stranded_daily_rent_after`: the stranded rent now, and once all of its returns are booked.
   - `strands`, on each return: whether booking it, with the earlier ones that are false, would raise the stranded rent. Booking just those that are false leaves it as it was.
   - `stranded`: the units that are stranded once all of its returns are booked, dearest first, each with the `serial` of a leftover machine. After those bookings, add a `price` to each, and the list can be offered as `buyouts`.
-- **The warning has two limits.** A lost machine counts as held until it's on a buy-out, so it can hide a stranded unit. And the returns that don't strand may stop less rent than another plan could.
+- **The warning of stranding has two limits.** A lost machine counts as held until it's on a buy-out, so it can hide a stranded unit. And the returns that don't strand may stop less rent than another plan could.
 - **A statement** has the `daily_rent` that's running on that day, the `remaining_rent` from then to the due date, and the `overdue_rent` that has built up before it. Its `expected_parts_charge` comes from the technicians' records, and `inspected_parts_charge` from the lessor's. A unit with a buy-out has no parts charge. Its price is the `offered_buyout_price` or the `agreed_buyout_price`, by its current status, and its `ends_on` stops the rent as an arrival does. `on` is today in UTC, by default.
 - **Lists** take `limit`, and `after` with the last page's `next`. A 409 has a `code`, such as `below_minimums`. A write may have an `idempotency-key` header.
 
@@ -108,6 +109,7 @@ A lease's `terms` are `same_serial` or `equal_or_better`. Each serial number on 
 *Proposals*
 - A proposal's plan uses only ready machines whose leases have started, and only open units. It uses none twice.
 - The plan stops the dearest rent that's overdue on the proposal's day. Pick any daily amount: no other permitted use of those machines closes more of the overdue units that cost that much or more. This doesn't protect a unit that falls due later, even the next day.
+- A return's `leaves_open` is its machine's own unit whenever that's open and the plan doesn't close it, and is otherwise empty. Showing that unit's dates and rent is only tested.
 - The planner's search for each unit's machine always ends. The rest of a proposal is only tested: its other choices, `left_open`, its totals, its warnings of stranding, and that it's done within five minutes.
 
 *Rent*
@@ -141,7 +143,7 @@ A lease's `terms` are `same_serial` or `equal_or_better`. Each serial number on 
 - That a plan is the best one in every other way. It's compared with every permitted plan on thousands of studios of up to 14 machines, of both kinds and with any minimums, prices and dates. On studios of 100, only the choice of units is compared.
 - That a plan keeps the better machine, and gives up nothing for it. On those same studios, each plainer, unused machine is tried in each substitute's place. It's only proved that the planner lists plainer machines first.
 - Which units are stranded, both stranded rents, `strands`, and that offering `stranded` leaves nothing stranded. They're compared with every way of closing the units, on drawn studios of up to 9 machines. The search behind them is compared with the planner's, on up to 79.
-- That each unit gets the arrival date and the contents of its own standing return, and that a proposal is made from the right machines and units. The server and a plain model take the same drawn steps with workstations, from records and bookings to trucks, rejections, corrections by either side, buy-outs and new leases. After each, their machines' records and their statements have to agree, and the proposal has to stop as much overdue rent as any plan could, and give the model's warnings of stranding.
+- That each unit gets the arrival date and the contents of its own standing return, and that a proposal is made from the right machines and units. The server and a plain model take the same drawn steps with workstations, from records and bookings to trucks, rejections, corrections by either side, buy-outs and new leases. After each, their machines' records and their statements have to agree, and the proposal has to stop as much overdue rent as any plan could, and give the model's warnings of stranding and of own units left open.
 - That a truck leaves recorded dates alone, and that each of its arrivals acts as one sent alone. Its replies have to agree with that model's, and trucks are raced with each other, with a cancellation and with inspections. One of 3,000 machines takes under a second.
 - That a correction leaves `inspected_at` alone, and that no other route moves a settled parts charge.
 - That one arrival or buy-out doesn't end two units when a machine is leased again. The proofs and the database count it as a new machine on each lease.

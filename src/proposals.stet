@@ -45,7 +45,10 @@ data ProposedReturn {
   parts_charge: Money,
   strands: Bool,
   unit: Flat<DueUnit>,
+  leaves_open: DueUnit?,  // The machine's own unit, if it would still be open.
 }
+
+ProposedReturn is Json { writes_null = true }
 
 // `serial` is that of a machine that's left over, which could be offered for it in a buy-out.
 data StrandedUnit { serial: Serial, unit: Flat<DueUnit> }
@@ -108,6 +111,7 @@ fn proposal_for(open: [Unit], free: [Free], window: Window) -> Proposal {
     units: Map.of(open, unit => (unit.id, show(unit, window.on))),
   }
 
+  own_units_left = chosen.own_units_left(open_units)
   proposed = List.filled_by(chosen.matches.size, at => {
     each = chosen.matches[at]
     ProposedReturn {
@@ -116,6 +120,7 @@ fn proposal_for(open: [Unit], free: [Free], window: Window) -> Proposal {
       parts_charge: each.parts_charge,
       strands: outlook.strands[at],
       unit: Flat(labels.unit(each.pairing.unit.id)),
+      leaves_open: own_units_left[at].map(id => labels.unit(id)),
     }
   })
 

@@ -19,8 +19,8 @@ import ./serials { Serial }
 import ./units { Unit }
 
 pub fn add_routes(edit router: http.Router<Text>) {
-  // Other fields are ignored, so that a whole proposal can be sent back. That may list each unit
-  // twice, as left open and as stranded.
+  // Other fields are ignored, so that a whole proposal can be sent back. That may list two units for
+  // each machine, counting `leaves_open`, `left_open` and `stranded`.
   options = http.Options { max_body: 16 << 20, ignores_unknown_names: true }
   router.with(options, group => group.change("POST /returns", book))
   router.read("GET /returns", list_returns)

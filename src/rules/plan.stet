@@ -36,6 +36,27 @@ pub type Plan { pub readonly matches: List<Match>, pub readonly left_open: List<
   claim @matches.all_distinct(each => each.pairing.machine.id)
   claim @matches.all_distinct(each => each.pairing.unit.id)
 
+// For each match, its machine's own unit, if that's open and no match closes it. It needn't be due.
+pub fn Plan.own_units_left(self, open_units: [OpenUnit]) -> List<UnitId?> {
+  claim result.size == @matches.size
+  claim every at in 0..@matches.size {
+    spec sent = @matches[at].pairing.machine.id
+    match result[at] {
+      some(id) => open_units.any(open => @leaves(open.unit, sent) and open.unit.id == id)
+      none => not open_units.any(open => @leaves(open.unit, sent))
+    }
+  }
+
+  closed = Set.of(@matches.map(each => each.pairing.unit.id))
+  left = open_units.filter(open => not closed.has(open.unit.id))
+  by_original = Map.of(left, open => (open.unit.original, open.unit.id))
+  @matches.map(each => by_original.get(each.pairing.machine.id))
+}
+
+spec fn Plan.leaves(self, unit: Unit, sent: MachineId) -> Bool {
+  unit.original == sent and @matches.all(each => each.pairing.unit.id != unit.id)
+}
+
 fn has_no_repeats(open_units: [OpenUnit], ready: [ReadyMachine]) -> Bool {
   claim result
     == (open_units.all_distinct(open => open.unit.id)
