@@ -1,10 +1,13 @@
 import keys
+import random
 import sql
-import server/scenarios
+import server/scenarios { Reply }
 import server/test_db
 import ./main
+import ./rules/money { Money }
 import ./scenes {
-  People, TestLease, arrive, is_saved, new_people, panel, test_keys, tower, with_people,
+  People, TestLease, arrive, is_saved, lease_of_lines, new_people, panel, send_truck, test_keys,
+  tower, with_people,
 }
 
 with scenarios, Keys, keys.KeyChecks = test_keys()
@@ -216,5 +219,64 @@ test "an upgrade takes each stored finding for the first" {
   test_db.run(main.main, Migrations.steps[..18], inserts: [inserts], () => {
     expect test_db.rows("select first_found from machine_return order by id")
       == [[some("32")], [some("48")], [none]]
+  })
+}
+
+// ## A distant database
+
+const distance = 10ms
+
+// A statement takes none of a scene's time, so the time counts the waits for the database.
+fn in_few_round_trips(request: fn() -> Reply) -> Reply {
+  began = Clock.monotonic()
+  reply = request()
+  expect Clock.monotonic() - began <= distance * 50
+  expect reply.status() is 200 | 201 | 204
+  reply
+}
+
+test "no request waits for the database once for each lease, line or machine" (seed: u64) {
+  set_time_limit(2m)
+  var rng = random.new(seed)
+  lines =
+    List.filled_by(60 + rng.below(20), at => List.filled_by(1 + rng.below(3), n => "M{at}-{n}"))
+  (serials, kept) = (lines.flat_map(line => line), List.filled_by(60, n => "KEPT-{n}"))
+  with_people(people => {
+    (finance, lessor) = (people.finance, people.lessor)
+    for serial in kept {
+      _ = finance.post("/leases", TestLease { serials: [serial] }.body())
+    }
+
+    scenarios.set_peer("sql", :slow(distance))
+
+    lease = lease_of_lines("L", lines)
+    mistaken = in_few_round_trips(() => finance.post("/leases", lease)).int_at("id")
+    _ = in_few_round_trips(() => finance.delete("/leases/{mistaken}"))
+    id = in_few_round_trips(() => finance.post("/leases", lease)).int_at("id")
+    expect is_saved("""
+      update machine set contents = {tower(64)}::text::jsonb, is_ready = true
+      where serial = any({serials})
+      """)
+
+    proposal = in_few_round_trips(() => finance.get("/proposal"))
+    _ = in_few_round_trips(() => finance.post("/returns", proposal.body))
+    receipt = in_few_round_trips(() => send_truck(lessor, "2026-12-11", serials))
+    expect receipt.int_at("recorded.size") == serials.size
+
+    left = finance.get("/machines?is_ready=false")
+    offers =
+      List.filled_by(kept.size, at => (kept[at][..], left.int_at("items.{at}.unit_id"), Money(1)))
+    _ = in_few_round_trips(() => people.offer(offers))
+    for path in [
+      "/leases",
+      "/leases/{id}",
+      "/leases/{id}/statement",
+      "/statement",
+      "/machines",
+      "/returns",
+      "/buyouts",
+    ] {
+      _ = in_few_round_trips(() => finance.get(path))
+    }
   })
 }

@@ -1,7 +1,7 @@
 import keys
 import tasks
-import server/scenarios
-import ./scenes { TestLease, is_refused, test_keys, tower, with_people }
+import server/scenarios { Reply }
+import ./scenes { TestLease, is_refused, lease_of_lines, test_keys, tower, with_people }
 
 with scenarios, Keys, keys.KeyChecks = test_keys()
 
@@ -43,6 +43,68 @@ test "a machine is on one line, however its serial number is spelled" {
     }
 
     expect people.finance.get("/leases").int_at("items.size") == 1
+  })
+}
+
+// Lines that are drawn from so few serial numbers often share one.
+type Few = Int where 0 <= it < 24
+type DrawnLine = List<Few> where 1 <= it.size <= 3
+type DrawnLines = List<DrawnLine> where 1 <= it.size <= 4
+
+test "lines and units keep their order, or the first serial number that's taken is named" (
+  drawn: [DrawnLines; 4],
+) {
+  with_people(people => {
+    var held = Set<Text>()
+    for number, lease in drawn {
+      lines = lease.map(line => line.map(n => "M-{n}"))
+      reply = people.finance.post("/leases", lease_of_lines("L-{number}", lines))
+      if first_taken(lines, held) is some(field) {
+        expect is_refused(reply, "serial_taken") and reply.text_at("field") == field
+      } else {
+        expect_in_order(people.finance.get("/leases/{reply.int_at("id")}"), lines)
+        for line in lines { held.extend(line) }
+      }
+
+      expect people.finance.get("/machines").int_at("items.size") == held.size
+    }
+  })
+}
+
+fn first_taken(lines: [List<Text>], held: Set<Text>) -> Text? {
+  var seen = copy held
+  for line_at, serials in lines {
+    for at, serial in serials {
+      if seen.has(serial) { return "lines[{line_at}].serials[{at}]" }
+      seen.add(serial)
+    }
+  }
+
+  none
+}
+
+fn expect_in_order(shown: Reply, lines: [List<Text>]) {
+  var unit_at = 0
+  for at, serials in lines {
+    expect shown.text_at("lines.{at}.description") == "Line {at}"
+    expect shown.json_at("lines.{at}.overdue_daily_rent") == "{at}.00"
+    for serial in serials {
+      expect shown.text_at("units.{unit_at}.serial") == serial
+      expect shown.int_at("units.{unit_at}.line_id") == shown.int_at("lines.{at}.id")
+      unit_at += 1
+    }
+  }
+
+  expect shown.int_at("lines.size") == lines.size and shown.int_at("units.size") == unit_at
+}
+
+test "a lease with two faults is refused for the one on its earlier line" {
+  with_people(people => {
+    body = lease_of_lines("L", [["A"], ["A"], ["B"]])
+    for (line, status) in [(0, 400), (1, 400), (2, 409)] {
+      expect people.finance.post("/leases", body.replace("Line {line}", `\u0000`)).status()
+        == status
+    }
   })
 }
 

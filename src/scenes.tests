@@ -88,6 +88,19 @@ pub fn TestLease.body(self) -> Text {
     """
 }
 
+// A lease with a line for each list of serial numbers. The nth line's rent is n.
+pub fn lease_of_lines(reference: Str, lines: [List<Text>]) -> Text {
+  bodies = List.filled_by(lines.size, at => """
+    \{"description": "Line {at}", "minimums": {tower(64)}, "daily_rent": {at},
+    "serials": {json.encode(lines[at])}}
+    """)
+
+  """
+    \{"reference": "{reference}", "terms": "equal_or_better", "starts_on": "2026-01-01",
+    "due_on": "2026-12-01", "lines": [{bodies.join(",")}]}
+    """
+}
+
 // Returns the ids of its units, in the order of their serial numbers.
 pub fn People.enter(self, lease: TestLease) -> List<Int> {
   id = @finance.post("/leases", lease.body()).int_at("id")
