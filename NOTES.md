@@ -38,6 +38,7 @@ Each says what the program does until the owner decides otherwise.
 - A buy-out's machine isn't a substitute, so it needn't meet the line's minimums. Its `reference` is that of the unit's lease.
 - An agreed buy-out is final, since both sides have agreed to it. Only its date can be corrected.
 - A unit or a machine whose lease hasn't started can be on an offer, but the lessor can't agree until it has.
+- A lease of 2,900 lines is entered within 10 seconds with the database up to 4 ms away, while technicians' records go on succeeding.
 - Leases aren't extended or repriced. One can only be deleted and entered again, until a return or a buy-out relies on it, as even a rejected return does.
 - A unit's original closes it whatever it has lost, and the missing parts are charged. A substitute is never charged for parts, since it can't lack any.
 - Missing parts are measured against the line's minimums. A processor, graphics card or screen that's too weak is charged as a missing one. A part that the line doesn't price is free, and extra parts earn no credit.

@@ -150,4 +150,5 @@ A lease's `terms` are `same_serial` or `equal_or_better`. Each serial number on 
 - That a proposal's `is_overdue`, its order of overdue units and its two rent totals agree with what the statement charges for open units. They're compared on drawn studios, for each day around their due dates. The totals leave out units that are booked or on an offer, though their rent still runs.
 - That the lessor's replies don't depend on our other machines, on the record of a machine that we hold, or on our rents, due dates and prices. Scenes are played with and without each, and the lessor has to be sent the same bytes. How long a reply takes isn't compared.
 - The statements' totals, the roles, the ending of tokens, and requests that race or are retried.
+- That no request waits for the database once for each lease, line or machine. With the database 1 or 4 ms away and a technician at work, a lease of 2,900 lines has to be entered within 10 seconds, and takes about one.
 - The largest studio, of 3,000 machines, where 2,999 stranded units are also bought out. With shuffled memory, its proposal takes 3 to 10 seconds, and borrowing 1,000 machines at different rents has taken up to about 30. The hardest that's known takes about 100, and is in slow/hardest_proposal.py, which the gate doesn't run.

@@ -244,7 +244,7 @@ test "no request waits for the database once for each lease, line or machine" (s
   with_people(people => {
     (finance, lessor) = (people.finance, people.lessor)
     for serial in kept {
-      _ = finance.post("/leases", TestLease { serials: [serial] }.body())
+      _ = people.enter(TestLease { serials: [serial], terms: "same_serial" })
     }
 
     scenarios.set_peer("sql", :slow(distance))

@@ -83,45 +83,69 @@ fn add_lease(finance: Finance, edit tx: Tx, new: NewLease) -> Created<Lease> {
     on conflict (reference) do nothing returning *
     """)
     else fail error.conflict("a lease has that reference already", code: "reference_taken")
-  for at, line in new.lines {
-    line_id = add_line(finance, edit tx, lease.id, line)
-    machine_ids = add_machines(finance, edit tx, line.serials, "lines[{at}].serials")
-    units = machine_ids.map(machine_id => NewUnit { line_id, machine_id })
-    _ = tx.insert_all(access.units_for(finance), units)
+
+  // The lines are saved together, since a round trip for each is too slow on a distant database.
+  machine_ids = add_machines(finance, edit tx, new.lines)
+  line_ids = add_lines(finance, edit tx, lease.id, new.lines)
+  var units = List<NewUnit>()
+  for at, line_id in line_ids {
+    for machine_id in machine_ids[at] { units.push(NewUnit { line_id, machine_id }) }
   }
 
+  _ = tx.insert_all(access.units_for(finance), units)
   Created(lease)
-}
-
-fn add_line(finance: Finance, edit tx: Tx, lease_id: Id<Leases>, new: NewLine) -> Int {
-  row.required(tx.execute_one<Int>("""
-    insert into {access.lines_for(finance)}
-      (lease_id, description, minimums, daily_rent, overdue_daily_rent, part_prices)
-    values ({lease_id}, {new.description}, {AsText(new.minimums)}, {new.daily_rent},
-      {new.overdue_daily_rent else new.daily_rent}, {AsText(new.part_prices)})
-    returning id
-    """))
 }
 
 data AddedMachine is Row { id: MachineId, serial: Serial }
 
-// `field` is where the serial numbers are in the request, so that a refusal can point to one.
-fn add_machines(finance: Finance, edit tx: Tx, serials: [Serial], field: Str) -> List<MachineId> {
+// Returns the ids of each line's machines, or refuses the first line that can't be saved.
+fn add_machines(finance: Finance, edit tx: Tx, lines: [NewLine]) -> List<List<MachineId>> {
+  serials = lines.flat_map(line => line.serials)
   added = tx.execute_all<AddedMachine>("""
     insert into {access.machines_for(finance)} (serial) select unnest({serials}::text[])
     on conflict do nothing returning id, serial
     """)
 
   // A serial number that wasn't added is one that the studio has, or that's listed twice.
-  var unclaimed = Set.of(added.map(machine => machine.serial.text()))
-  for at, serial in serials {
-    if not unclaimed.swap_remove(serial.text()) {
-      taken = error.conflict("has been entered already", code: "serial_taken")
-      fail error.with_field(taken, "{field}[{at}]")
+  var unclaimed = Map.of(added, machine => (machine.serial, machine.id))
+  var ids = List.filled(lines.size, List<MachineId>())
+  for line_at, line in lines {
+    error.check(not line.description.has(0), "a value is invalid")  // Postgres can't store a NUL.
+    for at, serial in line.serials {
+      id = unclaimed.swap_remove(serial) else {
+        taken = error.conflict("has been entered already", code: "serial_taken")
+        fail error.with_field(taken, "lines[{line_at}].serials[{at}]")
+      }
+
+      ids[line_at].push(id)
     }
   }
 
-  added.map(machine => machine.id)
+  ids
+}
+
+data NewLineRow is Row {
+  lease_id: Id<Leases>,
+  description: Text,
+  minimums: AsText<Equipment>,
+  daily_rent: Price,
+  overdue_daily_rent: Price,
+  part_prices: AsText<PartPrices>,
+}
+
+// Returns their ids, which are in the order that they were inserted.
+fn add_lines(finance: Finance, edit tx: Tx, lease_id: Id<Leases>, lines: [NewLine]) -> List<Int> {
+  rows = lines.map(line => NewLineRow {
+    lease_id,
+    description: line.description,
+    minimums: AsText(line.minimums),
+    daily_rent: line.daily_rent,
+    overdue_daily_rent: line.overdue_daily_rent else line.daily_rent,
+    part_prices: AsText(line.part_prices),
+  })
+
+  _ = tx.insert_all(access.lines_for(finance), rows)
+  tx.all<Int>("select id from {access.lines()} where lease_id = {lease_id} order by id")
 }
 
 fn list_leases(_: Finance, paging: owned.Wanted<100>) -> Page<Lease> {
