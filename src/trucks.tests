@@ -138,7 +138,7 @@ test "a machine that's leased again has to come on a later truck" {
     again = TestLease { serials: ["X", "A"], starts_on: "2026-12-01", due_on: "2027-06-01" }
     unit_id = people.enter(again)[1]
     _ = people.record("A", tower(64))
-    expect people.unload("2026-12-12", ["A"]) == "A:already_arrived"
+    expect people.unload("2026-12-12", ["A"]) == "A:not_booked"
 
     expect people.book([("A", unit_id)]).status() == 201
     expect people.unload("2026-11-30", ["A"]) == "A:before_lease_start"  // It's out of order too.
@@ -146,6 +146,32 @@ test "a machine that's leased again has to come on a later truck" {
     expect send_truck(people.lessor, "2026-12-12", ["A"]).int_at("recorded.0.id") == 2
     expect people.shown(1, "arrived_on") == "2026-12-11"
     expect people.shown(2, "arrived_on") == "2026-12-12"
+  })
+}
+
+test "an accepted machine on a later truck isn't booked, whether or not it's leased again" {
+  with_booked(["A"], people => {
+    _ = arrive(people.lessor, 1, "2026-12-11")
+    expect people.unload("2027-01-05", ["A"]) == "A:already_arrived"
+
+    expect people.inspect(1, tower(64)).text_at("status") == "accepted"
+    days = ["2026-12-09", "2026-12-11", "2026-12-12"]
+    receipts = days.map(day => send_truck(people.lessor, day, ["A"]))
+    expect receipts.map(summary) == ["A:already_arrived", "A:already_arrived", "A:not_booked"]
+
+    again = TestLease { ..own_lease("A"), starts_on: "2026-12-12", due_on: "2027-01-01" }
+    expect people.finance.post("/leases", again.body().replace("L-A", "L-2")).int_at("id") == 2
+    for at, day in days {
+      expect send_truck(people.lessor, day, ["A"]).body == receipts[at].body
+    }
+
+    expect people.unload("2027-01-05", ["A"]) == "A:not_booked"
+
+    _ = people.record("A", tower(64))
+    expect people.book([("A", 2)]).status() == 201
+    expect people.unload("2027-01-05", ["A"]) == "A"
+    expect people.finance.get("/leases/2/statement?on=2027-01-08").json_at("total.overdue_rent")
+      == "40.00"
   })
 }
 
