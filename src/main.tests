@@ -203,6 +203,18 @@ fn Model.enter(edit self, people: People, edit rng: Rng, serial: Str) {
   @leased.push(new)
 }
 
+// Whatever a truck's date, its reply doesn't show the lessor that the machine has a new lease.
+fn Model.lease_again(edit self, people: People, edit rng: Rng, serial: Text) {
+  days = List.filled_by(26, day => day)
+  before = days.map(day => send_truck(people.lessor, date(day), [serial]).body)
+  @enter(people, edit rng, serial)
+  for day in days {
+    receipt = send_truck(people.lessor, date(day), [serial])
+    expect receipt.body == before[day]
+    expect @box_code(serial, day) == receipt.text_at("set_aside.0.code")
+  }
+}
+
 fn Model.record(edit self, people: People, machine: Int, contents: Parts, is_ready: Bool) {
   reply = people.record(@leased[machine].serial, contents.body(), is_ready)
   if not answered(reply, @is_free(machine)) { return }
@@ -239,7 +251,10 @@ fn Model.box_code(self, serial: Str, day: Int) -> Text? {
   }
 
   latest = @sent.last_where(sent => @leased[sent.machine].serial == serial)
-  if latest is some(sent) and sent.stands() { return "already_arrived" }
+  if latest is some(sent) and sent.stands() {
+    is_back_again = sent.is_accepted is not none and sent.arrived is some(before) and before < day
+    return if is_back_again { "not_booked" } else { "already_arrived" }
+  }
 
   shown = @sent.flat_map(sent => [sent.machine, sent.unit])
     + @bought.flat_map(bought => [bought.machine, bought.unit])
@@ -318,7 +333,7 @@ fn Model.take_step(edit self, people: People, edit rng: Rng) {
   if not @is_held(machine) {
     serial = copy @leased[machine].serial
     if @leased.find_last_where(leased => leased.serial == serial) == some(machine) {
-      @enter(people, edit rng, serial)
+      @lease_again(people, edit rng, serial)
     }
 
     return @change_a_return(people, edit rng)
