@@ -23,6 +23,7 @@ Each says what the program does until the owner decides otherwise.
 15. Recording a truck never changes an arrival date that's already recorded.
 16. Each arrival that a truck records has the same effect as if the lessor had sent it alone.
 17. Whenever a proposal sends a machine away and leaves its own unit open, that return says so.
+18. A truck's reply never shows that an unbooked machine has been leased again.
 
 ## Other rules
 - "Most expensive" means the highest overdue rent per day, and not the most that has built up.
@@ -51,7 +52,7 @@ Each says what the program does until the owner decides otherwise.
 - A machine that's leased again has to arrive on a later day than it did before, and neither date can be moved onto or past the other. A buy-out's `ends_on` counts as an arrival.
 - A truck's limit of 3,000 counts different serial numbers, so scanning one twice doesn't put it over. A body of over 1 MB, which is five times a full truck's, gets 413.
 - A reply of over 1 MB isn't kept, so a truck of some 2,000 boxes or more that's retried under its `idempotency-key` may get 409 `already_done`. Sent with no key, its recorded boxes are `already_arrived`.
-- A serial number's "latest return" may be from an earlier lease. So a machine that was accepted and is leased again is `already_arrived` until it's booked again.
+- A serial number's "latest return" may be from an earlier lease. So a machine that was accepted and is leased again goes by that return's date until it's booked again.
 - Arrival dates that are already stored are only checked when they're sent again.
 - An inspection can be corrected, but not so as to change its verdict, even for a substitute that was accepted by mistake. After a wrong rejection, record and book the machine again, and the lessor gives the first arrival date again.
 - A correction of an accepted return is compared with the current `found`, value by value, whatever the prices and minimums. A stand is more than none. Either side may send the current finding again.

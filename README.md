@@ -84,8 +84,8 @@ A lease's `terms` are `same_serial` or `equal_or_better`. Each serial number on 
 - **A truck** only dates `booked` returns, so arrivals are corrected and withdrawn one at a time. A second scan of a box is ignored. A date that hasn't begun in any time zone, or a malformed serial number, gets 400 and records nothing. A box that's set aside has its `serial`, and the first `code` that fits:
   1. `before_lease_start`: its return is booked, but the date is before either lease starts.
   2. `arrivals_out_of_order`: its return is booked, but it arrived or was bought out on that date or later, on an earlier lease.
-  3. `already_arrived`: its latest return is `arrived` or `accepted`.
-  4. `not_booked`: it's shown on a return or a buy-out, but no return is waiting for it.
+  3. `already_arrived`: its latest return is `arrived`, or is `accepted` with an `arrived_on` that's the truck's date or later.
+  4. `not_booked`: it's shown on a return or a buy-out, but no return is waiting for it. That includes a machine that was accepted with an earlier date, whether or not it has been leased again.
   5. `unknown_machine`: anything else. That may be a misread label, or **a machine of ours that's shown on no return or buy-out,** since the lessor mustn't learn our stock.
 - **`part_prices`** may have `processor`, `graphics_card`, `screen` and `stand`, and `memory_gb` and `storage_gb` for each GB.
 - **A proposal** closes overdue units first, dearest first, and then the others by due date, with the dearer first on the same day. Among plans that do that equally well, it borrows the fewest machines from units that aren't due, then has the lowest charges, and then makes the fewest swaps. After that, it borrows from the units with the lowest total `overdue_daily_rent`. Last, it keeps the better machine: it sends no substitute if a plainer one that it leaves unused could close that unit with the plan no worse. A plainer machine is of the same kind, with no value higher and at least one lower. **It doesn't plan for units that aren't due,** so it may still borrow the only machine that could close one, and only warns of that. Each return's `source` is `original`, `swapped` or `borrowed`. The server allows a proposal five minutes, so a large studio's client and proxy should too.
@@ -99,7 +99,7 @@ A lease's `terms` are `same_serial` or `equal_or_better`. Each serial number on 
 - **Lists** take `limit`, and `after` with the last page's `next`. A 409 has a `code`, such as `below_minimums`. A write may have an `idempotency-key` header.
 
 ## What's proved, checked and tested
-**Proved,** for every input on which the code returns. The proofs cover the decisions in src/rules/, and turning a unit's row into its figures. They all share one gap: no proof sees the SQL. So it's only tested that a route gives a rule the true machines, terms, contents and dates, obeys its answer, and saves and shows that. Which refusal or `code` it gives is only tested too.
+**Proved,** for every input on which the code returns. The proofs cover the decisions in src/rules/, and turning a unit's row into its figures. They all share one gap: no proof sees the SQL. So it's only tested that a route gives a rule the true machines, terms, contents and dates, obeys its answer, and saves and shows that. Which refusal or `code` it gives is only tested too, unless a line below says otherwise.
 
 *Which machine may end which unit*
 - A machine may close a unit exactly when it's of the line's kind, and is either the unit's original or a permitted substitute. A substitute has to meet every minimum, and both leases have to accept substitutes. Proposals and bookings use only these pairs.
@@ -127,7 +127,7 @@ A lease's `terms` are `same_serial` or `equal_or_better`. Each serial number on 
 *Dates and corrections*
 - Only the lessor first gives an arrival date or a buy-out's `ends_on`. The lessor may then only move it earlier, and finance only later. If a machine is rejected and booked again, or its arrival is withdrawn, the lessor may give a later date than before.
 - A date fits exactly when the unit's lease and the machine's have both started, and it keeps that serial number's arrivals in order from one lease to the next. Refusing a date that's in the future, or after the inspection, is only tested.
-- A truck's box passes exactly when its return is booked and the date fits.
+- A truck's box passes exactly when its return is booked and the date fits. It counts as having already arrived exactly when its return is `arrived`, or is `accepted` with the truck's date or a later one. Finding its latest return is only tested.
 - Only the lessor makes the first inspection, or corrects a rejection.
 - An accepted return can be corrected exactly when the kind and the verdict stay, and no value moves in the sender's favor. So at any prices, a correction by the lessor never raises the parts charge, and one by finance never lowers it.
 
@@ -145,6 +145,7 @@ A lease's `terms` are `same_serial` or `equal_or_better`. Each serial number on 
 - Which units are stranded, both stranded rents, `strands`, and that offering `stranded` leaves nothing stranded. They're compared with every way of closing the units, on drawn studios of up to 9 machines. The search behind them is compared with the planner's, on up to 79.
 - That each unit gets the arrival date and the contents of its own standing return, and that a proposal is made from the right machines and units. The server and a plain model take the same drawn steps with workstations, from records and bookings to trucks, rejections, corrections by either side, buy-outs and new leases. After each, their machines' records and their statements have to agree, and the proposal has to stop as much overdue rent as any plan could, and give the model's warnings of stranding and of own units left open.
 - That a truck leaves recorded dates alone, and that each of its arrivals acts as one sent alone. Its replies have to agree with that model's, and trucks are raced with each other, with a cancellation and with inspections. One of 3,000 machines takes under a second.
+- That a truck's reply doesn't show that an unbooked machine has been leased again. Each time the model leases one again, trucks of every date have to get the same bytes as before.
 - That a correction leaves `inspected_at` alone, and that no other route moves a settled parts charge.
 - That one arrival or buy-out doesn't end two units when a machine is leased again. The proofs and the database count it as a new machine on each lease.
 - That a proposal's `is_overdue`, its order of overdue units and its two rent totals agree with what the statement charges for open units. They're compared on drawn studios, for each day around their due dates. The totals leave out units that are booked or on an offer, though their rent still runs.

@@ -67,7 +67,9 @@ fn read_labels(edit tx: Tx, serials: [Serial], latest: Map<Serial, Return>) -> M
   for serial, sent in latest {
     match sent.status {
       :booked => booked.push(sent.ending())
-      :arrived | :accepted => labels[serial] = :arrived
+      :arrived => labels[serial] = :arrived
+      :accepted =>
+        labels[serial] = :accepted(sent.arrived_on else panic("a constraint says that it's dated"))
       :rejected => labels[serial] = :listed
     }
   }

@@ -3,9 +3,9 @@ import json { Json }
 import time { Date }
 import ./arrivals { Limits }
 
-// What the lessor can see of the serial number on a box. `booked` and `arrived` go by its latest
-// return, and any other that's shown on a return or a buy-out is `listed`.
-pub type Label = booked(Limits) | arrived | listed | unknown
+// What the lessor can see of the serial number on a box. The first three go by its latest return,
+// and any other that's shown on a return or a buy-out is `listed`.
+pub type Label = booked(Limits) | arrived | accepted(arrived_on: Date) | listed | unknown
 
 pub type Code =
   | before_lease_start
@@ -20,12 +20,17 @@ pub Code is Json
 pub fn set_aside_code(label: Label, day: Date) -> Code? {
   claim (result is none) == (label is :booked(limits) and limits.misfit(day) is none)
 
+  // A box only passes for a second scan if it can't have left the lessor and come back since.
+  claim (result is some(:already_arrived))
+    == (label is :arrived or (label is :accepted(arrived_on) and day <= arrived_on))
+
   match label {
     :booked(limits) => match try limits.misfit(day) {
       :before_units_lease | :before_machines_lease => :before_lease_start
       :out_of_order => :arrivals_out_of_order
     }
     :arrived => :already_arrived
+    :accepted(arrived_on) => if arrived_on < day { :not_booked } else { :already_arrived }
     :listed => :not_booked
     :unknown => :unknown_machine
   }
