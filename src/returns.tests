@@ -1,7 +1,7 @@
 import keys
 import tasks
-import server/scenarios
-import ./scenes { People, TestLease, is_refused, test_keys, tower, with_people }
+import server/scenarios { Reply }
+import ./scenes { People, TestLease, is_refused, own_lease, test_keys, tower, with_people }
 
 with scenarios, Keys, keys.KeyChecks = test_keys()
 
@@ -109,5 +109,99 @@ test "a return shows our ids to the studio, and only serial numbers to the lesso
 
     theirs = people.lessor.get("/returns/1")
     expect theirs.body == ours.body.replace(`"machine_id":1,`, "").replace(`"unit_id":2,`, "")
+  })
+}
+
+// ## A proposal that's out of date
+
+// The proposal sends B home and then A, each with no charge. A is then recorded with 16 GB of 128.
+fn with_stale_proposal(scene: fn(People, Reply)) {
+  with_people(people => {
+    _ = people.enter(own_lease("A", 128))
+    _ = people.enter(own_lease("B", rent: 30))
+    _ = people.record("A", tower(128))
+    _ = people.record("B", tower(64))
+    proposal = people.finance.get("/proposal?on=2026-12-11")
+    for at, serial in ["B", "A"] {
+      expect proposal.text_at("returns.{at}.serial") == serial
+      expect proposal.json_at("returns.{at}.parts_charge") == "0.00"
+    }
+
+    expect people.record("A", tower(16)).status() == 204
+    scene(people, proposal)
+  })
+}
+
+// Sends the proposal's returns, with other JSON for A's `parts_charge`, or with that left out.
+fn People.resend(self, proposal: Reply, parts_charge: Str?) -> Reply {
+  member = parts_charge.map(amount => "\"parts_charge\":{amount},") else ""
+  for_a = proposal.json_at("returns.1").replace(`"parts_charge":0.00,`, member)
+  @finance.post("/returns", "\{\"returns\": [{proposal.json_at("returns.0")}, {for_a}]}")
+}
+
+test "nothing is booked if a return's charge has risen above what was sent for it" {
+  with_stale_proposal((people, proposal) => {
+    for reply in [
+      people.finance.post("/returns", proposal.body),
+      people.resend(proposal, "447.99"),
+    ] {
+      expect is_refused(reply, "charge_rose") and reply.text_at("field") == "returns[1]"
+    }
+
+    expect people.finance.get("/returns").int_at("items.size") == 0
+  })
+}
+
+test "it's booked if the charge is no higher, or none was sent" {
+  parts_charge: Str? = each(some("448"), some("500"), some("null"), none)
+  with_stale_proposal((people, proposal) => {
+    expect people.resend(proposal, parts_charge).int_at("returns.size") == 2
+    expect people.finance.get("/statement").json_at("total.expected_parts_charge") == "448.00"
+  })
+}
+
+test "a charge that's sent has to be an amount of 0 or more" {
+  with_stale_proposal((people, proposal) => {
+    for amount in ["-1", "-0.01", `"lots"`, "448.001", "true"] {
+      expect people.resend(proposal, amount).status() == 400
+    }
+  })
+}
+
+test "a risen charge comes after that entry's other refusals, and before a later entry's" {
+  with_stale_proposal((people, proposal) => {
+    _ = people.record("A", tower(16), is_ready: false)
+    reply = people.finance.post("/returns", proposal.body)
+    expect is_refused(reply, "not_ready") and reply.text_at("field") == "returns[1]"
+
+    _ = people.record("B", tower(32))
+    earlier = people.finance.post("/returns", proposal.body)
+    expect is_refused(earlier, "charge_rose") and earlier.text_at("field") == "returns[0]"
+  })
+}
+
+test "a machine that's stripped while its proposal is being booked isn't charged for" {
+  with_stale_proposal((people, proposal) => {
+    _ = people.record("A", tower(128))
+    statuses = tasks.map_index(2, i => {
+      if i == 0 {
+        return people.finance.post("/returns", proposal.body).status()
+      }
+
+      people.record("A", tower(16)).status()
+    })
+
+    expect statuses == [201, 409] or statuses == [409, 204]
+  })
+}
+
+test "a proposal is booked as it is, even if its charge is far above any one price" {
+  with_people(people => {
+    lease = own_lease("A", 100_000).body().replace(`"memory_gb": 4`, `"memory_gb": 100000`)
+    expect people.finance.post("/leases", lease).status() == 201
+    _ = people.record("A", tower(0))
+    proposal = people.finance.get("/proposal")
+    expect proposal.json_at("returns.0.parts_charge") == "10000000000.00"
+    expect people.finance.post("/returns", proposal.body).status() == 201
   })
 }
