@@ -49,6 +49,11 @@ fn Parts.covers(self, minimums: Parts) -> Bool {
   @memory_gb >= minimums.memory_gb and @graphics_gb >= minimums.graphics_gb
 }
 
+fn Leased.charge_for(self, contents: Parts) -> Money {
+  card = if contents.graphics_gb < @minimums.graphics_gb { @card_price } else { Money(0) }
+  card + @memory_price * max(@minimums.memory_gb - contents.memory_gb, 0)
+}
+
 fn Sent.stands(self) -> Bool { @is_accepted != some(false) }
 
 fn Model.closing(self, unit: Int) -> Sent? {
@@ -147,8 +152,7 @@ fn Amounts.add_unit(edit self, model: Model, unit: Int, on: Int) {
 
   at_home = if model.is_free(unit) { model.contents(unit) } else { none }
   contents = closing?.contents else at_home else return
-  var charge = leased.memory_price * max(leased.minimums.memory_gb - contents.memory_gb, 0)
-  if contents.graphics_gb < leased.minimums.graphics_gb { charge += leased.card_price }
+  charge = leased.charge_for(contents)
   if closing?.is_accepted == some(true) {
     @inspected_parts_charge += charge
   } else {
@@ -227,6 +231,37 @@ fn Model.book(edit self, people: People, machine: Int, unit: Int) {
   if not answered(reply, @may_book(machine, unit)) { return }
   contents = @contents(machine) else panic("it's ready")
   @sent.push(Sent { id: reply.int_at("returns.0.id"), machine, unit, contents })
+}
+
+// Sends a proposal as it is, sometimes after one of its machines has been recorded again.
+fn Model.book_proposal(edit self, people: People, edit rng: Rng) {
+  proposal = people.finance.get("/proposal?on={date(1 + rng.below(28))}")
+  pairs = @proposed_pairs(proposal)
+  is_stale = not pairs.is_empty() and rng.below(3) != 0
+  if is_stale {
+    @record(people, pairs[rng.below(pairs.size)].0, any_parts(edit rng), rng.below(6) != 0)
+  }
+
+  reply = people.finance.post("/returns", proposal.body)
+  expect is_stale or reply.status() == 201
+
+  var booked = List<Sent>()
+  for at, (machine, unit) in pairs {
+    contents = @contents(machine) else panic("it was ready")
+    shown = Money.read(proposal.json_at("returns.{at}.parts_charge")) else panic("it's an amount")
+    if not @may_book(machine, unit) or @leased[unit].charge_for(contents) > shown {
+      expect reply.status() == 409 and reply.text_at("field") == "returns[{at}]"
+      expect (reply.text_at("code") == "charge_rose") == @may_book(machine, unit)
+      return
+    }
+
+    booked.push(Sent { id: 0, machine, unit, contents })
+  }
+
+  expect reply.status() == 201
+  for at, sent in booked {
+    @sent.push(Sent { ..sent, id: reply.int_at("returns.{at}.id") })
+  }
 }
 
 fn Model.cancel(edit self, people: People, at: Int) {
@@ -502,6 +537,10 @@ fn Model.pair_at(self, proposal: Reply, path: Str) -> (Int, Int) {
   (machine, proposal.int_at("{path}.unit_id") - 1)
 }
 
+fn Model.proposed_pairs(self, proposal: Reply) -> List<(Int, Int)> {
+  List.filled_by(proposal.int_at("returns.size"), at => @pair_at(proposal, "returns.{at}"))
+}
+
 fn Model.compare_stranding(self, proposal: Reply) {
   var with_all = self, with_harmless = self
   for at in 0..proposal.int_at("returns.size") {
@@ -526,7 +565,7 @@ fn Model.compare_stranding(self, proposal: Reply) {
 
 // Whichever machines are sent, finance is told of each whose own unit would still be open.
 fn Model.compare_own_units(self, proposal: Reply, on: Int) {
-  pairs = List.filled_by(proposal.int_at("returns.size"), at => @pair_at(proposal, "returns.{at}"))
+  pairs = @proposed_pairs(proposal)
   var after = self
   for (machine, unit) in pairs { after = after.with_booked(machine, unit) }
   for at, (machine, _) in pairs {
@@ -573,6 +612,7 @@ test "after each step, the records, the statements and the proposal agree with a
     for _ in 0..50 {
       model.take_step(people, edit rng)
       if rng.below(3) == 0 { model.take_buyout_step(people, edit rng) }
+      if rng.below(4) == 0 { model.book_proposal(people, edit rng) }
       if rng.below(3) == 0 { model.unload(people, edit rng) }
       on = 1 + rng.below(28)
       expect_one_unit_for_each_arrival(people)
