@@ -24,6 +24,7 @@ Each says what the program does until the owner decides otherwise.
 16. Each arrival that a truck records has the same effect as if the lessor had sent it alone.
 17. Whenever a proposal sends a machine away and leaves its own unit open, that return says so.
 18. A truck's reply never shows that an unbooked machine has been leased again.
+19. No return is booked at a higher parts charge than was sent for it, and a proposal can be booked as it is if nothing has changed since.
 
 ## Other rules
 - "Most expensive" means the highest overdue rent per day, and not the most that has built up.
@@ -44,6 +45,8 @@ Each says what the program does until the owner decides otherwise.
 - A unit's original closes it whatever it has lost, and the missing parts are charged. A substitute is never charged for parts, since it can't lack any.
 - Missing parts are measured against the line's minimums. A processor, graphics card or screen that's too weak is charged as a missing one. A part that the line doesn't price is free, and extra parts earn no credit.
 - A line with no `overdue_daily_rent` goes on at its `daily_rent`.
+- A booking's `parts_charge` only limits the expected charge, from the technician's record. The lessor's inspection may still find more missing. It may be over 100,000, but can't have a fraction of a cent.
+- A booking is refused for its first faulty entry, so one entry's `charge_rose` comes before a later one's `not_ready`.
 - Booking a return doesn't stop the rent. Only its arrival does.
 - A machine has to be on a lease that finance has entered before it can be recorded, and has to be marked ready before it's proposed or booked.
 - A technician can't record a machine while it's on a return or a buy-out. Cancel the return or delete the offer first.

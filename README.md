@@ -65,7 +65,7 @@ A lease's `terms` are `same_serial` or `equal_or_better`. Each serial number on 
 | `GET /machines?is_ready=`, `GET /machines/:serial` | technician, finance | Shows what the studio holds, with any `return_id` or `buyout_id` |
 | `PUT /machines/:serial` | technician | Records its `contents`, and whether it `is_ready` to go back |
 | `GET /proposal?on=&within_days=` | finance | Proposes returns for the units that are overdue, or due within 30 days by default |
-| `POST /returns` | finance | Books `{"returns": [{"serial": …, "unit_id": …}]}`, all or none. A proposal can be sent as it is |
+| `POST /returns` | finance | Books `{"returns": [{"serial": …, "unit_id": …}]}`, all or none. An entry may have a `parts_charge`, so a proposal can be sent as it is |
 | `GET /returns?status=&serial=`, `GET /returns/:id` | finance, technician, lessor | Shows returns, which are `booked`, `arrived`, `accepted` or `rejected`. The lessor isn't sent `machine_id` or `unit_id`, here or in any reply |
 | `DELETE /returns/:id` | finance, technician | Cancels one that hasn't arrived |
 | `POST /arrivals` | lessor | Records a truck, `{"arrived_on": …, "serials": […]}`, of 1 to 3,000 different serial numbers. It replies with the returns that were `recorded` and the boxes that were `set_aside`, both in the order sent |
@@ -81,6 +81,7 @@ A lease's `terms` are `same_serial` or `equal_or_better`. Each serial number on 
 
 - **Equipment** is a workstation, as above, or `{"kind": "monitor", "screen_inches": 27, "width_px": 3840, "height_px": 2160, "has_stand": true}`. A `graphics_memory_gb` of 0 means no card.
 - **A return** has the current `found`, which its charge follows, and the `first_found` of its first inspection. Both are null until then.
+- **A booking** gets 409 `charge_rose`, and books nothing, if an entry has a `parts_charge` and that return's charge would now be higher. The refusal's `field` names the entry, whose other refusals come first. A `parts_charge` that's left out or null sets no limit, and one that isn't an amount of 0 or more gets 400. **A proposal's other figures and warnings aren't checked again,** so its rents, `strands` and `leaves_open` may be out of date. If time has passed, ask for a new one.
 - **A truck** only dates `booked` returns, so arrivals are corrected and withdrawn one at a time. A second scan of a box is ignored. A date that hasn't begun in any time zone, or a malformed serial number, gets 400 and records nothing. A box that's set aside has its `serial`, and the first `code` that fits:
   1. `before_lease_start`: its return is booked, but the date is before either lease starts.
   2. `arrivals_out_of_order`: its return is booked, but it arrived or was bought out on that date or later, on an earlier lease.
@@ -122,6 +123,7 @@ A lease's `terms` are `same_serial` or `equal_or_better`. Each serial number on 
 
 *Charges*
 - A machine's missing parts are just what it lacks of the minimums, and the charge is each of those at the line's price. It's never negative, and is nothing if the machine meets the minimums.
+- A return that may be booked is refused for its charge exactly when that's higher than the `parts_charge` that it's checked against, and every booking passes that check. That it's given the entry's own amount, and its line's prices, is only tested.
 - A unit's figures show that charge in full: as inspected once its return is accepted, and as expected until then. A unit with a buy-out shows its price instead, as offered or as agreed.
 
 *Dates and corrections*
@@ -143,7 +145,7 @@ A lease's `terms` are `same_serial` or `equal_or_better`. Each serial number on 
 - That a plan is the best one in every other way. It's compared with every permitted plan on thousands of studios of up to 14 machines, of both kinds and with any minimums, prices and dates. On studios of 100, only the choice of units is compared.
 - That a plan keeps the better machine, and gives up nothing for it. On those same studios, each plainer, unused machine is tried in each substitute's place. It's only proved that the planner lists plainer machines first.
 - Which units are stranded, both stranded rents, `strands`, and that offering `stranded` leaves nothing stranded. They're compared with every way of closing the units, on drawn studios of up to 9 machines. The search behind them is compared with the planner's, on up to 79.
-- That each unit gets the arrival date and the contents of its own standing return, and that a proposal is made from the right machines and units. The server and a plain model take the same drawn steps with workstations, from records and bookings to trucks, rejections, corrections by either side, buy-outs and new leases. After each, their machines' records and their statements have to agree, and the proposal has to stop as much overdue rent as any plan could, and give the model's warnings of stranding and of own units left open.
+- That each unit gets the arrival date and the contents of its own standing return, and that a proposal is made from the right machines and units. The server and a plain model take the same drawn steps with workstations, from records and bookings, of fresh and out-of-date proposals too, to trucks, rejections, corrections by either side, buy-outs and new leases. After each, their machines' records and their statements have to agree, and the proposal has to stop as much overdue rent as any plan could, and give the model's warnings of stranding and of own units left open.
 - That a truck leaves recorded dates alone, and that each of its arrivals acts as one sent alone. Its replies have to agree with that model's, and trucks are raced with each other, with a cancellation and with inspections. One of 3,000 machines takes under a second.
 - That a truck's reply doesn't show that an unbooked machine has been leased again. Each time the model leases one again, trucks of every date have to get the same bytes as before.
 - That a correction leaves `inspected_at` alone, and that no other route moves a settled parts charge.

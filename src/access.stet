@@ -13,9 +13,10 @@ import server/row_ids { Id }
 import server/tables
 import server/verbs { Caller, NoDatabase }
 import ./rules/arrivals { Side }
+import ./rules/bookings { Bookable }
 import ./rules/equipment { Equipment }
 import ./rules/money { Price }
-import ./rules/swaps { MachineId, Pairing, Purchase, UnitId }
+import ./rules/swaps { MachineId, Purchase, UnitId }
 
 // ## Callers
 
@@ -190,12 +191,12 @@ pub fn standing_returns() -> sql.Rows<Returns> { returns().where("status <> 'rej
 
 data NewReturn is Row { machine_id: MachineId, unit_id: UnitId, declared: AsText<Equipment> }
 
-// This is the only way to add a return, so each has passed the rule on swaps.
-pub fn book_returns(_: Finance, edit tx: Tx, pairings: [Pairing]) {
-  rows = pairings.map(pairing => NewReturn {
-    machine_id: pairing.machine.id,
-    unit_id: pairing.unit.id,
-    declared: AsText(pairing.machine.contents),
+// This is the only way to add a return, so each has passed the rules on swaps and on charges.
+pub fn book_returns(_: Finance, edit tx: Tx, bookable: [Bookable]) {
+  rows = bookable.map(each => NewReturn {
+    machine_id: each.pairing.machine.id,
+    unit_id: each.pairing.unit.id,
+    declared: AsText(each.pairing.machine.contents),
   })
 
   _ = tx.insert_all(Returns.rows(), rows)

@@ -91,7 +91,8 @@ data Offered is Json { buyouts: List<ShownBuyout> }
 
 fn offer(finance: Finance, edit tx: Tx, offers: Offers) -> Created<Offered> {
   wanted = offers.buyouts.map(each => holds.Wanted { serial: each.serial, unit_id: each.unit_id })
-  purchases = holds.pair_all(edit tx, wanted, "buyouts", purchase)
+  purchases =
+    holds.pair_all(edit tx, wanted, "buyouts", (_, machine, unit) => purchase(machine, unit))
   access.offer_buyouts(finance, edit tx, purchases, offers.buyouts.map(each => each.price))
 
   rows = all().where("unit_id = any({wanted.map(each => each.unit_id)})")

@@ -8,13 +8,13 @@ import ./units { Unit }
 
 pub data Wanted { serial: Serial, unit_id: UnitId }
 
-// Calls `pair` with each machine and its unit, in order, if nothing holds either. `field` is where
-// the list is in the request, so that a refusal can point to one of its items.
+// Calls `pair` with each item's position, machine and unit, in order, if nothing holds either.
+// `field` is where the list is in the request, so that a refusal can point to one of its items.
 pub fn pair_all<T: Owned>(
   edit tx: Tx,
   list: [Wanted],
   field: Str,
-  pair: fn(Machine, Unit) -> T fails error.Error,
+  pair: fn(Int, Machine, Unit) -> T fails error.Error,
 ) -> List<T> {
   serials = list.map(wanted => wanted.serial)
   unit_ids = list.map(wanted => wanted.unit_id)
@@ -37,7 +37,7 @@ pub fn pair_all<T: Owned>(
       unit = by_id.get(wanted.unit_id)
         else fail error.conflict("there's no such unit", code: "unknown_unit")
       check_free(machine, unit)
-      pair(machine, unit)
+      pair(at, machine, unit)
     } catch e {
       fail error.with_field(e, "{field}[{at}]")
     }

@@ -13,14 +13,16 @@ import ./endings { Ending }
 import ./holds
 import ./machines { Machine }
 import ./rules/arrivals { Side }
+import ./rules/bookings { Bookable }
 import ./rules/equipment { Equipment }
-import ./rules/swaps { MachineId, Pairing, UnitId }
+import ./rules/money { Money }
+import ./rules/swaps { MachineId, UnitId }
 import ./serials { Serial }
 import ./units { Unit }
 
 pub fn add_routes(edit router: http.Router<Text>) {
-  // Other fields are ignored, so that a whole proposal can be sent back. That may list two units for
-  // each machine, counting `leaves_open`, `left_open` and `stranded`.
+  // Other fields are ignored, so that a whole proposal can be sent back. That may list two units
+  // for each machine, counting `leaves_open`, `left_open` and `stranded`.
   options = http.Options { max_body: 16 << 20, ignores_unknown_names: true }
   router.with(options, group => group.change("POST /returns", book))
   router.read("GET /returns", list_returns)
@@ -110,23 +112,32 @@ pub fn all() -> sql.Rows<Return> {
 
 pub fn find(edit tx: Tx, id: Int) -> Return { error.found(tx.find<Return>(all(), id)) }
 
-data Booking is Json { returns: List<holds.Wanted> }
+type Charge = Money where it >= 0
+
+data Entry { serial: Serial, unit_id: UnitId, parts_charge: Charge? = none }
+data Booking is Json { returns: List<Entry> }
 data Booked is Json { returns: List<ShownReturn> }
 
 // It books all of them or none, since half of a swap can leave a machine with nowhere to go.
 fn book(finance: Finance, edit tx: Tx, booking: Booking) -> Created<Booked> {
-  pairings = holds.pair_all(edit tx, booking.returns, "returns", pair)
-  access.book_returns(finance, edit tx, pairings)
-  unit_ids = booking.returns.map(wanted => wanted.unit_id)
+  wanted = booking.returns.map(each => holds.Wanted { serial: each.serial, unit_id: each.unit_id })
+  bookable = holds.pair_all(edit tx, wanted, "returns", (at, machine, unit) => {
+    pair(machine, unit, booking.returns[at].parts_charge)
+  })
+
+  access.book_returns(finance, edit tx, bookable)
+  unit_ids = wanted.map(each => each.unit_id)
   rows = all().where("status = 'booked' and unit_id = any({unit_ids})")
   booked = tx.all<Return>("select * from {rows} order by id")
   Created(Booked { returns: booked.map(sent => sent.shown_to(:studio)) })
 }
 
-fn pair(machine: Machine, unit: Unit) -> Pairing {
+fn pair(machine: Machine, unit: Unit, parts_charge: Charge?) -> Bookable {
   ready = machine.if_ready()
     else fail error.conflict("no technician has marked the machine ready", code: "not_ready")
-  swaps.pair(ready, unit.for_swaps()) catch reason { fail holds.explain(reason) }
+  pairing = swaps.pair(ready, unit.for_swaps()) catch reason { fail holds.explain(reason) }
+  bookings.within_limit(pairing, unit.part_prices.value, parts_charge)
+    else fail error.conflict("its charge for missing parts is now higher", code: "charge_rose")
 }
 
 data Filter is http.Query { status: Status? = none, serial: Serial? = none }
