@@ -1,6 +1,8 @@
 import keys
 import server/scenarios { anonymous }
-import ./scenes { admin, is_refused, is_saved, new_user, test_keys, with_server, with_token }
+import ./scenes {
+  admin, is_refused, is_saved, new_user, test_keys, with_people, with_server, with_token,
+}
 
 with scenarios, Keys, keys.KeyChecks = test_keys()
 
@@ -26,6 +28,28 @@ test "a token that's already stored for the first admin doesn't sign in" {
     ann = new_user("ann", "admin")
     expect is_saved("delete from account where id = 1") and is_saved("update account set id = 1")
     expect ann.get("/leases").status() == 401
+  })
+}
+
+test "an admin lists each account's id, name and role, a page at a time" {
+  with_people(people => {
+    accounts = [
+      `{"id":1,"name":"admin","role":"admin"}`,
+      `{"id":2,"name":"fay","role":"finance"}`,
+      `{"id":3,"name":"tom","role":"technician"}`,
+      `{"id":4,"name":"lee","role":"lessor"}`,
+    ]
+
+    expect admin().get("/accounts").json_at("items") == "[{accounts.join(",")}]"
+
+    first = admin().get("/accounts?limit=2")
+    second = admin().get("/accounts?limit=2&after={first.text_at("next")}")
+    expect first.json_at("items") == "[{accounts[..2].join(",")}]"
+    expect second.json_at("items") == "[{accounts[2..].join(",")}]"
+
+    for client in [people.finance, people.technician, people.lessor] {
+      expect client.get("/accounts").status() == 403
+    }
   })
 }
 
