@@ -11,6 +11,7 @@ with scenarios, Keys, keys.KeyChecks = test_keys()
 
 const routes: List<(Str, Str, List<Role>)> = [
   ("POST", "/accounts", [:admin]),
+  ("GET", "/accounts", [:admin]),
   ("POST", "/accounts/9/token", [:admin]),
   ("POST", "/leases", [:finance]),
   ("GET", "/leases", [:finance]),

@@ -53,6 +53,36 @@ test "an admin lists each account's id, name and role, a page at a time" {
   })
 }
 
+data ListedAccount is Json { id: Int, name: Text, role: Role }
+data Listing is Json { items: List<ListedAccount>, next: Text? }
+
+// It fails on any field that an account shouldn't show.
+fn list_all(limit: Int) -> List<ListedAccount> {
+  var accounts = List<ListedAccount>(), after = ""
+  loop {
+    page = json.decode_strict<Listing>(admin().get("/accounts?limit={limit}&after={after}").body)
+    accounts.extend(page.items)
+    after = page.next else return accounts
+  }
+}
+
+type PageSize = Int where 1 <= it <= 8
+
+test "from the list alone, an admin can end anyone's access" (roles: [Role; 5], limit: PageSize) {
+  with_server(() => {
+    clients = List.filled_by(roles.size, at => new_user("user-{9 - at}", roles[at].name))
+    listed = list_all(limit)
+    expect listed.size == 1 + roles.size and listed.map(account => account.id).is_sorted()
+    for at, client in clients {
+      account = listed.first_where(each => each.name == "user-{9 - at}") else panic("it's listed")
+      expect account.role == roles[at]
+      expect client.get("/accounts").status() == if roles[at] is :admin { 200 } else { 403 }
+      expect admin().post("/accounts/{account.id}/token", "").status() == 201
+      expect client.get("/accounts").status() == 401
+    }
+  })
+}
+
 type AccountId = Int where 1 <= it <= 5
 
 test "whichever tokens are replaced, just each account's latest signs in" (ids: [AccountId; 6]) {
