@@ -58,6 +58,7 @@ A lease's `terms` are `same_serial` or `equal_or_better`. Each serial number on 
 | Route | Who | What it does |
 |-|-|-|
 | `POST /accounts` | admin | Adds a `finance`, `technician`, `lessor` or `admin` account |
+| `GET /accounts` | admin | Lists each account's `id`, `name` and `role`, in order of id |
 | `POST /accounts/:id/token` | admin | Gives it a new token, and ends its last one. Account 1 is refused, since its only token is `ADMIN_TOKEN` |
 | `POST /leases` | finance | Enters a lease, with its lines and machines |
 | `GET /leases`, `GET /leases/:id` | finance | Lists them, or shows one with its units' ids |
@@ -79,6 +80,7 @@ A lease's `terms` are `same_serial` or `equal_or_better`. Each serial number on 
 | `GET /statement?on=` | finance | Shows the rent and charges of each lease, and their total |
 | `GET /leases/:id/statement?on=` | finance | The same for each of a lease's units, with its missing parts |
 
+- **To end someone's access,** find their `id` in `GET /accounts`, call `POST /accounts/:id/token`, and give the new token to nobody. Their old one stops working, and the account stays in the list. For account 1, change `ADMIN_TOKEN` and restart every copy. An admin may have added accounts or seen their tokens, so when one leaves, replace those too.
 - **Equipment** is a workstation, as above, or `{"kind": "monitor", "screen_inches": 27, "width_px": 3840, "height_px": 2160, "has_stand": true}`. A `graphics_memory_gb` of 0 means no card.
 - **A return** has the current `found`, which its charge follows, and the `first_found` of its first inspection. Both are null until then.
 - **A booking** gets 409 `charge_rose`, and books nothing, if an entry has a `parts_charge` and that return's charge would now be higher. The refusal's `field` names the entry, whose other refusals come first. A `parts_charge` that's left out or null sets no limit, and one that isn't an amount of 0 or more gets 400. **A proposal's other figures and warnings aren't checked again,** so its rents, `strands` and `leaves_open` may be out of date. If time has passed, ask for a new one.
@@ -152,6 +154,6 @@ A lease's `terms` are `same_serial` or `equal_or_better`. Each serial number on 
 - That one arrival or buy-out doesn't end two units when a machine is leased again. The proofs and the database count it as a new machine on each lease.
 - That a proposal's `is_overdue`, its order of overdue units and its two rent totals agree with what the statement charges for open units. They're compared on drawn studios, for each day around their due dates. The totals leave out units that are booked or on an offer, though their rent still runs.
 - That the lessor's replies don't depend on our other machines, on the record of a machine that we hold, or on our rents, due dates and prices. Scenes are played with and without each, and the lessor has to be sent the same bytes. How long a reply takes isn't compared.
-- The statements' totals, the roles, the ending of tokens, and requests that race or are retried.
+- The statements' totals, the roles, the list of accounts, the ending of tokens, and requests that race or are retried.
 - That no request waits for the database once for each lease, line or machine. With the database 1 or 4 ms away and a technician at work, a lease of 2,900 lines has to be entered within 10 seconds, and takes about one.
 - The largest studio, of 3,000 machines, where 2,999 stranded units are also bought out. With shuffled memory, its proposal takes 3 to 10 seconds, and borrowing 1,000 machines at different rents has taken up to about 30. The hardest that's known takes about 100, and is in slow/hardest_proposal.py, which the gate doesn't run.
