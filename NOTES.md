@@ -1,9 +1,7 @@
 # Notes
 
 ## Open questions
-Each says what the program does until the owner decides otherwise.
-
-- **May a truck's reply tell the lessor which machines we hold?** The ticket gives `not_booked` to any machine that we know, but the lessor could then list our stock by sending serial numbers, against rule 7. So `not_booked` is only for a serial number that the lessor is shown on a return or a buy-out, as its `serial` or its `original_serial`. Any other gets `unknown_machine`, even if we hold it, or its return was canceled.
+None.
 
 ## What must always hold
 1. No unit is ended twice, and no machine ends two units, by any mix of returns and buy-outs.
@@ -53,6 +51,7 @@ Each says what the program does until the owner decides otherwise.
 - The lessor can only record the arrival of a machine that's booked. If one turns up unannounced, finance books it, and the lessor then gives the true date.
 - An arrival can't be before the start of the unit's lease or of the machine's own, after the inspection, or on a date that hasn't begun in any time zone. A buy-out's `ends_on` has the same limits, apart from the inspection.
 - A machine that's leased again has to arrive on a later day than it did before, and neither date can be moved onto or past the other. A buy-out's `ends_on` counts as an arrival.
+- A truck only gives `not_booked` to a serial number that the lessor is shown on a return or a buy-out, as its `serial` or its `original_serial`. Any other gets `unknown_machine`, even if we hold it, or its return was canceled.
 - A truck's limit of 3,000 counts different serial numbers, so scanning one twice doesn't put it over. A body of over 1 MB, which is five times a full truck's, gets 413.
 - A reply of over 1 MB isn't kept, so a truck of some 2,000 boxes or more that's retried under its `idempotency-key` may get 409 `already_done`. Sent with no key, its recorded boxes are `already_arrived`.
 - A serial number's "latest return" may be from an earlier lease. So a machine that was accepted and is leased again goes by that return's date until it's booked again.

@@ -112,6 +112,13 @@ test "we only admit to knowing a machine that the lessor is shown on a return or
   })
 }
 
+test "a machine whose return a technician has canceled is unknown" {
+  with_booked(["A"], people => {
+    expect people.technician.delete("/returns/1").status() == 204
+    expect people.unload("2026-12-11", ["A"]) == "A:unknown_machine"
+  })
+}
+
 test "a box is set aside until both its own lease and its unit's have started" {
   (machine, unit) = each(("N", 2), ("N", 3), ("B", 2))
   with_booked(["A"], people => {
