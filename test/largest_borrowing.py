@@ -22,8 +22,9 @@ def run():
         body = {"contents": tower(memory[number]), "is_ready": True}
         call(technician, "PUT", "/machines/" + serial(number), body, 204)
 
-    call(finance, "POST", "/leases", lease("due", [line(n) for n in DUE]), 201)
-    later = {**lease("later", [line(n) for n in LATER]), "due_on": "2022-01-01"}
+    # JSON spells each of the references' characters with six bytes.
+    call(finance, "POST", "/leases", lease("\1" * 200, [line(n) for n in DUE]), 201)
+    later = {**lease("\2" * 200, [line(n) for n in LATER]), "due_on": "2022-01-01"}
     call(finance, "POST", "/leases", later, 201)
     at_once(LATER, record)
 
@@ -31,6 +32,10 @@ def run():
     best = sorted(LATER, key=lambda n: (rents[n], memory[n]))[:len(DUE)]
     proposal = call(finance, "GET", "/proposal?on=2021-01-11")
     assert sorted(each["serial"] for each in proposal["returns"]) == sorted(map(serial, best))
+
+    for each in proposal["returns"]:
+        assert each["leaves_open"]["original_serial"] == each["serial"]
+    call(finance, "POST", "/returns", proposal, 201)
 
 
 with_server(run)

@@ -91,6 +91,14 @@ def run():
     # Each machine can at least go home, so a plan that leaves one behind isn't the best.
     proposal = call(finance, "GET", "/proposal")
     assert sorted(each["serial"] for each in proposal["returns"]) == [serial(n) for n in ready]
+
+    # One cent too little, on the last return that has a charge, stops the whole booking.
+    at, last = [(at, each) for at, each in enumerate(proposal["returns"]) if each["parts_charge"]][-1]
+    short = list(proposal["returns"])
+    short[at] = {**last, "parts_charge": last["parts_charge"] - Decimal("0.01")}
+    refusal = call(finance, "POST", "/returns", {"returns": short}, 409)
+    assert (refusal["code"], refusal["field"]) == ("charge_rose", f"returns[{at}]")
+
     booked = call(finance, "POST", "/returns", proposal, 201)["returns"]
     assert len(call(lessor, "GET", "/returns")["items"]) == 500
 

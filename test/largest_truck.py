@@ -46,6 +46,8 @@ def run():
     expect_set_aside("2026-12-09", scans, "already_arrived")
 
     at_once(recorded, inspect)
+    expect_set_aside("2026-12-11", scans, "already_arrived")
+    expect_set_aside("2026-12-12", scans, "not_booked")
     lease_and_book("again")
     expect_set_aside("2026-12-11", scans, "arrivals_out_of_order")
 
