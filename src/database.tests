@@ -235,7 +235,9 @@ fn in_few_round_trips(request: fn() -> Reply) -> Reply {
   reply
 }
 
-test "no request waits for the database once for each lease, line or machine" (seed: u64) {
+type Seed = u64 where it < 8  // A run takes over a second.
+
+test "no request waits for the database once for each lease, line or machine" (seed: Seed) {
   set_time_limit(2m)
   var rng = random.new(seed)
   lines =
