@@ -125,7 +125,7 @@ A lease's `terms` are `same_serial` or `equal_or_better`. Each serial number on 
 
 *Charges*
 - A machine's missing parts are just what it lacks of the minimums, and the charge is each of those at the line's price. It's never negative, and is nothing if the machine meets the minimums.
-- A return that may be booked is refused for its charge exactly when that's higher than the `parts_charge` that it's checked against, and every booking passes that check. That it's given the entry's own amount, and its line's prices, is only tested.
+- A return is refused for its parts charge exactly when it has a limit and the charge is higher, and none is booked without that check. It's only tested that the limit is the entry's own `parts_charge`, and that the prices are its line's.
 - A unit's figures show that charge in full: as inspected once its return is accepted, and as expected until then. A unit with a buy-out shows its price instead, as offered or as agreed.
 
 *Dates and corrections*
@@ -149,11 +149,11 @@ A lease's `terms` are `same_serial` or `equal_or_better`. Each serial number on 
 - Which units are stranded, both stranded rents, `strands`, and that offering `stranded` leaves nothing stranded. They're compared with every way of closing the units, on drawn studios of up to 9 machines. The search behind them is compared with the planner's, on up to 79.
 - That each unit gets the arrival date and the contents of its own standing return, and that a proposal is made from the right machines and units. The server and a plain model take the same drawn steps with workstations, from records and bookings, of fresh and out-of-date proposals too, to trucks, rejections, corrections by either side, buy-outs and new leases. After each, their machines' records and their statements have to agree, and the proposal has to stop as much overdue rent as any plan could, and give the model's warnings of stranding and of own units left open.
 - That a truck leaves recorded dates alone, and that each of its arrivals acts as one sent alone. Its replies have to agree with that model's, and trucks are raced with each other, with a cancellation and with inspections. One of 3,000 machines takes under a second.
-- That a truck's reply doesn't show that an unbooked machine has been leased again. Each time the model leases one again, trucks of every date have to get the same bytes as before.
+- That a truck's reply doesn't show that an unbooked machine has been leased again. Each time the model leases one again, trucks for each of its days have to get the same bytes as before.
 - That a correction leaves `inspected_at` alone, and that no other route moves a settled parts charge.
 - That one arrival or buy-out doesn't end two units when a machine is leased again. The proofs and the database count it as a new machine on each lease.
 - That a proposal's `is_overdue`, its order of overdue units and its two rent totals agree with what the statement charges for open units. They're compared on drawn studios, for each day around their due dates. The totals leave out units that are booked or on an offer, though their rent still runs.
 - That the lessor's replies don't depend on our other machines, on the record of a machine that we hold, or on our rents, due dates and prices. Scenes are played with and without each, and the lessor has to be sent the same bytes. How long a reply takes isn't compared.
 - The statements' totals, the roles, the list of accounts, the ending of tokens, and requests that race or are retried.
-- That no request waits for the database once for each lease, line or machine. With the database 1 or 4 ms away and a technician at work, a lease of 2,900 lines has to be entered within 10 seconds, and takes about one.
+- That the routes for many leases, lines or machines don't wait for the database once for each. With the database 1 or 4 ms away and a technician at work, a lease of 2,900 lines has to be entered within 10 seconds, and takes about one.
 - The largest studio, of 3,000 machines, where 2,999 stranded units are also bought out. With shuffled memory, its proposal takes 3 to 10 seconds, and borrowing 1,000 machines at different rents has taken up to about 30. The hardest that's known takes about 100, and is in slow/hardest_proposal.py, which the gate doesn't run.
