@@ -189,16 +189,14 @@ test "the lessor can't tell what rent or charges we have worked out" {
       due_on: "2027-06-01",
       daily_rent: 77,
       overdue_daily_rent: 99,
+      part_prices: `{"memory_gb": 7, "graphics_card": 900}`,
     }
 
     _ = worlds.secretly_either(
       owner: people.finance,
       outsiders: [people.lessor],
       () => people.finance.post("/leases", returned_lease().body()),
-      () => people.finance.post(
-        "/leases",
-        other.body().replace(`"memory_gb": 4`, `"memory_gb": 7`),
-      ),
+      () => people.finance.post("/leases", other.body()),
     )
 
     people.send_machines([1, 2, 3, 4, 5, 6, 7])

@@ -13,7 +13,7 @@ fn with_machines(scene: fn(People)) {
   with_people(people => {
     for serial in ["A", "B"] { _ = people.enter(own_lease(serial)) }
     _ = people.enter(TestLease { ..own_lease("S"), terms: "same_serial" })
-    _ = people.finance.post("/leases", own_lease("M").body().replace(tower(64), panel))
+    _ = people.enter(TestLease { ..own_lease("M"), minimums: panel })
     scene(people)
   })
 }
@@ -207,13 +207,13 @@ test "an offer that's deleted as it's agreed is one or the other" {
 
 test "a machine that's bought out and leased again has to arrive later" {
   with_offer(people => {
-    again = TestLease { serials: ["OTHER", "LOST"], starts_on: "2026-12-01" }
+    again = TestLease { serials: ["LOST"], reference: "again", starts_on: "2026-12-01" }
     expect is_refused(people.finance.post("/leases", again.body()), "serial_taken")
 
     _ = agree(people.lessor, 1, "2026-12-15")
     units = people.enter(again)
     _ = people.record("LOST", tower(64))
-    expect people.book([("LOST", units[1])]).status() == 201
+    expect people.book([("LOST", units[0])]).status() == 201
     expect is_refused(arrive(people.lessor, 1, "2026-12-15"), "arrivals_out_of_order")
     expect arrive(people.lessor, 1, "2026-12-16").status() == 200
     expect is_refused(agree(people.finance, 1, "2026-12-16"), "arrivals_out_of_order")
@@ -236,8 +236,8 @@ test "a machine that's leased again has to be bought out later than it last ende
       _ = people.inspect(1, tower(64))
     }
 
-    units = people.enter(TestLease { serials: ["OTHER", "LOST"] })
-    expect people.offer([("LOST", units[1], 1)]).int_at("buyouts.0.id") == 2
+    units = people.enter(TestLease { serials: ["LOST"], reference: "again" })
+    expect people.offer([("LOST", units[0], 1)]).int_at("buyouts.0.id") == 2
     expect is_refused(agree(people.lessor, 2, "2026-12-15"), "arrivals_out_of_order")
     expect agree(people.lessor, 2, "2026-12-16").status() == 200
   })

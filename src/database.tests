@@ -15,8 +15,7 @@ with scenarios, Keys, keys.KeyChecks = test_keys()
 // Machines 1 and 2 are on one line, as units 1 and 2.
 fn with_line(minimums: Str, scene: fn(People)) {
   with_people(people => {
-    lease = TestLease { serials: ["A", "B"] }.body().replace(tower(64), minimums)
-    expect people.finance.post("/leases", lease).status() == 201
+    _ = people.enter(TestLease { serials: ["A", "B"], minimums })
     scene(people)
   })
 }

@@ -24,7 +24,7 @@ test "a lease that doesn't make sense is refused" {
       TestLease { serials: ["not a serial"] },
       TestLease { serials: ["A"], due_on: "2025-12-31" },
       TestLease { serials: ["A"], overdue_daily_rent: -1 },
-      TestLease { serials: ["A"], memory_gb: -1 },
+      TestLease { serials: ["A"], minimums: tower(-1) },
       TestLease { serials: ["A"], terms: "any" },
     ] {
       expect people.finance.post("/leases", lease.body()).status() == 400

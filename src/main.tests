@@ -4,7 +4,9 @@ import json { Json }
 import random { Rng }
 import server/scenarios { Reply }
 import ./rules/money { Money }
-import ./scenes { People, agree, arrive, send_finding, send_truck, test_keys, tower, with_people }
+import ./scenes {
+  People, TestLease, agree, arrive, send_finding, send_truck, test_keys, tower, with_people,
+}
 
 with scenarios, Keys, keys.KeyChecks = test_keys()
 
@@ -192,18 +194,19 @@ fn Model.enter(edit self, people: People, edit rng: Rng, serial: Str) {
     card_price: Money(100 + rng.below(900)),
   }
 
-  terms = if new.is_swappable { "equal_or_better" } else { "same_serial" }
-  reply = people.finance.post(
-    "/leases",
-    """
-      \{"reference": "L-{@leased.size}", "terms": "{terms}",
-      "starts_on": "{date(new.starts)}", "due_on": "{date(new.due)}",
-      "lines": [\{"description": "Towers", "minimums": {new.minimums.body()}, "serials": ["{serial}"],
-      "daily_rent": {new.rent}, "overdue_daily_rent": {new.overdue_rent},
-      "part_prices": \{"memory_gb": {new.memory_price}, "graphics_card": {new.card_price}}}]}
-      """,
-  )
-  expect reply.int_at("id") == @leased.size + 1
+  lease = TestLease {
+    serials: [serial],
+    reference: "L-{@leased.size}",
+    terms: if new.is_swappable { "equal_or_better" } else { "same_serial" },
+    starts_on: date(new.starts),
+    due_on: date(new.due),
+    minimums: new.minimums.body(),
+    daily_rent: new.rent,
+    overdue_daily_rent: new.overdue_rent,
+    part_prices: "\{\"memory_gb\": {new.memory_price}, \"graphics_card\": {new.card_price}}",
+  }
+
+  expect people.finance.post("/leases", lease.body()).int_at("id") == @leased.size + 1
   @leased.push(new)
 }
 

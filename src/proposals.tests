@@ -82,10 +82,8 @@ test "a proposal looks 30 days ahead, unless it's asked otherwise" {
 
 test "monitors are matched with monitors, and a missing stand is charged" {
   with_people(people => {
-    monitors = TestLease { serials: ["M1", "M2"] }.body()
-      .replace(tower(64), panel)
-      .replace(`"graphics_card": 900`, `"stand": 35`)
-    expect people.finance.post("/leases", monitors).status() == 201
+    part_prices = `{"memory_gb": 4, "stand": 35}`
+    _ = people.enter(TestLease { serials: ["M1", "M2"], minimums: panel, part_prices })
     _ = people.enter(TestLease { serials: ["W"], due_on: "2028-01-01" })
     _ = people.record("W", tower(64))
     _ = people.record("M1", panel.replace("true", "false"))
@@ -232,7 +230,12 @@ fn with_due_unit_and(one: Str, other: Str, scene: fn(People)) {
 }
 
 fn later_lease(serial: Str, memory_gb: Int, overdue_daily_rent: Money = 10) -> Text {
-  TestLease { serials: [serial], due_on: "2027-06-01", memory_gb, overdue_daily_rent }.body()
+  TestLease {
+    serials: [serial],
+    due_on: "2027-06-01",
+    minimums: tower(memory_gb),
+    overdue_daily_rent,
+  }.body()
 }
 
 test "a proposal borrows from the cheaper unit, even if it has the better machine" {
@@ -261,12 +264,8 @@ test "a proposal borrows the smaller monitor" {
   with_people(people => {
     for inches in sizes {
       monitor = panel.replace("27.0", "{inches}")
-      lease = TestLease {
-        serials: ["M{inches}"],
-        due_on: if inches == 24 { "2026-12-01" } else { "2027-06-01" },
-      }
-
-      _ = people.finance.post("/leases", lease.body().replace(tower(64), monitor))
+      due_on = if inches == 24 { "2026-12-01" } else { "2027-06-01" }
+      _ = people.enter(TestLease { serials: ["M{inches}"], due_on, minimums: monitor })
       expect people.record("M{inches}", monitor, is_ready: inches != 24).status() == 204
     }
 
@@ -281,7 +280,8 @@ fn later(lease: TestLease) -> TestLease { TestLease { ..lease, due_on: "2027-06-
 // The machine has its line's minimums, unless it's given other memory.
 fn People.enter_ready(self, lease: TestLease, memory_gb: Int? = none) {
   _ = @enter(lease)
-  expect @record(lease.serials[0], tower(memory_gb else lease.memory_gb)).status() == 204
+  expect @record(lease.serials[0], memory_gb.map(gb => tower(gb)) else lease.minimums).status()
+    == 204
 }
 
 fn People.proposal(self) -> Reply { @finance.get("/proposal?on=2026-12-10") }

@@ -181,10 +181,10 @@ test "an accepted machine is gone, until it's delivered on a new lease" {
     _ = people.inspect(2, tower(64))
     expect is_refused(people.book([("B", 2)]), "unknown_machine")
 
-    units = people.enter(TestLease { serials: ["D", "B"], terms: "same_serial" })
+    units = people.enter(TestLease { serials: ["B"], terms: "same_serial" })
     _ = people.record("B", tower(64))
     expect is_refused(people.book([("B", 2)]), "machine_is_demanded_back")
-    expect people.book([("B", units[1])]).status() == 201
+    expect people.book([("B", units[0])]).status() == 201
   })
 }
 
@@ -288,7 +288,7 @@ test "every value counts by itself, and a stand is more than none" {
     ("{panel}", [("27.0", "26.9"), ("3840", "3839"), ("2160", "2159"), ("true", "false")]),
   )
   with_people(people => {
-    _ = people.finance.post("/leases", TestLease { serials: ["A"] }.body().replace(tower(64), more))
+    _ = people.enter(TestLease { serials: ["A"], minimums: more })
     _ = people.record("A", more)
     _ = people.book([("A", 1)])
     _ = arrive(people.lessor, 1, "2027-02-10")

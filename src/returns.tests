@@ -197,8 +197,7 @@ test "a machine that's stripped while its proposal is being booked isn't charged
 
 test "a proposal is booked as it is, even if its charge is far above any one price" {
   with_people(people => {
-    lease = own_lease("A", 100_000).body().replace(`"memory_gb": 4`, `"memory_gb": 100000`)
-    expect people.finance.post("/leases", lease).status() == 201
+    _ = people.enter(TestLease { ..own_lease("A", 100_000), part_prices: `{"memory_gb": 100000}` })
     _ = people.record("A", tower(0))
     proposal = people.finance.get("/proposal")
     expect proposal.json_at("returns.0.parts_charge") == "10000000000.00"

@@ -56,15 +56,17 @@ pub fn tower(memory_gb: Int, graphics_memory_gb: Int = 24) -> Text {
 pub const panel: Str =
   `{"kind":"monitor","screen_inches":27.0,"width_px":3840,"height_px":2160,"has_stand":true}`
 
-// A lease of one line of workstations. Missing memory is 4.00 a GB, and a graphics card 900.00.
+// A lease of one line. Its `minimums` and `part_prices` are JSON.
 pub data TestLease {
   serials: List<Text>,
+  reference: Text? = none,  // If it's none, the lease is named after its first machine, as in L-A.
   terms: Text = "equal_or_better",
   starts_on: Text = "2026-01-01",
   due_on: Text = "2027-02-01",
-  memory_gb: Int = 64,
+  minimums: Text = tower(64),
   daily_rent: Money = 10,
   overdue_daily_rent: Money = 15,
+  part_prices: Text = `{"memory_gb": 4, "graphics_card": 900}`,
 }
 
 // One machine's lease, which is overdue from 1 December at its ordinary rate.
@@ -72,19 +74,20 @@ pub fn own_lease(serial: Str, memory_gb: Int = 64, rent: Money = 10) -> TestLeas
   TestLease {
     serials: [serial],
     due_on: "2026-12-01",
-    memory_gb,
+    minimums: tower(memory_gb),
     daily_rent: rent,
     overdue_daily_rent: rent,
   }
 }
 
 pub fn TestLease.body(self) -> Text {
+  reference = @reference else "L-{@serials.first() else "empty"}"
   """
-    \{"reference": "L-{@serials.first() else "empty"}", "terms": "{@terms}",
+    \{"reference": "{reference}", "terms": "{@terms}",
     "starts_on": "{@starts_on}", "due_on": "{@due_on}",
-    "lines": [\{"description": "Towers", "minimums": {tower(@memory_gb)},
+    "lines": [\{"description": "Towers", "minimums": {@minimums},
     "daily_rent": {@daily_rent}, "overdue_daily_rent": {@overdue_daily_rent},
-    "part_prices": \{"memory_gb": 4, "graphics_card": 900}, "serials": {json.encode(@serials)}}]}
+    "part_prices": {@part_prices}, "serials": {json.encode(@serials)}}]}
     """
 }
 

@@ -65,7 +65,7 @@ test "the technician's record gives an estimate, which the inspection replaces" 
 
 test "a substitute stops the rent of the unit that it closes, unless it's rejected" {
   with_people(people => {
-    _ = people.enter(TestLease { serials: ["A"], memory_gb: 128 })
+    _ = people.enter(TestLease { serials: ["A"], minimums: tower(128) })
     _ = people.enter(TestLease { serials: ["B"], overdue_daily_rent: 50 })
     _ = people.record("A", tower(64))
     _ = people.book([("A", 2)])
@@ -92,9 +92,9 @@ test "neither a rejected return nor a serial number's last lease gives a unit it
 
     _ = arrive(people.lessor, 2, "2027-02-11")
     _ = people.inspect(2, tower(64))
-    _ = people.enter(TestLease { serials: ["C", "A"] })
+    _ = people.enter(TestLease { serials: ["A"], reference: "again" })
     expect people.finance.get("/leases/1/statement").json_at("units.0.overdue_rent") == "150.00"
-    expect people.total("units_out") == "3" and people.total("overdue_rent") == "1410.00"
+    expect people.total("units_out") == "2" and people.total("overdue_rent") == "990.00"
   })
 }
 

@@ -142,8 +142,14 @@ test "a machine that's leased again has to come on a later truck" {
   with_booked(["A"], people => {
     _ = arrive(people.lessor, 1, "2026-12-11")
     _ = people.inspect(1, tower(64))
-    again = TestLease { serials: ["X", "A"], starts_on: "2026-12-01", due_on: "2027-06-01" }
-    unit_id = people.enter(again)[1]
+    again = TestLease {
+      serials: ["A"],
+      reference: "again",
+      starts_on: "2026-12-01",
+      due_on: "2027-06-01",
+    }
+
+    unit_id = people.enter(again)[0]
     _ = people.record("A", tower(64))
     expect people.unload("2026-12-12", ["A"]) == "A:not_booked"
 
@@ -166,8 +172,14 @@ test "an accepted machine on a later truck isn't booked, whether or not it's lea
     receipts = days.map(day => send_truck(people.lessor, day, ["A"]))
     expect receipts.map(summary) == ["A:already_arrived", "A:already_arrived", "A:not_booked"]
 
-    again = TestLease { ..own_lease("A"), starts_on: "2026-12-12", due_on: "2027-01-01" }
-    expect people.finance.post("/leases", again.body().replace("L-A", "L-2")).int_at("id") == 2
+    again = TestLease {
+      ..own_lease("A"),
+      reference: "again",
+      starts_on: "2026-12-12",
+      due_on: "2027-01-01",
+    }
+
+    expect people.finance.post("/leases", again.body()).int_at("id") == 2
     for at, day in days {
       expect send_truck(people.lessor, day, ["A"]).body == receipts[at].body
     }
@@ -186,7 +198,7 @@ test "a machine that was bought out and leased again has to come after the buy-o
   with_people(people => {
     _ = people.offer([("A", people.make_ready(own_lease("A")), 500)])
     _ = agree(people.lessor, 1, "2026-12-11")
-    unit_id = people.enter(TestLease { serials: ["X", "A"] })[1]
+    unit_id = people.enter(TestLease { serials: ["A"], reference: "again" })[0]
     _ = people.record("A", tower(64))
     _ = people.book([("A", unit_id)])
     expect people.unload("2026-12-11", ["A"]) == "A:arrivals_out_of_order"
