@@ -88,7 +88,7 @@ test "an offer holds its machine and its unit, until either side deletes it" {
       expect is_refused(people.finance.delete("/leases/{id}"), "has_buyouts")
     }
 
-    proposal = people.finance.get("/proposal?on=2026-12-10")
+    proposal = people.proposal("2026-12-10")
     expect proposal.int_at("returns.size") == 1 and proposal.text_at("returns.0.serial") == "B"
     expect proposal.int_at("returns.0.unit_id") == 1
     expect proposal.text_at("returns.0.source") == "swapped"

@@ -194,7 +194,7 @@ test "an early arrival that's already stored is only checked when it's sent agai
   test_db.run(main.main, Migrations.steps[..18], inserts: [inserts], () => {
     people = new_people()
     expect people.inspect(1, tower(64)).text_at("arrived_on") == "2026-12-05"
-    expect people.finance.get("/statement").json_at("total.overdue_rent") == "40.00"
+    expect people.total("overdue_rent") == "40.00"
 
     for (client, day) in [(people.lessor, "2026-12-05"), (people.finance, "2026-12-19")] {
       refused = arrive(client, 1, day)

@@ -238,7 +238,7 @@ fn Model.book(edit self, people: People, machine: Int, unit: Int) {
 
 // Sends a proposal as it is, sometimes after one of its machines has been recorded again.
 fn Model.book_proposal(edit self, people: People, edit rng: Rng) {
-  proposal = people.finance.get("/proposal?on={date(1 + rng.below(28))}")
+  proposal = people.proposal(date(1 + rng.below(28)))
   pairs = @proposed_pairs(proposal)
   is_stale = not pairs.is_empty() and rng.below(3) != 0
   if is_stale {

@@ -3,7 +3,7 @@ import random
 import server/scenarios { Reply }
 import ./leases
 import ./scenes {
-  People, TestLease, agree, arrive, is_refused, own_lease, panel, test_keys, tower,
+  People, TestLease, agree, arrive, is_refused, later, own_lease, panel, test_keys, tower,
   with_late_starter, with_people,
 }
 
@@ -93,7 +93,7 @@ test "monitors are matched with monitors, and a missing stand is charged" {
     expect people.finance.post("/returns", proposal.body).status() == 201
     _ = arrive(people.lessor, 1, "2027-02-11")
     expect people.inspect(1, panel).text_at("status") == "accepted"
-    expect people.finance.get("/statement").json_at("total.inspected_parts_charge") == "0.00"
+    expect people.total("inspected_parts_charge") == "0.00"
   })
 }
 
@@ -136,7 +136,7 @@ fn left(proposal: Reply) -> Text { proposal.json_at("overdue_daily_rent_left") }
 test "from its due date on, a dear unit takes the machine of a cheap overdue one" {
   with_cheap_lease_and(dear_lease(), people => {
     for on in ["2026-12-01", "2026-12-02"] {
-      proposal = people.finance.get("/proposal?on={on}")
+      proposal = people.proposal(on)
       expect moves(proposal) == ["C for D"]
       expect proposal.text_at("returns.0.source") == "swapped"
       expect proposal.json_at("returns.0.is_overdue") == "true"
@@ -148,7 +148,7 @@ test "from its due date on, a dear unit takes the machine of a cheap overdue one
 
 test "on the day before its due date, a dear unit waits" {
   with_cheap_lease_and(dear_lease(), people => {
-    proposal = people.finance.get("/proposal?on=2026-11-30")
+    proposal = people.proposal("2026-11-30")
     expect moves(proposal) == ["C for C"]
     expect proposal.text_at("left_open.0.original_serial") == "D"
     expect proposal.json_at("left_open.0.is_overdue") == "false"
@@ -167,7 +167,7 @@ test "on its due date, a dear unit is listed first" {
 
 test "on its due date, a unit with cheaper overdue rent waits, and that rent is left running" {
   with_cheap_lease_and(TestLease { ..dear_lease(), overdue_daily_rent: 0.50 }, people => {
-    proposal = people.finance.get("/proposal?on=2026-12-01")
+    proposal = people.proposal("2026-12-01")
     expect moves(proposal) == ["C for C"]
     expect proposal.text_at("left_open.0.original_serial") == "D"
     expect proposal.json_at("left_open.0.is_overdue") == "true"
@@ -177,7 +177,7 @@ test "on its due date, a unit with cheaper overdue rent waits, and that rent is 
 
 test "on its due date, a unit that demands its original waits, and its rent is left running" {
   with_cheap_lease_and(TestLease { ..dear_lease(), terms: "same_serial" }, people => {
-    proposal = people.finance.get("/proposal?on=2026-12-01")
+    proposal = people.proposal("2026-12-01")
     expect moves(proposal) == ["C for C"]
     expect stopped(proposal) == "1.00" and left(proposal) == "100.00"
   })
@@ -185,7 +185,7 @@ test "on its due date, a unit that demands its original waits, and its rent is l
 
 test "a proposal that's carried out on the due date avoids all of the dear overdue rent" {
   with_cheap_lease_and(dear_lease(), people => {
-    proposal = people.finance.get("/proposal?on=2026-12-01")
+    proposal = people.proposal("2026-12-01")
     expect people.finance.post("/returns", proposal.body).status() == 201
     expect arrive(people.lessor, 1, "2026-12-01").status() == 200
 
@@ -201,10 +201,10 @@ test "a proposal that's carried out on the due date avoids all of the dear overd
 
 test "a machine isn't proposed until its own lease starts" {
   with_late_starter(people => {
-    early = people.finance.get("/proposal?on=2026-12-19")
+    early = people.proposal("2026-12-19")
     expect moves(early).is_empty() and early.text_at("left_open.0.original_serial") == "OLD"
 
-    proposal = people.finance.get("/proposal?on=2026-12-20")
+    proposal = people.proposal("2026-12-20")
     expect moves(proposal) == ["NEW for OLD"] and proposal.text_at("returns.0.source") == "borrowed"
   })
 }
@@ -214,48 +214,42 @@ test "nor is it once another machine is booked for its own unit" {
     _ = people.enter(TestLease { serials: ["OTHER"], due_on: "2027-06-01" })
     _ = people.record("OTHER", tower(64))
     expect people.book([("OTHER", 2)]).status() == 201
-    expect moves(people.finance.get("/proposal?on=2026-12-19")).is_empty()
-    expect moves(people.finance.get("/proposal?on=2026-12-20")) == ["NEW for OLD"]
+    expect moves(people.proposal("2026-12-19")).is_empty()
+    expect moves(people.proposal("2026-12-20")) == ["NEW for OLD"]
   })
 }
 
 // DUE isn't ready. The other leases are entered in either order.
-fn with_due_unit_and(one: Str, other: Str, scene: fn(People)) {
-  bodies = each([one, other], [other, one])
+fn with_due_unit_and(one: TestLease, other: TestLease, scene: fn(People)) {
+  others = each([one, other], [other, one])
   with_people(people => {
     _ = people.enter(TestLease { serials: ["DUE"], due_on: "2026-12-01" })
-    for body in bodies { expect people.finance.post("/leases", body).status() == 201 }
+    for lease in others { _ = people.enter(lease) }
     scene(people)
   })
 }
 
-fn later_lease(serial: Str, memory_gb: Int, overdue_daily_rent: Money = 10) -> Text {
-  TestLease {
-    serials: [serial],
-    due_on: "2027-06-01",
-    minimums: tower(memory_gb),
-    overdue_daily_rent,
-  }.body()
-}
-
 test "a proposal borrows from the cheaper unit, even if it has the better machine" {
-  with_due_unit_and(later_lease("STRIPPED", 256, 45), later_lease("MID", 128, 22), people => {
+  // Their ordinary rents are the same.
+  stripped = TestLease { ..own_lease("STRIPPED", 256), overdue_daily_rent: 45 }
+  mid = TestLease { ..own_lease("MID", 128), overdue_daily_rent: 22 }
+  with_due_unit_and(later(stripped), later(mid), people => {
     _ = people.record("STRIPPED", tower(64))
     _ = people.record("MID", tower(128))
-    expect moves(people.finance.get("/proposal?on=2026-12-10")) == ["MID for DUE"]
+    expect moves(people.proposal("2026-12-10")) == ["MID for DUE"]
   })
 }
 
 test "a proposal borrows the plainer machine, but never borrows just to keep a better one" {
-  with_due_unit_and(later_lease("BIG", 256), later_lease("SMALL", 64), people => {
+  with_due_unit_and(later(own_lease("BIG", 256)), later(own_lease("SMALL")), people => {
     _ = people.record("BIG", tower(256))
     _ = people.record("SMALL", tower(64))
-    proposal = people.finance.get("/proposal?on=2026-12-10")
+    proposal = people.proposal("2026-12-10")
     expect moves(proposal) == ["SMALL for DUE"]
       and proposal.text_at("returns.0.source") == "borrowed"
 
     _ = people.record("DUE", tower(256))
-    expect moves(people.finance.get("/proposal?on=2026-12-10")) == ["DUE for DUE"]
+    expect moves(people.proposal("2026-12-10")) == ["DUE for DUE"]
   })
 }
 
@@ -269,22 +263,11 @@ test "a proposal borrows the smaller monitor" {
       expect people.record("M{inches}", monitor, is_ready: inches != 24).status() == 204
     }
 
-    expect moves(people.finance.get("/proposal?on=2026-12-10")) == ["M27 for M24"]
+    expect moves(people.proposal("2026-12-10")) == ["M27 for M24"]
   })
 }
 
 // ## Stranding
-
-fn later(lease: TestLease) -> TestLease { TestLease { ..lease, due_on: "2027-06-01" } }
-
-// The machine has its line's minimums, unless it's given other memory.
-fn People.enter_ready(self, lease: TestLease, memory_gb: Int? = none) {
-  _ = @enter(lease)
-  expect @record(lease.serials[0], memory_gb.map(gb => tower(gb)) else lease.minimums).status()
-    == 204
-}
-
-fn People.proposal(self) -> Reply { @finance.get("/proposal?on=2026-12-10") }
 
 // Each return's `strands`, and the stranded rent before and after.
 fn warnings(reply: Reply) -> (List<Bool>, Money, Money) {
@@ -303,14 +286,14 @@ fn stranded(reply: Reply) -> List<Text> {
 fn with_big_to_borrow(scene: fn(People)) {
   with_people(people => {
     _ = people.enter(own_lease("DUE"))
-    people.enter_ready(later(own_lease("BIG", 256, 45)))
+    _ = people.enter_ready(later(own_lease("BIG", 256, 45)))
     scene(people)
   })
 }
 
 test "a return strands a unit, unless a machine that isn't ready could close that" {
   with_big_to_borrow(people => {
-    proposal = people.proposal()
+    proposal = people.proposal("2026-12-10")
     expect moves(proposal) == ["BIG for DUE"] and warnings(proposal) == ([true], 0, 45)
     expect proposal.json_at("stranded")
       == """
@@ -319,7 +302,7 @@ test "a return strands a unit, unless a machine that isn't ready could close tha
         """.replace("\n", "")
 
     _ = people.record("DUE", tower(256), is_ready: false)
-    safe = people.proposal()
+    safe = people.proposal("2026-12-10")
     expect moves(safe) == ["BIG for DUE"] and warnings(safe) == ([false], 0, 0)
     expect stranded(safe).is_empty()
   })
@@ -327,13 +310,13 @@ test "a return strands a unit, unless a machine that isn't ready could close tha
 
 test "the stranded list can be offered with its prices, and then nothing is stranded" {
   with_big_to_borrow(people => {
-    expect people.finance.post("/returns", people.proposal().body).status() == 201
-    next = people.proposal()
+    expect people.finance.post("/returns", people.proposal("2026-12-10").body).status() == 201
+    next = people.proposal("2026-12-10")
     expect warnings(next) == ([], 45, 45)
 
     priced = next.json_at("stranded").replace(`"serial"`, `"price":2000.00,"serial"`)
     expect people.finance.post("/buyouts", "\{\"buyouts\": {priced}}").status() == 201
-    expect warnings(people.proposal()) == ([], 0, 0)
+    expect warnings(people.proposal("2026-12-10")) == ([], 0, 0)
 
     statement = "/leases/2/statement?on=2026-12-10"
     expect people.finance.get(statement).json_at("total.remaining_rent") == "7785.00"
@@ -349,10 +332,10 @@ test "of two borrowings, the later strands the cheaper lender" {
       _ = people.record(serial, tower(memory_gb), is_ready: false)
     }
 
-    people.enter_ready(later(own_lease("B1", 256, 45)))
-    people.enter_ready(later(own_lease("B2", 256, 40)))
+    _ = people.enter_ready(later(own_lease("B1", 256, 45)))
+    _ = people.enter_ready(later(own_lease("B2", 256, 40)))
 
-    proposal = people.proposal()
+    proposal = people.proposal("2026-12-10")
     expect proposal.text_at("returns.0.original_serial") == "D1"
     expect warnings(proposal) == ([false, true], 0, 40) and stranded(proposal) == ["D2 for B2"]
   })
@@ -361,19 +344,19 @@ test "of two borrowings, the later strands the cheaper lender" {
 test "a machine whose lease hasn't started can save a unit, unless it's demanded back" {
   terms = each("equal_or_better", "same_serial")
   with_people(people => {
-    people.enter_ready(later(own_lease("X", 128, 50)))
-    people.enter_ready(own_lease("Y", 128, 5))
+    _ = people.enter_ready(later(own_lease("X", 128, 50)))
+    _ = people.enter_ready(own_lease("Y", 128, 5))
     _ = people.enter(own_lease("Z"))
     _ = people.record("Z", tower(32), is_ready: false)
     expect people.book([("Y", 3)]).status() == 201
-    expect moves(people.proposal()) == ["X for Y"]
-      and warnings(people.proposal()) == ([true], 5, 50)
+    expect moves(people.proposal("2026-12-10")) == ["X for Y"]
+      and warnings(people.proposal("2026-12-10")) == ([true], 5, 50)
 
-    people.enter_ready(
+    _ = people.enter_ready(
       TestLease { ..later(own_lease("N", 32)), starts_on: "2027-03-01", terms },
-      128,
+      tower(128),
     )
-    proposal = people.proposal()
+    proposal = people.proposal("2026-12-10")
     expect moves(proposal) == ["X for Y"]
     expect warnings(proposal)
       == if terms == "same_serial" { ([true], 5, 50) } else { ([false], 0, 0) }
@@ -381,8 +364,6 @@ test "a machine whose lease hasn't started can save a unit, unless it's demanded
 }
 
 // ## A machine's own unit
-
-fn People.proposal_on_the_11th(self) -> Reply { @finance.get("/proposal?on=2026-12-11") }
 
 fn leaves_open(proposal: Reply) -> List<Text> {
   List.filled_by(
@@ -395,9 +376,9 @@ test "a return warns that it leaves its machine's own unit open, which is dear f
   with_people(people => {
     _ = people.enter(own_lease("A", rent: 1))
     _ = people.record("A", tower(64), is_ready: false)
-    people.enter_ready(TestLease { ..own_lease("B", rent: 1_000), due_on: "2026-12-12" })
+    _ = people.enter_ready(TestLease { ..own_lease("B", rent: 1_000), due_on: "2026-12-12" })
 
-    proposal = people.proposal_on_the_11th()
+    proposal = people.proposal("2026-12-11")
     own_unit = """
       \{"unit_id":2,"original_serial":"B","reference":"L-B","line_id":2,
       "due_on":"2026-12-12","is_overdue":false,"overdue_daily_rent":1000.00}
@@ -406,7 +387,7 @@ test "a return warns that it leaves its machine's own unit open, which is dear f
     expect proposal.json_at("left_open.0") == own_unit
 
     _ = people.record("A", tower(64))
-    both = people.proposal_on_the_11th()
+    both = people.proposal("2026-12-11")
     expect moves(both) == ["A for A", "B for B"] and leaves_open(both) == ["null", "null"]
   })
 }
@@ -414,9 +395,9 @@ test "a return warns that it leaves its machine's own unit open, which is dear f
 test "it warns of an own unit that isn't due, and the proposal can still be sent as it is" {
   with_people(people => {
     _ = people.enter(own_lease("LOST", rent: 1))
-    people.enter_ready(later(own_lease("B", rent: 100)))
+    _ = people.enter_ready(later(own_lease("B", rent: 100)))
 
-    proposal = people.proposal_on_the_11th()
+    proposal = people.proposal("2026-12-11")
     expect moves(proposal) == ["B for LOST"] and proposal.text_at("returns.0.source") == "borrowed"
     expect proposal.json_at("left_open") == "[]"
     expect proposal.text_at("returns.0.leaves_open.original_serial") == "B"
@@ -426,14 +407,14 @@ test "it warns of an own unit that isn't due, and the proposal can still be sent
 
 test "it doesn't warn of an own unit that the proposal closes, or that's no longer open" {
   with_people(people => {
-    people.enter_ready(own_lease("A", 128), 64)
-    people.enter_ready(own_lease("B"), 128)
+    _ = people.enter_ready(own_lease("A", 128), tower(64))
+    _ = people.enter_ready(own_lease("B"), tower(128))
 
-    swap = people.proposal_on_the_11th()
+    swap = people.proposal("2026-12-11")
     expect moves(swap) == ["B for A", "A for B"] and leaves_open(swap) == ["null", "null"]
 
     expect people.book([("B", 1)]).status() == 201
-    rest = people.proposal_on_the_11th()
+    rest = people.proposal("2026-12-11")
     expect moves(rest) == ["A for B"] and leaves_open(rest) == ["null"]
   })
 }

@@ -256,19 +256,15 @@ fn with_accepted(scene: fn(People)) {
   })
 }
 
-fn People.charge(self) -> Text {
-  @finance.get("/statement").json_at("total.inspected_parts_charge")
-}
-
 test "each side can only correct an accepted return at its own cost" {
   with_accepted(people => {
     expect is_refused(people.inspect(1, tower(32, 0)), "in_own_favor")
-    expect people.charge() == "0.00"
+    expect people.total("inspected_parts_charge") == "0.00"
     expect send_finding(people.finance, 1, tower(32, 0)).json_at("first_found") == tower(64)
-    expect people.charge() == "1028.00"
+    expect people.total("inspected_parts_charge") == "1028.00"
     expect is_refused(send_finding(people.finance, 1, tower(32)), "in_own_favor")
     expect people.inspect(1, tower(32)).json_at("first_found") == tower(64)
-    expect people.charge() == "128.00"
+    expect people.total("inspected_parts_charge") == "128.00"
 
     // Storage is free, but prices play no part.
     expect is_refused(people.inspect(1, tower(32).replace("1000", "500")), "in_own_favor")
@@ -278,7 +274,7 @@ test "each side can only correct an accepted return at its own cost" {
     }
 
     expect send_finding(people.technician, 1, tower(32)).status() == 403
-    expect people.charge() == "128.00"
+    expect people.total("inspected_parts_charge") == "128.00"
   })
 }
 

@@ -121,7 +121,7 @@ fn with_stale_proposal(scene: fn(People, Reply)) {
     _ = people.enter(own_lease("B", rent: 30))
     _ = people.record("A", tower(128))
     _ = people.record("B", tower(64))
-    proposal = people.finance.get("/proposal?on=2026-12-11")
+    proposal = people.proposal("2026-12-11")
     for at, serial in ["B", "A"] {
       expect proposal.text_at("returns.{at}.serial") == serial
       expect proposal.json_at("returns.{at}.parts_charge") == "0.00"
@@ -156,7 +156,7 @@ test "it's booked if the charge is no higher, or none was sent" {
   parts_charge: Str? = each(some("448"), some("500"), some("null"), none)
   with_stale_proposal((people, proposal) => {
     expect people.resend(proposal, parts_charge).int_at("returns.size") == 2
-    expect people.finance.get("/statement").json_at("total.expected_parts_charge") == "448.00"
+    expect people.total("expected_parts_charge") == "448.00"
   })
 }
 

@@ -80,6 +80,9 @@ pub fn own_lease(serial: Str, memory_gb: Int = 64, rent: Money = 10) -> TestLeas
   }
 }
 
+// The same lease, but it isn't due until June.
+pub fn later(lease: TestLease) -> TestLease { TestLease { ..lease, due_on: "2027-06-01" } }
+
 pub fn TestLease.body(self) -> Text {
   reference = @reference else "L-{@serials.first() else "empty"}"
   """
@@ -115,6 +118,14 @@ pub fn People.record(self, serial: Str, contents: Str, is_ready: Bool = true) ->
   @technician.put("/machines/{serial}", "\{\"contents\": {contents}, \"is_ready\": {is_ready}}")
 }
 
+// Enters a lease of one machine, marks that ready, and returns its unit's id. The machine has its
+// line's minimums, unless it's given other contents.
+pub fn People.enter_ready(self, lease: TestLease, contents: Str? = none) -> Int {
+  unit_id = @enter(lease)[0]
+  expect @record(lease.serials[0], contents else lease.minimums).status() == 204
+  unit_id
+}
+
 // Unit 1 is overdue from 1 December, and its machine OLD isn't ready. NEW is, but its own lease, of
 // unit 2, only starts on the 20th.
 pub fn with_late_starter(scene: fn(People)) {
@@ -139,6 +150,14 @@ pub fn People.offer(self, offers: [(Str, Int, Money)]) -> Reply {
   })
 
   @finance.post("/buyouts", "\{\"buyouts\": [{items.join(",")}]}")
+}
+
+pub fn People.proposal(self, on: Str) -> Reply { @finance.get("/proposal?on={on}") }
+
+// One of the statement's totals, for that day or else for today.
+pub fn People.total(self, name: Str, on: Str? = none) -> Text {
+  query = on.map(day => "?on={day}") else ""
+  @finance.get("/statement{query}").json_at("total.{name}")
 }
 
 pub fn People.inspect(self, id: Int, found: Str) -> Reply { send_finding(@lessor, id, found) }

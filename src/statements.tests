@@ -4,8 +4,6 @@ import ./scenes { People, TestLease, agree, arrive, own_lease, test_keys, tower,
 
 with scenarios, Keys, keys.KeyChecks = test_keys()
 
-fn People.total(self, name: Str) -> Text { @finance.get("/statement").json_at("total.{name}") }
-
 test "the statement adds up the rent of each lease, today or on another day" {
   with_people(people => {
     _ = people.enter(TestLease { serials: ["A", "B"] })  // They're 28 days overdue.
@@ -117,10 +115,6 @@ test "a corrected rejection corrects the charge that's expected for the machine'
 
 // ## Buy-outs
 
-fn People.december_total(self, name: Str, day: Int = 31) -> Text {
-  @finance.get("/statement?on=2026-12-{day.zero_pad(2)}").json_at("total.{name}")
-}
-
 test "a buy-out stops no rent until it's agreed, and its price counts whatever the day" {
   with_people(people => {
     _ = people.enter(own_lease("LOST"))
@@ -131,31 +125,31 @@ test "a buy-out stops no rent until it's agreed, and its price counts whatever t
       ("offered_buyout_price", "800.00"),
       ("agreed_buyout_price", "0.00"),
     ] {
-      expect people.december_total(name) == amount
+      expect people.total(name, "2026-12-31") == amount
     }
 
-    proposal = people.finance.get("/proposal?on=2026-12-10")
+    proposal = people.proposal("2026-12-10")
     expect proposal.int_at("returns.size") == 0 and proposal.int_at("left_open.size") == 0
 
     expect agree(people.lessor, 1, "2026-12-11").status() == 200
     for (name, day, amount) in [
-      ("units_out", 31, "0"),
-      ("daily_rent", 31, "0.00"),
-      ("overdue_rent", 31, "100.00"),
-      ("offered_buyout_price", 31, "0.00"),
-      ("agreed_buyout_price", 31, "800.00"),
-      ("units_out", 5, "1"),
-      ("overdue_rent", 5, "40.00"),
-      ("offered_buyout_price", 5, "0.00"),
-      ("agreed_buyout_price", 5, "800.00"),
+      ("units_out", "2026-12-31", "0"),
+      ("daily_rent", "2026-12-31", "0.00"),
+      ("overdue_rent", "2026-12-31", "100.00"),
+      ("offered_buyout_price", "2026-12-31", "0.00"),
+      ("agreed_buyout_price", "2026-12-31", "800.00"),
+      ("units_out", "2026-12-05", "1"),
+      ("overdue_rent", "2026-12-05", "40.00"),
+      ("offered_buyout_price", "2026-12-05", "0.00"),
+      ("agreed_buyout_price", "2026-12-05", "800.00"),
     ] {
-      expect people.december_total(name, day) == amount
+      expect people.total(name, day) == amount
     }
 
     _ = agree(people.lessor, 1, "2026-12-09")
-    expect people.december_total("overdue_rent") == "80.00"
+    expect people.total("overdue_rent", "2026-12-31") == "80.00"
     _ = agree(people.finance, 1, "2026-12-15")
-    expect people.december_total("overdue_rent") == "140.00"
+    expect people.total("overdue_rent", "2026-12-31") == "140.00"
   })
 }
 

@@ -8,15 +8,8 @@ import ./scenes {
 
 with scenarios, Keys, keys.KeyChecks = test_keys()
 
-// Enters a lease of one machine, makes that ready, and returns its unit's id.
-fn People.make_ready(self, lease: TestLease) -> Int {
-  unit_id = @enter(lease)[0]
-  expect @record(lease.serials[0], tower(64)).status() == 204
-  unit_id
-}
-
 fn People.send_home(self, lease: TestLease) {
-  expect @book([(lease.serials[0], @make_ready(lease))]).status() == 201
+  expect @book([(lease.serials[0], @enter_ready(lease))]).status() == 201
 }
 
 // Each machine has a lease of its own, and is booked for its own unit. All three share an id.
@@ -45,10 +38,6 @@ fn People.unload(self, on: Str, serials: [Text]) -> Text {
 
 fn People.shown(self, id: Int, field: Str) -> Text { @lessor.get("/returns/{id}").text_at(field) }
 
-fn People.total(self, field: Str) -> Text {
-  @finance.get("/statement?on=2026-12-31").json_at("total.{field}")
-}
-
 test "a truck records each booked return once, in the order sent" {
   with_booked(["A", "B", "C"], people => {
     receipt = send_truck(people.lessor, "2026-12-11", ["b", "A", "B"])
@@ -60,7 +49,8 @@ test "a truck records each booked return once, in the order sent" {
     }
 
     expect people.shown(3, "status") == "booked"
-    expect people.total("units_out") == "1" and people.total("overdue_rent") == "500.00"
+    expect people.total("units_out", "2026-12-31") == "1"
+      and people.total("overdue_rent", "2026-12-31") == "500.00"
   })
 }
 
@@ -70,18 +60,18 @@ test "a wrong box doesn't hold up the rest, and a recorded date stays" {
     expect people.unload("2026-12-09", ["A", "TYPO", "C"])
       == "C A:already_arrived TYPO:unknown_machine"
     expect people.shown(1, "arrived_on") == "2026-12-11"
-    expect people.total("overdue_rent") == "280.00"
+    expect people.total("overdue_rent", "2026-12-31") == "280.00"
 
     expect people.inspect(1, tower(64)).text_at("status") == "accepted"
     expect people.unload("2026-12-09", ["A", "TYPO", "C"])
       == "A:already_arrived TYPO:unknown_machine C:already_arrived"
-    expect people.total("overdue_rent") == "280.00"
+    expect people.total("overdue_rent", "2026-12-31") == "280.00"
   })
 }
 
 test "a rejected machine isn't booked until it has a new return, which then gets the date" {
   with_people(people => {
-    for serial in ["A", "B"] { _ = people.make_ready(own_lease(serial)) }
+    for serial in ["A", "B"] { _ = people.enter_ready(own_lease(serial)) }
     _ = people.book([("A", 2)])
     _ = arrive(people.lessor, 1, "2026-12-11")
     expect people.inspect(1, tower(32)).text_at("status") == "rejected"
@@ -98,7 +88,7 @@ test "a rejected machine isn't booked until it has a new return, which then gets
 
 test "we only admit to knowing a machine that the lessor is shown on a return or a buy-out" {
   with_people(people => {
-    for serial in ["A", "B", "C", "D", "KEPT"] { _ = people.make_ready(own_lease(serial)) }
+    for serial in ["A", "B", "C", "D", "KEPT"] { _ = people.enter_ready(own_lease(serial)) }
     _ = people.book([("A", 2)])
     _ = people.offer([("C", 4, 500)])
     truck: List<Text> = ["B", "C", "D", "KEPT"]
@@ -122,13 +112,13 @@ test "a machine whose return a technician has canceled is unknown" {
 test "a box is set aside until both its own lease and its unit's have started" {
   (machine, unit) = each(("N", 2), ("N", 3), ("B", 2))
   with_booked(["A"], people => {
-    _ = people.make_ready(TestLease {
+    _ = people.enter_ready(TestLease {
       ..own_lease("N"),
       starts_on: "2026-12-15",
       due_on: "2027-06-01",
     })
 
-    _ = people.make_ready(own_lease("B"))
+    _ = people.enter_ready(own_lease("B"))
     expect people.book([(machine, unit)]).status() == 201
 
     expect people.unload("2026-12-11", [machine, "A"]) == "A {machine}:before_lease_start"
@@ -196,7 +186,7 @@ test "an accepted machine on a later truck isn't booked, whether or not it's lea
 
 test "a machine that was bought out and leased again has to come after the buy-out ends" {
   with_people(people => {
-    _ = people.offer([("A", people.make_ready(own_lease("A")), 500)])
+    _ = people.offer([("A", people.enter_ready(own_lease("A")), 500)])
     _ = agree(people.lessor, 1, "2026-12-11")
     unit_id = people.enter(TestLease { serials: ["A"], reference: "again" })[0]
     _ = people.record("A", tower(64))
@@ -220,7 +210,7 @@ test "an arrival from a truck is corrected and withdrawn as one that was sent al
     expect arrive(people.lessor, 1, "2026-12-10").status() == 200
     expect people.finance.delete("/returns/1/arrival").status() == 204
     expect people.unload("2026-12-20", ["A"]) == "A"
-    expect people.total("overdue_rent") == "190.00"
+    expect people.total("overdue_rent", "2026-12-31") == "190.00"
   })
 }
 
