@@ -12,6 +12,9 @@ import ./scenes {
 
 with scenarios, Keys, keys.KeyChecks = test_keys()
 
+// ## The database's own rules
+// These tests send it statements directly, as a faulty route might.
+
 // Machines 1 and 2 are on one line, as units 1 and 2.
 fn with_line(minimums: Str, scene: fn(People)) {
   with_people(people => {
@@ -55,10 +58,10 @@ fn monitors() -> Comparison {
   }
 }
 
-fn is_booked(machine_id: Int, declared: Str) -> Bool {
+fn is_booked(machine_id: Int, unit_id: Int, declared: Str = tower(64)) -> Bool {
   is_saved("""
     insert into machine_return (machine_id, unit_id, declared)
-    values ({machine_id}, 1, {declared}::text::jsonb)
+    values ({machine_id}, {unit_id}, {declared}::text::jsonb)
     """)
 }
 
@@ -66,17 +69,26 @@ fn is_judged(status: Str, found: Str) -> Bool {
   is_saved("update machine_return set status = {status}, found = {found}::text::jsonb")
 }
 
+test "the database itself refuses a second use, or a serial number that goes astray" {
+  with_line(tower(64), people => {
+    _ = people.enter(TestLease { serials: ["S"], terms: "same_serial" })
+    expect not is_booked(3, 1) and not is_booked(1, 3)
+    expect is_booked(1, 2) and is_booked(3, 3)
+    expect not is_booked(1, 1) and not is_booked(2, 2)
+  })
+}
+
 test "the database itself refuses to book a substitute that falls short, but not an original" {
   kind = each(workstations(), monitors())
   with_line(kind.minimums, _ => {
-    for contents in kind.short { expect not is_booked(2, contents) }
+    for contents in kind.short { expect not is_booked(2, 1, contents) }
 
-    expect is_booked(1, kind.short[0])
+    expect is_booked(1, 1, kind.short[0])
     expect not is_saved("update machine_return set machine_id = 2")
     expect not is_saved("update machine_return set unit_id = 2")
     expect is_saved("delete from machine_return")
 
-    expect is_booked(2, kind.better)
+    expect is_booked(2, 1, kind.better)
     expect is_saved("update machine_return set declared = {kind.minimums}::text::jsonb")
     expect not is_saved("update machine_return set declared = {kind.short[0]}::text::jsonb")
   })
@@ -85,7 +97,7 @@ test "the database itself refuses to book a substitute that falls short, but not
 test "the database itself refuses to accept a substitute that was found short" {
   kind = each(workstations(), monitors())
   with_line(kind.minimums, people => {
-    expect is_booked(2, kind.minimums)
+    expect is_booked(2, 1, kind.minimums)
     expect arrive(people.lessor, 1, "2027-02-10").status() == 200
     for found in kind.short { expect not is_judged("accepted", found) }
 
@@ -101,7 +113,7 @@ test "the database itself refuses to accept a substitute that was found short" {
 test "the database itself keeps the terms and the minimums that a return was checked against" {
   with_line(tower(64), people => {
     _ = people.enter(TestLease { serials: ["C"], terms: "same_serial" })
-    expect is_booked(2, tower(64))
+    expect is_booked(2, 1)
     expect not is_saved("update lease set terms = 'same_serial' where id = 1")
     expect not is_saved("update line set minimums = {tower(128)}::text::jsonb where id = 1")
     expect not is_saved("update unit set line_id = 2 where id = 1")
@@ -113,10 +125,24 @@ test "the database itself refuses an arrival before the unit's lease starts, or 
   with_people(people => {
     _ = people.enter(TestLease { serials: ["A"], starts_on: of_unit })
     _ = people.enter(TestLease { serials: ["B"], starts_on: of_machine })
-    expect is_booked(2, tower(64))
+    expect is_booked(2, 1)
     expect not is_saved("update machine_return set status = 'arrived', arrived_on = '2026-12-19'")
     expect is_saved("update machine_return set status = 'arrived', arrived_on = '2026-12-20'")
     expect not is_saved("update machine_return set arrived_on = '2026-12-19'")
+  })
+}
+
+test "the database itself keeps an arrival, a verdict and a first finding" {
+  with_line(tower(64), people => {
+    expect is_booked(1, 1)
+    _ = arrive(people.lessor, 1, "2027-02-10")
+    _ = people.inspect(1, tower(64))
+    expect not is_saved("delete from machine_return where id = 1")
+    expect not is_saved("update machine_return set status = 'rejected' where id = 1")
+    expect not is_saved("update machine_return set found = '1', arrived_on = now() where id = 1")
+    expect is_saved("update machine_return set found = '1' where id = 1")
+    expect is_saved("update machine_return set found = declared, first_found = '1' where id = 1")
+    expect people.finance.get("/returns/1").json_at("first_found") == tower(64)
   })
 }
 
@@ -126,16 +152,16 @@ fn is_offered(machine_id: Int, unit_id: Int) -> Bool {
 
 test "the database itself ends no unit twice, and lets no machine end two" {
   with_line(tower(64), _ => {
-    expect is_booked(2, tower(64))
+    expect is_booked(2, 1)
     expect not is_offered(2, 2) and not is_offered(1, 1)
     expect is_offered(1, 2)
     expect not is_saved("update machine_return set machine_id = 1")
     expect not is_saved("update machine_return set unit_id = 2")
 
     expect is_saved("delete from machine_return")
-    expect not is_offered(1, 1) and not is_offered(2, 2) and not is_booked(1, tower(64))
+    expect not is_offered(1, 1) and not is_offered(2, 2) and not is_booked(1, 1)
     expect is_offered(2, 1)
-    expect is_saved("delete from buyout where unit_id = 2") and not is_booked(1, tower(64))
+    expect is_saved("delete from buyout where unit_id = 2") and not is_booked(1, 1)
   })
 }
 
@@ -162,6 +188,8 @@ test "the database itself keeps an agreement, and refuses one before either leas
     expect not is_saved("update buyout set ends_on = null") and not is_saved("delete from buyout")
   })
 }
+
+// ## Upgrades
 
 // A and B were each rejected with 3 GB, which was corrected to 32. B has been recorded since.
 test "an upgrade brings stored records into line with their corrected inspections" {

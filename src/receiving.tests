@@ -2,8 +2,8 @@ import keys
 import tasks
 import server/scenarios
 import ./scenes {
-  People, TestLease, arrive, is_refused, is_saved, panel, send_finding, test_keys, tower,
-  with_late_starter, with_people,
+  People, TestLease, arrive, is_refused, panel, send_finding, test_keys, tower, with_late_starter,
+  with_people,
 }
 
 with scenarios, Keys, keys.KeyChecks = test_keys()
@@ -229,19 +229,6 @@ test "of two corrections at once that would cross its arrivals, one is saved" {
     })
 
     expect statuses.sorted() == [200, 409]
-  })
-}
-
-test "the database itself keeps an arrival, a verdict and a first finding" {
-  with_returns(people => {
-    _ = arrive(people.lessor, 1, "2027-02-10")
-    _ = people.inspect(1, tower(64))
-    expect not is_saved("delete from machine_return where id = 1")
-    expect not is_saved("update machine_return set status = 'rejected' where id = 1")
-    expect not is_saved("update machine_return set found = '1', arrived_on = now() where id = 1")
-    expect is_saved("update machine_return set found = '1' where id = 1")
-    expect is_saved("update machine_return set found = declared, first_found = '1' where id = 1")
-    expect people.finance.get("/returns/1").json_at("first_found") == tower(64)
   })
 }
 

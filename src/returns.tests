@@ -85,21 +85,6 @@ test "a retry doesn't book twice, even if a reply is lost" {
   })
 }
 
-fn is_saved(machine_id: Int, unit_id: Int) -> Bool {
-  scenes.is_saved("""
-    insert into machine_return (machine_id, unit_id, declared)
-    values ({machine_id}, {unit_id}, {tower(64)}::text::jsonb)
-    """)
-}
-
-test "the database itself refuses a second use, or a serial number that goes astray" {
-  with_machines(_ => {
-    expect not is_saved(3, 1) and not is_saved(1, 3)
-    expect is_saved(1, 2) and is_saved(3, 3)
-    expect not is_saved(1, 1) and not is_saved(2, 2)
-  })
-}
-
 test "a return shows our ids to the studio, and only serial numbers to the lessor" {
   with_machines(people => {
     expect people.book([("A", 2)]).int_at("returns.0.unit_id") == 2
