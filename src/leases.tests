@@ -1,7 +1,7 @@
 import keys
 import tasks
 import server/scenarios { Reply }
-import ./scenes { TestLease, is_refused, lease_of_lines, test_keys, tower, with_people }
+import ./scenes { TestLease, is_refused, lease_of_lines, own_lease, test_keys, tower, with_people }
 
 with scenarios, Keys, keys.KeyChecks = test_keys()
 
@@ -132,5 +132,19 @@ test "a lease can be deleted and entered again, until a return relies on it" {
     expect people.finance.delete("/leases/1").status() == 404
     expect people.finance.get("/machines").int_at("items.size") == 1
     expect people.enter(TestLease { serials: ["A"], terms: "same_serial" }).size == 1
+  })
+}
+
+test "deleting a lease drops its machines' records" {
+  with_people(people => {
+    _ = people.enter_ready(own_lease("A"), tower(32))
+    expect people.total("expected_parts_charge", "2026-12-11") == "128.00"
+
+    expect people.finance.delete("/leases/1").status() == 204
+    unit_id = people.enter(own_lease("A"))[0]
+    shown = people.finance.get("/machines/A")
+    expect shown.json_at("contents") == "null" and shown.json_at("is_ready") == "false"
+    expect people.total("expected_parts_charge", "2026-12-11") == "0.00"
+    expect is_refused(people.book([("A", unit_id)]), "not_ready")
   })
 }

@@ -363,6 +363,26 @@ test "a machine whose lease hasn't started can save a unit, unless it's demanded
   })
 }
 
+test "one rejection in a swap can strand a unit, with no warning" {
+  with_people(people => {
+    _ = people.enter_ready(own_lease("A", 128, 30), tower(64))
+    _ = people.enter_ready(own_lease("B"), tower(128))
+    swap = people.proposal("2026-12-11")
+    expect moves(swap) == ["B for A", "A for B"] and warnings(swap) == ([false, false], 0, 0)
+
+    expect people.finance.post("/returns", swap.body).status() == 201
+    for id in [1, 2] {
+      expect arrive(people.lessor, id, "2026-12-11").status() == 200
+    }
+
+    expect people.inspect(2, tower(64)).text_at("status") == "accepted"
+    expect people.inspect(1, tower(96)).text_at("status") == "rejected"
+
+    next = people.proposal("2026-12-11")
+    expect warnings(next) == ([], 30, 30) and stranded(next) == ["B for A"]
+  })
+}
+
 // ## A machine's own unit
 
 fn leaves_open(proposal: Reply) -> List<Text> {

@@ -1,9 +1,9 @@
 import keys
 import tasks
-import server/scenarios
+import server/scenarios { Reply }
 import ./scenes {
-  People, TestLease, arrive, is_refused, panel, send_finding, test_keys, tower, with_late_starter,
-  with_people,
+  People, TestLease, arrive, is_refused, later, own_lease, panel, send_finding, test_keys, tower,
+  with_late_starter, with_people,
 }
 
 with scenarios, Keys, keys.KeyChecks = test_keys()
@@ -68,6 +68,20 @@ test "finance can withdraw an arrival that was recorded by mistake" {
     _ = arrive(people.lessor, 1, "2027-02-10")
     expect people.finance.delete("/returns/1/arrival").status() == 204
     expect people.finance.get("/returns/1").text_at("status") == "booked"
+  })
+}
+
+test "a return whose arrival is withdrawn can be canceled, and is then proposed again" {
+  with_people(people => {
+    _ = people.book([("A", people.enter_ready(own_lease("A")))])
+    expect arrive(people.lessor, 1, "2026-12-10").status() == 200
+    expect people.finance.delete("/returns/1/arrival").status() == 204
+    expect people.technician.delete("/returns/1").status() == 204
+
+    expect people.lessor.get("/returns/1").status() == 404
+    proposal = people.proposal("2026-12-11")
+    expect proposal.int_at("returns.size") == 1 and proposal.text_at("returns.0.serial") == "A"
+    expect proposal.text_at("returns.0.source") == "original"
   })
 }
 
@@ -229,6 +243,74 @@ test "of two corrections at once that would cross its arrivals, one is saved" {
     })
 
     expect statuses.sorted() == [200, 409]
+  })
+}
+
+// ## Limits on a date
+
+fn is_impossible(reply: Reply, reason: Str) -> Bool {
+  reply.status() == 400 and reply.contains(reason)
+}
+
+// Return 1 sends A for B's unit, and is accepted. A is then leased again, and recorded with 32 GB.
+fn with_a_leased_again(scene: fn(People)) {
+  with_people(people => {
+    for serial in ["A", "B"] { _ = people.enter_ready(own_lease(serial)) }
+    _ = people.book([("A", 2)])
+    _ = arrive(people.lessor, 1, "2026-12-05")
+    expect people.inspect(1, tower(64)).text_at("status") == "accepted"
+
+    again = TestLease { ..later(own_lease("A")), reference: "again", starts_on: "2026-12-03" }
+    _ = people.enter_ready(again, tower(32))
+    scene(people)
+  })
+}
+
+test "a machine that's leased again is a substitute for its old unit" {
+  with_a_leased_again(people => {
+    expect is_refused(people.book([("A", 1)]), "below_minimums")
+    _ = people.record("A", tower(64))
+    expect people.book([("A", 1)]).text_at("returns.0.original_serial") == "A"
+  })
+}
+
+test "a date that's too early or too late is refused for that, even if it's out of order too" {
+  with_a_leased_again(people => {
+    (lessor, finance) = (people.lessor, people.finance)
+    _ = people.record("A", tower(64))
+    expect people.book([("A", 1)]).int_at("returns.0.id") == 2
+
+    expect is_impossible(arrive(lessor, 2, "2025-12-31"), "that's before the lease started")
+    expect is_impossible(
+      arrive(lessor, 2, "2026-12-02"),
+      "that's before the machine's lease started",
+    )
+    expect is_refused(arrive(lessor, 2, "2026-12-04"), "arrivals_out_of_order")
+    expect arrive(lessor, 2, "2026-12-10").status() == 200
+
+    expect is_refused(arrive(finance, 1, "2026-12-10"), "arrivals_out_of_order")
+    expect is_impossible(
+      arrive(finance, 1, "2099-01-01"),
+      "that's in the future, or after the inspection",
+    )
+  })
+}
+
+test "a date that's both in the future and before the lease is refused for the lease" {
+  with_people(people => {
+    _ = people.enter_ready(TestLease { ..later(own_lease("A")), starts_on: "2027-05-01" })
+    _ = people.book([("A", 1)])
+    expect is_impossible(arrive(people.lessor, 1, "2027-04-01"), "that's before the lease started")
+  })
+}
+
+test "an arrival can be moved up to the day of its inspection, and no further" {
+  with_accepted(people => {
+    scenarios.kill()
+    scenarios.wait(scenarios.day * 10)
+    scenarios.start([])
+    expect is_impossible(arrive(people.finance, 1, "2027-03-02"), "after the inspection")
+    expect arrive(people.finance, 1, "2027-03-01").status() == 200
   })
 }
 
