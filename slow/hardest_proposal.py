@@ -12,7 +12,8 @@ from concurrent.futures import ThreadPoolExecutor
 from pathlib import Path
 
 sys.path.insert(0, str(Path(__file__).resolve().parent.parent / "test"))
-from largest_studio import MACHINES, at_once, call, lease, new_user, rng, serial, tower, with_server
+from harness import (MACHINES, at_once, call, lease, new_user, record_ready, rng, serial, tower,
+                     with_server)
 
 
 # Each machine lacks 1 GB of its own minimum, and would do for any cheaper unit. So every search
@@ -26,8 +27,7 @@ def run():
     finance, technician = map(new_user, ["finance", "technician"])
 
     def record(number):
-        body = {"contents": tower(number), "is_ready": True}
-        call(technician, "PUT", "/machines/" + serial(number), body, 204)
+        record_ready(technician, serial(number), number)
 
     numbers = rng.sample(range(MACHINES), MACHINES)
     call(finance, "POST", "/leases", lease("all", [line(n) for n in numbers]), 201)

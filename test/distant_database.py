@@ -9,7 +9,7 @@ import time
 import urllib.parse
 from concurrent.futures import ThreadPoolExecutor
 
-from largest_studio import MACHINES, call, lease, line, new_user, serial, tower, with_server
+from harness import MACHINES, call, drawn_line, lease, new_user, record_ready, serial, with_server
 
 IN_USE = [serial(n) for n in range(100)]
 delay = 0
@@ -61,15 +61,14 @@ def start_proxy(database_url):
 def run():
     global delay
     finance, technician = map(new_user, ["finance", "technician"])
-    call(finance, "POST", "/leases", lease("in use", [{**line(0), "serials": IN_USE}]), 201)
-    lines = [line(n) for n in range(len(IN_USE), MACHINES)][::-1]
+    call(finance, "POST", "/leases", lease("in use", [{**drawn_line(0), "serials": IN_USE}]), 201)
+    lines = [drawn_line(n) for n in range(len(IN_USE), MACHINES)][::-1]
 
     # The first record is sent while the lease is being saved.
     def record_until(is_done):
         time.sleep(0.1)
         for each in IN_USE:
-            record = {"contents": tower(64), "is_ready": True}
-            call(technician, "PUT", "/machines/" + each, record, 204)
+            record_ready(technician, each, 64)
             if is_done.wait(1):
                 return
 

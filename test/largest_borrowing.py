@@ -1,6 +1,7 @@
 #!/usr/bin/env python3
 """Has the largest studio borrow for a third of its units, from machines that would all do."""
-from largest_studio import MACHINES, at_once, call, lease, new_user, rng, serial, tower, with_server
+from harness import (MACHINES, at_once, call, lease, new_user, record_ready, rng, serial, tower,
+                     with_server)
 
 DUE = range(MACHINES // 3)
 LATER = range(MACHINES // 3, MACHINES)
@@ -18,15 +19,11 @@ def line(number):
 def run():
     finance, technician = map(new_user, ["finance", "technician"])
 
-    def record(number):
-        body = {"contents": tower(memory[number]), "is_ready": True}
-        call(technician, "PUT", "/machines/" + serial(number), body, 204)
-
     # JSON spells each of the references' characters with six bytes.
     call(finance, "POST", "/leases", lease("\1" * 200, [line(n) for n in DUE]), 201)
     later = {**lease("\2" * 200, [line(n) for n in LATER]), "due_on": "2022-01-01"}
     call(finance, "POST", "/leases", later, 201)
-    at_once(LATER, record)
+    at_once(LATER, lambda n: record_ready(technician, serial(n), memory[n]))
 
     # The cheapest units lend, and among those that cost the same, the plainest machines go.
     best = sorted(LATER, key=lambda n: (rents[n], memory[n]))[:len(DUE)]

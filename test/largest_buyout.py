@@ -1,6 +1,6 @@
 #!/usr/bin/env python3
 """Strands nearly all of the largest studio's units, with the longest names, and buys them out."""
-from largest_studio import MACHINES, at_once, call, lease, new_user, serial, tower, with_server
+from harness import MACHINES, at_once, call, lease, new_user, serial, tower, with_server
 
 ENDS = {"ends_on": "2021-01-11"}
 

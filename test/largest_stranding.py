@@ -1,6 +1,7 @@
 #!/usr/bin/env python3
 """Has the largest studio borrow for half of its units, so that some returns strand and some don't."""
-from largest_studio import MACHINES, at_once, call, lease, new_user, rng, serial, tower, with_server
+from harness import (MACHINES, at_once, call, lease, new_user, record_ready, rng, serial, tower,
+                     with_server)
 
 DUE = range(MACHINES // 2)
 LATER = range(MACHINES // 2, MACHINES)
@@ -17,17 +18,13 @@ def line(number):
 def run():
     finance, technician = map(new_user, ["finance", "technician"])
 
-    def record(number):
-        body = {"contents": tower(minimums[number]), "is_ready": True}
-        call(technician, "PUT", "/machines/" + serial(number), body, 204)
-
     def propose():
         return call(finance, "GET", "/proposal?on=2021-01-11")
 
     call(finance, "POST", "/leases", lease("due", [line(n) for n in DUE]), 201)
     later = {**lease("later", [line(n) for n in LATER]), "due_on": "2022-01-01"}
     call(finance, "POST", "/leases", later, 201)
-    at_once(LATER, record)
+    at_once(LATER, lambda n: record_ready(technician, serial(n), minimums[n]))
 
     proposal = propose()
     harmless = [each for each in proposal["returns"] if not each["strands"]]

@@ -1,91 +1,23 @@
 #!/usr/bin/env python3
 """Takes the most machines that a studio may have through the built server, and times each call."""
-import json
-import os
-import random
-import subprocess
-import time
-import urllib.error
-import urllib.request
-from concurrent.futures import ThreadPoolExecutor
 from decimal import Decimal
 
-MACHINES = 3000
-ADMIN = "a token for this script alone"
-rng = random.Random(1)
-slowest = {}
+from harness import (MACHINES, at_once, call, drawn_line, lease, new_user, record_ready, rng, serial,
+                     tower, with_server)
 
 
-def call(token, method, path, body=None, status=200, timeout=120):
-    request = urllib.request.Request(
-        os.environ["URL"] + path,
-        method=method,
-        data=None if body is None else json.dumps(body, default=float).encode(),
-        headers={"authorization": "Bearer " + token, "content-type": "application/json"},
-    )
-    began = time.monotonic()
-    try:
-        reply = urllib.request.urlopen(request, timeout=timeout)
-    except urllib.error.HTTPError as refusal:
-        reply = refusal
-    text = reply.read()
-    route = method + " /" + path.split("/")[1].split("?")[0]
-    slowest[route] = max(slowest.get(route, 0), time.monotonic() - began)
-    assert reply.status == status, (method, path, reply.status, text[:300])
-    return json.loads(text, parse_float=Decimal) if text else None
-
-
-def at_once(items, work):
-    with ThreadPoolExecutor(8) as people:
-        list(people.map(work, items))
-
-
-def wait_for_server():
-    for _ in range(300):
-        try:
-            return urllib.request.urlopen(os.environ["URL"] + "/healthz", timeout=5)
-        except OSError:
-            time.sleep(0.1)
-    raise SystemExit("the server didn't start")
-
-
-def new_user(role):
-    account = call(ADMIN, "POST", "/accounts", {"name": role, "role": role}, 201)
-    return call(ADMIN, "POST", f"/accounts/{account['id']}/token", status=201)["token"]
-
-
-def tower(memory_gb):
-    return {"kind": "workstation", "cpu_cores": 16, "memory_gb": memory_gb, "storage_gb": 1000,
-            "graphics_memory_gb": 24}
-
-
-def lease(reference, lines):
-    return {"reference": reference, "terms": "equal_or_better", "starts_on": "2020-01-01",
-            "due_on": "2021-01-01", "lines": lines}
-
-
-def serial(number):
-    return f"WS-{number:061}"
-
-
-# Every unit has a line of its own, with its own rent and minimum, and the memory has been shuffled.
-# That makes long chains of swaps. slow/hardest_proposal.py has a slower case.
-def line(number):
-    return {"description": "Towers", "minimums": tower(number), "serials": [serial(number)],
-            "daily_rent": rng.randrange(1, 100_000),
-            "part_prices": {"memory_gb": rng.randrange(1, 100)}}
-
-
+# Every unit has a line of its own, and the memory has been shuffled. That makes long chains of
+# swaps. slow/hardest_proposal.py has a slower case.
 def run():
     finance, technician, lessor = map(new_user, ["finance", "technician", "lessor"])
-    call(finance, "POST", "/leases", lease("all", [line(n) for n in range(MACHINES)]), 201)
-    one_more = lease("one more", [line(MACHINES)])
+    call(finance, "POST", "/leases", lease("all", [drawn_line(n) for n in range(MACHINES)]), 201)
+    one_more = lease("one more", [drawn_line(MACHINES)])
     assert call(finance, "POST", "/leases", one_more, 409)["code"] == "too_many_machines"
     assert len(call(finance, "GET", "/leases/1")["units"]) == MACHINES
 
     ready = [number for number in range(MACHINES) if number % 10 != 0]
-    records = {n: {"contents": tower(rng.randrange(MACHINES)), "is_ready": True} for n in ready}
-    at_once(ready, lambda n: call(technician, "PUT", "/machines/" + serial(n), records[n], 204))
+    memory = {n: rng.randrange(MACHINES) for n in ready}
+    at_once(ready, lambda n: record_ready(technician, serial(n), memory[n]))
     assert len(call(technician, "GET", "/machines")["items"]) == 500
 
     # Each machine can at least go home, so a plan that leaves one behind isn't the best.
@@ -133,20 +65,4 @@ def run():
     call(finance, "POST", "/leases", one_more, 201)
 
 
-def with_server(work):
-    with open("server.log", "w") as log:
-        settings = {**os.environ, "ADMIN_TOKEN": ADMIN}
-        server = subprocess.Popen([os.environ["PROGRAM"]], env=settings, stderr=log)
-        try:
-            wait_for_server()
-            work()
-        finally:
-            server.terminate()
-            server.wait()
-
-    for route, seconds in slowest.items():
-        print(f"{seconds:6.2f} s  {route}")
-
-
-if __name__ == "__main__":
-    with_server(run)
+with_server(run)

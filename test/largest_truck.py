@@ -2,7 +2,8 @@
 """Sends the largest studio back on one truck, and then again after each machine is leased anew."""
 from concurrent.futures import ThreadPoolExecutor
 
-from largest_studio import MACHINES, at_once, call, lease, new_user, rng, serial, tower, with_server
+from harness import (MACHINES, at_once, call, lease, new_user, record_ready, rng, serial, tower,
+                     with_server)
 
 
 def run():
@@ -13,8 +14,7 @@ def run():
         line = {"description": "Towers", "minimums": tower(64), "serials": serials, "daily_rent": 10}
         terms = {**lease(reference, [line]), "starts_on": "2026-01-01", "due_on": "2026-12-01"}
         added = call(finance, "POST", "/leases", terms, 201)
-        record = {"contents": tower(64), "is_ready": True}
-        at_once(serials, lambda each: call(technician, "PUT", "/machines/" + each, record, 204))
+        at_once(serials, lambda each: record_ready(technician, each, 64))
         units = call(finance, "GET", f"/leases/{added['id']}")["units"]
         wanted = [{"serial": unit["serial"], "unit_id": unit["id"]} for unit in units]
         call(finance, "POST", "/returns", {"returns": wanted}, 201)
