@@ -12,11 +12,11 @@ import server/http { SignedIn, Staff }
 import server/row_ids { Id }
 import server/tables
 import server/verbs { Caller, NoDatabase }
-import ./rules/arrivals { Side }
 import ./rules/bookings { Bookable }
 import ./rules/equipment { Equipment }
 import ./rules/money { Price }
 import ./rules/swaps { MachineId, Purchase, UnitId }
+import ./rules/sides { Side }
 
 // ## Callers
 

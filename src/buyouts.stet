@@ -13,11 +13,11 @@ import ./access { Buyouts, Finance, FinanceOrLessor }
 import ./endings { Ending }
 import ./holds
 import ./machines { Machine }
-import ./rules/arrivals { Side }
 import ./rules/money { Price }
 import ./rules/swaps { MachineId, Purchase, UnitId }
 import ./serials { Serial }
 import ./units { Unit }
+import ./rules/sides { Side }
 
 pub fn add_routes(edit router: http.Router<Text>) {
   // Other fields are ignored, so that a proposal's stranded units only need their prices added.

@@ -4,10 +4,11 @@ import time { Date }
 import server/db { Tx }
 import server/row
 import ./access
-import ./rules/arrivals { Limits, Side }
+import ./rules/ending_dates { Limits }
 import ./rules/swaps { MachineId, UnitId }
 import ./serials { Serial }
 import ./units
+import ./rules/sides { Side }
 
 // A return or a buy-out, with the date that it has so far.
 pub data Ending {
@@ -20,9 +21,9 @@ pub data Ending {
 
 // Fails unless that side may give it that date.
 pub fn Ending.check_date(self, edit tx: Tx, side: Side, day: Date) {
-  claim if succeeds { arrivals.refusal(side, @recorded, day) is none }
+  claim if succeeds { ending_dates.refusal(side, @recorded, day) is none }
 
-  match arrivals.refusal(side, @recorded, day) {
+  match ending_dates.refusal(side, @recorded, day) {
     some(:only_lessor_records) => fail error.forbidden("only the lessor records an arrival")
     some(:in_own_favor) =>
       fail error.conflict("only the other side may move the date that way", code: "in_own_favor")
@@ -38,7 +39,7 @@ pub fn Ending.check_date(self, edit tx: Tx, side: Side, day: Date) {
     "that's before the machine's lease started",
   )
   error.check(
-    day <= arrivals.latest_date_at(@inspected_at else now),
+    day <= ending_dates.latest_date_at(@inspected_at else now),
     "that's in the future, or after the inspection",
   )
   if misfit is not none {
@@ -58,18 +59,18 @@ pub fn limits_of(edit tx: Tx, endings: [Ending]) -> List<Limits> {
       (select starts_on from {units.all()} units where units.id = ending.unit_id) as unit_starts_on,
       (select starts_on from {units.all()} units where units.original_id = ending.machine_id)
         as machine_starts_on,
-      others.previous_arrival, others.next_arrival
+      others.previous_ending, others.next_ending
     from unnest(
       (select {endings.map(ending => ending.machine_id)}::bigint[]),
       (select {endings.map(ending => ending.serial)}::text[]),
       (select {endings.map(ending => ending.unit_id)}::bigint[])
     ) with ordinality ending (machine_id, serial, unit_id, place)
     cross join lateral (
-      select max(arrived_on) filter (where machine.id < ending.machine_id) as previous_arrival,
-        min(arrived_on) filter (where machine.id > ending.machine_id) as next_arrival
+      select max(ended_on) filter (where machine.id < ending.machine_id) as previous_ending,
+        min(ended_on) filter (where machine.id > ending.machine_id) as next_ending
       from {access.machines()}
       cross join lateral (
-        select arrived_on from {access.returns()} where machine_id = machine.id
+        select arrived_on as ended_on from {access.returns()} where machine_id = machine.id
         union all select ends_on from {access.buyouts()} where machine_id = machine.id
       ) other
       where machine.serial = ending.serial

@@ -12,13 +12,13 @@ import ./access { Finance, Returns, Studio, StudioOrLessor }
 import ./endings { Ending }
 import ./holds
 import ./machines { Machine }
-import ./rules/arrivals { Side }
 import ./rules/bookings { Bookable }
 import ./rules/equipment { Equipment }
 import ./rules/money { Money }
 import ./rules/swaps { MachineId, UnitId }
 import ./serials { Serial }
 import ./units { Unit }
+import ./rules/sides { Side }
 
 pub fn add_routes(edit router: http.Router<Text>) {
   // Other fields are ignored, so that a whole proposal can be sent back. That may list two units

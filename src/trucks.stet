@@ -10,7 +10,7 @@ import server/verbs { Verbs }
 import ./access { Lessor, Returns }
 import ./endings
 import ./returns { Return, ShownReturn }
-import ./rules/arrivals
+import ./rules/ending_dates
 import ./rules/trucks { Code, Label }
 import ./serials { Serial }
 
@@ -31,7 +31,7 @@ fn record_truck(lessor: Lessor, edit tx: Tx, truck: Truck) -> Receipt {
   (serials, day) = (Set.of(truck.serials).keys(), truck.arrived_on)
   error.check(1 <= serials.size <= max_serials, "a truck has 1 to {max_serials} serial numbers")
   now = row.required(tx.one<Moment>("select now()"))
-  error.check(day <= arrivals.latest_date_at(now), "that's in the future")
+  error.check(day <= ending_dates.latest_date_at(now), "that's in the future")
 
   latest = latest_returns(edit tx, serials)
   labels = read_labels(edit tx, serials, latest)

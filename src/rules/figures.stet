@@ -9,7 +9,7 @@ import ./rent { Schedule }
 pub type Charge = unknown | expected(Money) | inspected(Money) | offered(Money) | agreed(Money)
 
 pub data Figures is Json {
-  units_out: Int = 0,  // Those that haven't arrived.
+  units_out: Int = 0,  // Those that haven't ended.
   daily_rent: Money = 0,
   remaining_rent: Money = 0,
   overdue_rent: Money = 0,
@@ -19,10 +19,9 @@ pub data Figures is Json {
   agreed_buyout_price: Money = 0,
 }
 
-// An agreed buy-out's `ends_on` is passed as the arrival date.
-pub fn of_unit(rent: Schedule, on: Date, arrived_on: Date?, charge: Charge) -> Figures {
-  // From its arrival on, a unit's rent is settled, whether or not it has been inspected.
-  claim if arrived_on is some(day) and day <= on {
+pub fn of_unit(rent: Schedule, on: Date, ended_on: Date?, charge: Charge) -> Figures {
+  // From its ending on, a unit's rent is settled, whether or not it has been inspected.
+  claim if ended_on is some(day) and day <= on {
     result.units_out == 0
       and result.daily_rent == 0
       and result.remaining_rent == 0
@@ -31,21 +30,21 @@ pub fn of_unit(rent: Schedule, on: Date, arrived_on: Date?, charge: Charge) -> F
   }
 
   // Until then it's out, and is charged that day's rate if its lease has started.
-  claim if not (arrived_on is some(day) and day <= on) {
+  claim if not (ended_on is some(day) and day <= on) {
     spec rate = if on < rent.due_on { rent.daily_rent } else { rent.overdue_daily_rent }
     result.units_out == 1 and result.daily_rent == if on < rent.starts_on { 0 } else { rate }
   }
 
-  // The remaining rent is for the days of the term that are still to come, before any arrival.
+  // The remaining rent is for the days of the term that are still to come, before any ending.
   claim {
     spec first = max(rent.starts_on.day_number(), on.day_number())
-    spec end = min(rent.due_on.day_number(), (arrived_on else rent.due_on).day_number())
+    spec end = min(rent.due_on.day_number(), (ended_on else rent.due_on).day_number())
     result.remaining_rent == rent.daily_rent * max(end - first, 0)
   }
 
-  // The overdue rent is for the days since the due date that are over, before any arrival.
+  // The overdue rent is for the days since the due date that are over, before any ending.
   claim {
-    spec end = min(on.day_number(), (arrived_on else on).day_number())
+    spec end = min(on.day_number(), (ended_on else on).day_number())
     result.overdue_rent == rent.overdue_daily_rent * max(end - rent.due_on.day_number(), 0)
   }
 
@@ -62,10 +61,10 @@ pub fn of_unit(rent: Schedule, on: Date, arrived_on: Date?, charge: Charge) -> F
   }
 
   Figures {
-    units_out: if arrived_on is some(day) and day <= on { 0 } else { 1 },
-    daily_rent: rent.rent_for_day(on, arrived_on),
-    remaining_rent: rent.remaining_rent(on, arrived_on),
-    overdue_rent: rent.overdue_rent(on, arrived_on),
+    units_out: if ended_on is some(day) and day <= on { 0 } else { 1 },
+    daily_rent: rent.rent_for_day(on, ended_on),
+    remaining_rent: rent.remaining_rent(on, ended_on),
+    overdue_rent: rent.overdue_rent(on, ended_on),
     expected_parts_charge: if charge is :expected(amount) { amount } else { 0 },
     inspected_parts_charge: if charge is :inspected(amount) { amount } else { 0 },
     offered_buyout_price: if charge is :offered(amount) { amount } else { 0 },
@@ -93,11 +92,11 @@ pub proof fn overdue_agrees_with_the_charges(rent: Schedule, on: Date, charge: C
 
 // A day's rent is counted once: overnight, it either leaves the remaining rent or joins the overdue
 // rent. So no amount grows or shrinks on a day that isn't charged.
-pub proof fn each_day_is_charged_once(rent: Schedule, on: Date, next_day: Date, arrived_on: Date?) {
+pub proof fn each_day_is_charged_once(rent: Schedule, on: Date, next_day: Date, ended_on: Date?) {
   require rent.starts_on <= rent.due_on, next_day.day_number() == on.day_number() + 1
 
-  spec today = of_unit(rent, on, arrived_on, :unknown)
-  spec tomorrow = of_unit(rent, next_day, arrived_on, :unknown)
+  spec today = of_unit(rent, on, ended_on, :unknown)
+  spec tomorrow = of_unit(rent, next_day, ended_on, :unknown)
   spec used_up = today.remaining_rent - tomorrow.remaining_rent
   spec built_up = tomorrow.overdue_rent - today.overdue_rent
   claim if rent.is_overdue(on) {
@@ -107,8 +106,8 @@ pub proof fn each_day_is_charged_once(rent: Schedule, on: Date, next_day: Date, 
   }
 }
 
-// Sending a machine back, or sending it sooner, never costs more in rent.
-pub proof fn an_earlier_arrival_never_costs_more(
+// Ending a unit, or ending it sooner, never costs more in rent.
+pub proof fn an_earlier_ending_never_costs_more(
   rent: Schedule,
   on: Date,
   early: Date,

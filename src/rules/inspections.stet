@@ -1,7 +1,7 @@
 // Who may say what a returned machine contains.
-import ./arrivals { Side }
 import ./equipment { Equipment, PartPrices }
 import ./swaps { MachineId, Unit }
+import ./sides { Side }
 
 // How far a return has got, with its current finding.
 pub type Stage = booked | arrived | accepted(Equipment) | rejected(Equipment)

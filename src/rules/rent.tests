@@ -25,9 +25,9 @@ test "an early return stops the rest of the term's rent" {
   expect ten_days().remaining_rent(date(8), date(8)) == 0
 }
 
-test "the amounts agree with walking through the calendar" (on: Day, arrival: Day?) {
+test "the amounts agree with walking through the calendar" (on: Day, ending: Day?) {
   var overdue: Money = 0, remaining: Money = 0, that_day: Money = 0
-  for day in 5..(arrival else 41) {
+  for day in 5..(ending else 41) {
     if day >= 15 and day < on { overdue += 15 }
     if day < 15 and day >= on { remaining += 10 }
     if day == on {
@@ -35,8 +35,8 @@ test "the amounts agree with walking through the calendar" (on: Day, arrival: Da
     }
   }
 
-  arrived_on = arrival.map(day => date(day))
-  expect ten_days().overdue_rent(date(on), arrived_on) == overdue
-  expect ten_days().remaining_rent(date(on), arrived_on) == remaining
-  expect ten_days().rent_for_day(date(on), arrived_on) == that_day
+  ended_on = ending.map(day => date(day))
+  expect ten_days().overdue_rent(date(on), ended_on) == overdue
+  expect ten_days().remaining_rent(date(on), ended_on) == remaining
+  expect ten_days().rent_for_day(date(on), ended_on) == that_day
 }

@@ -1,7 +1,7 @@
 // Which of a truck's boxes are recorded, and why the others are set aside.
 import json { Json }
 import time { Date }
-import ./arrivals { Limits }
+import ./ending_dates { Limits }
 
 // What the lessor can see of the serial number on a box. The first three go by its latest return,
 // and any other that's shown on a return or a buy-out is `listed`.

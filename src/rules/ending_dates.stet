@@ -1,8 +1,9 @@
-// Who may set the date on which a unit's rent stops, and which dates fit.
+// Who may date a unit's ending, and which dates fit. An ending is what stops the rent: a return's
+// arrival, or a buy-out's agreed end.
 import sql { Row }
 import time { Date }
+import ./sides { Side }
 
-pub type Side = lessor | studio
 pub type Refusal = only_lessor_records | in_own_favor
 
 // The lessor records the date. To mend a slip, either side may then move it, at its own cost.
@@ -25,27 +26,27 @@ pub fn refusal(side: Side, recorded: Date?, new: Date) -> Refusal? {
 pub data Limits {
   unit_starts_on: Date,
   machine_starts_on: Date,
-  previous_arrival: Date?,  // The last on its serial number's earlier leases.
-  next_arrival: Date?,      // The first on its later ones.
+  previous_ending: Date?,  // The last on its serial number's earlier leases.
+  next_ending: Date?,      // The first on its later ones.
 }
 
 pub Limits is Row
 
 pub type Misfit = before_units_lease | before_machines_lease | out_of_order
 
-// A machine that's leased again has to arrive later each time, or one arrival would close two
-// units.
+// A machine that's leased again has to end a unit later each time, or one ending would count for
+// two units.
 pub fn Limits.misfit(self, day: Date) -> Misfit? {
   spec have_started = day >= @unit_starts_on and day >= @machine_starts_on
-  spec follows_previous = if @previous_arrival is some(previous) { previous < day } else { true }
-  spec precedes_next = if @next_arrival is some(next) { day < next } else { true }
+  spec follows_previous = if @previous_ending is some(previous) { previous < day } else { true }
+  spec precedes_next = if @next_ending is some(next) { day < next } else { true }
   claim (result is none) == (have_started and follows_previous and precedes_next)
   claim (result is some(:before_units_lease | :before_machines_lease)) == not have_started
 
   if day < @unit_starts_on { return :before_units_lease }
   if day < @machine_starts_on { return :before_machines_lease }
-  if @previous_arrival is some(previous) and day <= previous { return :out_of_order }
-  if @next_arrival is some(next) and day >= next { return :out_of_order }
+  if @previous_ending is some(previous) and day <= previous { return :out_of_order }
+  if @next_ending is some(next) and day >= next { return :out_of_order }
   none
 }
 
