@@ -32,17 +32,19 @@ pub fn Ending.check_date(self, edit tx: Tx, side: Side, day: Date) {
 
   limits = limits_of(edit tx, [self])[0]
   now = row.required(tx.one<Moment>("select now()"))
-  misfit = limits.misfit(day)
-  error.check(misfit is not some(:before_units_lease), "that's before the lease started")
-  error.check(
-    misfit is not some(:before_machines_lease),
-    "that's before the machine's lease started",
-  )
-  error.check(
-    day <= ending_dates.latest_date_at(@inspected_at else now),
-    "that's in the future, or after the inspection",
-  )
-  if misfit is not none {
+
+  // A date that's too early or too late can't be true, whatever other endings are recorded. So it's
+  // refused for that first, and nobody is sent to correct another ending to make room for it.
+  match limits.unstarted_lease(day) {
+    some(:of_unit) => fail error.bad_request("that's before the lease started")
+    some(:of_machine) => fail error.bad_request("that's before the machine's lease started")
+    none => {}
+  }
+
+  latest = ending_dates.latest_date_at(@inspected_at else now)
+  error.check(day <= latest, "that's in the future, or after the inspection")
+
+  if not limits.is_in_order(day) {
     fail error.conflict(
       "a machine that's leased again has to arrive later than it did before",
       code: "arrivals_out_of_order",

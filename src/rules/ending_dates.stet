@@ -32,22 +32,27 @@ pub data Limits {
 
 pub Limits is Row
 
-pub type Misfit = before_units_lease | before_machines_lease | out_of_order
+pub type WhichLease = of_unit | of_machine
+
+// Returns a lease that hasn't started by that day, which is the unit's if neither has.
+pub fn Limits.unstarted_lease(self, day: Date) -> WhichLease? {
+  claim (result is none) == (day >= @unit_starts_on and day >= @machine_starts_on)
+
+  if day < @unit_starts_on { return :of_unit }
+  if day < @machine_starts_on { return :of_machine }
+  none
+}
 
 // A machine that's leased again has to end a unit later each time, or one ending would count for
 // two units.
-pub fn Limits.misfit(self, day: Date) -> Misfit? {
-  spec have_started = day >= @unit_starts_on and day >= @machine_starts_on
+pub fn Limits.is_in_order(self, day: Date) -> Bool {
   spec follows_previous = if @previous_ending is some(previous) { previous < day } else { true }
   spec precedes_next = if @next_ending is some(next) { day < next } else { true }
-  claim (result is none) == (have_started and follows_previous and precedes_next)
-  claim (result is some(:before_units_lease | :before_machines_lease)) == not have_started
+  claim result == (follows_previous and precedes_next)
 
-  if day < @unit_starts_on { return :before_units_lease }
-  if day < @machine_starts_on { return :before_machines_lease }
-  if @previous_ending is some(previous) and day <= previous { return :out_of_order }
-  if @next_ending is some(next) and day >= next { return :out_of_order }
-  none
+  if @previous_ending is some(previous) and day <= previous { return false }
+  if @next_ending is some(next) and day >= next { return false }
+  true
 }
 
 // The lessor's time zone isn't known, and the first to begin a day is 14 hours ahead of UTC.

@@ -18,17 +18,19 @@ pub Code is Json
 
 // Returns none if the box's return is to be given that date.
 pub fn set_aside_code(label: Label, day: Date) -> Code? {
-  claim (result is none) == (label is :booked(limits) and limits.misfit(day) is none)
+  claim (result is none)
+    == (label is :booked(limits)
+      and limits.unstarted_lease(day) is none
+      and limits.is_in_order(day))
 
   // A box only passes for a second scan if it can't have left the lessor and come back since.
   claim (result is some(:already_arrived))
     == (label is :arrived or (label is :accepted(arrived_on) and day <= arrived_on))
 
   match label {
-    :booked(limits) => match try limits.misfit(day) {
-      :before_units_lease | :before_machines_lease => :before_lease_start
-      :out_of_order => :arrivals_out_of_order
-    }
+    :booked(limits) if limits.unstarted_lease(day) is not none => :before_lease_start
+    :booked(limits) if not limits.is_in_order(day) => :arrivals_out_of_order
+    :booked(_) => none
     :arrived => :already_arrived
     :accepted(arrived_on) => if arrived_on < day { :not_booked } else { :already_arrived }
     :listed => :not_booked
