@@ -286,16 +286,16 @@ pub Buyouts is row_ids.Table {
 // A machine has at most one of these, and so does a unit.
 pub fn buyouts() -> sql.Rows<Buyouts> { Buyouts.rows().read_only() }
 
+pub data Offerable { purchase: Purchase, price: Price }
+
 data NewBuyout is Row { machine_id: MachineId, unit_id: UnitId, price: Price }
 
 // This is the only way to add a buy-out, so each has passed the rule on purchases.
-pub fn offer_buyouts(_: Finance, edit tx: Tx, purchases: [Purchase], prices: [Price]) {
-  require purchases.size == prices.size
-
-  rows = List.filled_by(purchases.size, at => NewBuyout {
-    machine_id: purchases[at].machine.id,
-    unit_id: purchases[at].unit.id,
-    price: prices[at],
+pub fn offer_buyouts(_: Finance, edit tx: Tx, offerable: [Offerable]) {
+  rows = offerable.map(each => NewBuyout {
+    machine_id: each.purchase.machine.id,
+    unit_id: each.purchase.unit.id,
+    price: each.price,
   })
 
   _ = tx.insert_all(Buyouts.rows(), rows)

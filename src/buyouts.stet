@@ -9,12 +9,12 @@ import server/http { Created }
 import server/owned
 import server/row_ids { Id }
 import server/verbs { Verbs }
-import ./access { Buyouts, Finance, FinanceOrLessor }
+import ./access { Buyouts, Finance, FinanceOrLessor, Offerable }
 import ./endings { Ending }
 import ./holds
 import ./machines { Machine }
 import ./rules/money { Price }
-import ./rules/swaps { MachineId, Purchase, UnitId }
+import ./rules/swaps { MachineId, UnitId }
 import ./serials { Serial }
 import ./units { Unit }
 import ./rules/sides { Side }
@@ -86,22 +86,31 @@ fn all() -> sql.Rows<Buyout> {
 fn find(edit tx: Tx, id: Int) -> Buyout { error.found(tx.find<Buyout>(all(), id)) }
 
 data Offer { serial: Serial, unit_id: UnitId, price: Price }
+
+Offer is holds.Named {
+  fn serial(self) -> Serial { @serial }
+  fn unit_id(self) -> UnitId { @unit_id }
+}
+
 data Offers is Json { buyouts: List<Offer> }
 data Offered is Json { buyouts: List<ShownBuyout> }
 
 fn offer(finance: Finance, edit tx: Tx, offers: Offers) -> Created<Offered> {
-  wanted = offers.buyouts.map(each => holds.Wanted { serial: each.serial, unit_id: each.unit_id })
-  purchases =
-    holds.pair_all(edit tx, wanted, "buyouts", (_, machine, unit) => purchase(machine, unit))
-  access.offer_buyouts(finance, edit tx, purchases, offers.buyouts.map(each => each.price))
+  offerable = holds.pair_all(edit tx, offers.buyouts, "buyouts", pair)
+  access.offer_buyouts(finance, edit tx, offerable)
 
-  rows = all().where("unit_id = any({wanted.map(each => each.unit_id)})")
+  unit_ids = offers.buyouts.map(each => each.unit_id)
+  rows = all().where("unit_id = any({unit_ids})")
   offered = tx.all<Buyout>("select * from {rows} order by id")
   Created(Offered { buyouts: offered.map(buyout => buyout.shown_to(:studio)) })
 }
 
-fn purchase(machine: Machine, unit: Unit) -> Purchase {
-  swaps.purchase(machine.presumed(), unit.for_swaps()) catch reason { fail holds.explain(reason) }
+fn pair(item: Offer, machine: Machine, unit: Unit) -> Offerable {
+  purchase = swaps.purchase(machine.presumed(), unit.for_swaps()) catch reason {
+    fail holds.explain(reason)
+  }
+
+  Offerable { purchase, price: item.price }
 }
 
 data Filter is http.Query { status: Status? = none }

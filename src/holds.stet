@@ -6,38 +6,39 @@ import ./rules/swaps { UnitId }
 import ./serials { Serial }
 import ./units { Unit }
 
-pub data Wanted { serial: Serial, unit_id: UnitId }
+// One item of a booking or an offer, which names a machine and a unit.
+pub trait Named {
+  serial(self) -> Serial
+  unit_id(self) -> UnitId
+}
 
-// Calls `pair` with each item's position, machine and unit, in order, if nothing holds either.
+// Calls `pair` with each item, its machine and its unit, in order, if nothing holds either.
 // `field` is where the list is in the request, so that a refusal can point to one of its items.
-pub fn pair_all<T: Owned>(
+pub fn pair_all<Item: Named, T: Owned>(
   edit tx: Tx,
-  list: [Wanted],
+  items: [Item],
   field: Str,
-  pair: fn(Int, Machine, Unit) -> T fails error.Error,
+  pair: fn(Item, Machine, Unit) -> T fails error.Error,
 ) -> List<T> {
-  serials = list.map(wanted => wanted.serial)
-  unit_ids = list.map(wanted => wanted.unit_id)
-  error.check(
-    Set.of(serials.map(serial => serial.text())).size == serials.size,
-    "a machine is listed twice",
-  )
+  serials = items.map(item => item.serial())
+  unit_ids = items.map(item => item.unit_id())
+  error.check(Set.of(serials).size == serials.size, "a machine is listed twice")
   error.check(Set.of(unit_ids).size == unit_ids.size, "a unit is listed twice")
 
   machine_rows = tx.all<Machine>("select * from {machines.all().where("serial = any({serials})")}")
   unit_rows = tx.all<Unit>("select * from {units.all().where("id = any({unit_ids})")}")
-  by_serial = Map.of(machine_rows, machine => (machine.serial.text(), machine))
+  by_serial = Map.of(machine_rows, machine => (machine.serial, machine))
   by_id = Map.of(unit_rows, unit => (unit.id, unit))
 
   var pairs = List<T>()
-  for at, wanted in list {
+  for at, item in items {
     paired = {
-      machine = by_serial.get(wanted.serial.text())
+      machine = by_serial.get(item.serial())
         else fail error.conflict("the studio has no such machine", code: "unknown_machine")
-      unit = by_id.get(wanted.unit_id)
+      unit = by_id.get(item.unit_id())
         else fail error.conflict("there's no such unit", code: "unknown_unit")
       check_free(machine, unit)
-      pair(at, machine, unit)
+      pair(item, machine, unit)
     } catch e {
       fail error.with_field(e, "{field}[{at}]")
     }

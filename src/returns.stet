@@ -115,28 +115,31 @@ pub fn find(edit tx: Tx, id: Int) -> Return { error.found(tx.find<Return>(all(),
 type Charge = Money where it >= 0
 
 data Entry { serial: Serial, unit_id: UnitId, parts_charge: Charge? = none }
+
+Entry is holds.Named {
+  fn serial(self) -> Serial { @serial }
+  fn unit_id(self) -> UnitId { @unit_id }
+}
+
 data Booking is Json { returns: List<Entry> }
 data Booked is Json { returns: List<ShownReturn> }
 
 // It books all of them or none, since half of a swap can leave a machine with nowhere to go.
 fn book(finance: Finance, edit tx: Tx, booking: Booking) -> Created<Booked> {
-  wanted = booking.returns.map(each => holds.Wanted { serial: each.serial, unit_id: each.unit_id })
-  bookable = holds.pair_all(edit tx, wanted, "returns", (at, machine, unit) => {
-    pair(machine, unit, booking.returns[at].parts_charge)
-  })
-
+  bookable = holds.pair_all(edit tx, booking.returns, "returns", pair)
   access.book_returns(finance, edit tx, bookable)
-  unit_ids = wanted.map(each => each.unit_id)
+
+  unit_ids = booking.returns.map(each => each.unit_id)
   rows = all().where("status = 'booked' and unit_id = any({unit_ids})")
   booked = tx.all<Return>("select * from {rows} order by id")
   Created(Booked { returns: booked.map(sent => sent.shown_to(:studio)) })
 }
 
-fn pair(machine: Machine, unit: Unit, parts_charge: Charge?) -> Bookable {
+fn pair(entry: Entry, machine: Machine, unit: Unit) -> Bookable {
   ready = machine.if_ready()
     else fail error.conflict("no technician has marked the machine ready", code: "not_ready")
   pairing = swaps.pair(ready, unit.for_swaps()) catch reason { fail holds.explain(reason) }
-  bookings.within_limit(pairing, unit.part_prices.value, parts_charge)
+  bookings.within_limit(pairing, unit.part_prices.value, entry.parts_charge)
     else fail error.conflict("its charge for missing parts is now higher", code: "charge_rose")
 }
 
