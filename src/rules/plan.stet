@@ -208,6 +208,24 @@ fn priority(open: OpenUnit, on: Date) -> (Int, Int) {
   (days_left, -open.rent.overdue_daily_rent.units)
 }
 
+// Names the first five concerns at the top of this file. No amount of a later one outweighs any of
+// an earlier one.
+fn cost(
+  waiting: Int = 0,
+  borrowings: Int = 0,
+  charge: Money = 0,
+  swap_count: Int = 0,
+  rent_at_risk: Price = 0,
+) -> Cost {
+  Cost {
+    first: waiting,
+    second: borrowings,
+    third: charge.units,
+    fourth: swap_count,
+    fifth: rent_at_risk.units,
+  }
+}
+
 // Ranks the units from 1 up, where equally urgent ones share a rank. Ranks are enough, because
 // closing one more unit never has to displace two: the matching with the greatest total rank is the
 // best for any amounts that are in the same order.
@@ -220,17 +238,17 @@ fn costs_of_waiting(due: [OpenUnit], on: Date) -> List<Cost> {
       and rank == if at < due.size { costs[at].first } else { 0 }
 
     if at == due.size - 1 or priority(due[at], on) != priority(due[at + 1], on) { rank += 1 }
-    costs[at] = Cost { first: rank }
+    costs[at] = cost(waiting: rank)
   }
 
   costs
 }
 
 fn cost_of_match(open: OpenUnit, machine: Machine, rent_at_risk: Price?) -> Cost {
-  if machine.id == open.unit.original { return Cost { third: parts_charge(open, machine).units } }
+  if machine.id == open.unit.original { return cost(charge: parts_charge(open, machine)) }
   match rent_at_risk {
-    none => Cost { fourth: 1 }
-    some(rent) => Cost { second: 1, fourth: 1, fifth: rent.units }
+    none => cost(swap_count: 1)
+    some(rent) => cost(borrowings: 1, swap_count: 1, rent_at_risk: rent)
   }
 }
 
