@@ -10,8 +10,8 @@ import server/verbs { Verbs }
 import ./access { Finance }
 import ./machines { Machine }
 import ./rules/money { Money, Price }
-import ./rules/plan { OpenUnit, ReadyMachine, Source, Window }
-import ./rules/stranding
+import ./rules/plan { OpenUnit, Plan, ReadyMachine, Source, Window }
+import ./rules/stranding { Outlook }
 import ./rules/swaps { MachineId, UnitId }
 import ./serials { Serial }
 import ./units { Unit }
@@ -35,7 +35,7 @@ data Proposal is Json {
   stranded_daily_rent_before: Money,
   stranded_daily_rent_after: Money,
   returns: List<ProposedReturn>,
-  left_open: List<DueUnit>,
+  left_open: List<ShownUnit>,
   stranded: List<StrandedUnit>,
 }
 
@@ -44,16 +44,16 @@ data ProposedReturn {
   source: Source,
   parts_charge: Money,
   strands: Bool,
-  unit: Flat<DueUnit>,
-  leaves_open: DueUnit?,  // The machine's own unit, if it would still be open.
+  unit: Flat<ShownUnit>,
+  leaves_open: ShownUnit?,  // The machine's own unit, if it would still be open.
 }
 
 ProposedReturn is Json { writes_null = true }
 
 // `serial` is that of a machine that's left over, which could be offered for it in a buy-out.
-data StrandedUnit { serial: Serial, unit: Flat<DueUnit> }
+data StrandedUnit { serial: Serial, unit: Flat<ShownUnit> }
 
-data DueUnit {
+data ShownUnit {
   unit_id: UnitId,
   original_serial: Serial,
   reference: Text,
@@ -84,79 +84,96 @@ fn propose(_: Finance, request: http.Request, wanted: Wanted) -> Proposal {
     )
   )
 
-  request.compute(() => proposal_for(open, free, Window { on, due_by }))
+  window = Window { on, due_by }
+  request.compute(() => advise(open, free, window).proposal(Legend(open, free, on), window))
 }
 
-fn proposal_for(open: [Unit], free: [Free], window: Window) -> Proposal {
-  open_units = open.map(unit => OpenUnit {
-    unit: unit.for_swaps(),
-    rent: unit.schedule(),
-    part_prices: unit.part_prices.value,
-  })
+// ## Asking the rules
 
-  ready_machines = free.filter_map(each => ReadyMachine {
-    machine: try each.machine.if_ready(),
-    starts_on: each.starts_on,
-  })
+// `own_units_left` and the outlook's `strands` have an item for each of the plan's matches.
+data Advice { chosen: Plan, own_units_left: List<UnitId?>, outlook: Outlook }
 
-  chosen = plan.make(open_units, ready_machines, window)
+// The plan only sends machines that are ready, but any that's free can save a unit from stranding.
+fn advise(open: [Unit], free: [Free], window: Window) -> Advice {
+  open_units = open.map(as_open_unit)
+  chosen = plan.make(open_units, free.filter_map(each => each.if_ready()), window)
   outlook = stranding.assess(
     open_units,
     free.map(each => each.machine.presumed()),
     chosen.matches.map(each => each.pairing),
   )
 
-  labels = Labels {
-    serials: Map.of(free, each => (each.machine.id, each.machine.serial)),
-    units: Map.of(open, unit => (unit.id, show(unit, window.on))),
-  }
+  Advice { own_units_left: chosen.own_units_left(open_units), chosen, outlook }
+}
 
-  own_units_left = chosen.own_units_left(open_units)
-  proposed = List.filled_by(chosen.matches.size, at => {
-    each = chosen.matches[at]
-    ProposedReturn {
-      serial: labels.serial(each.pairing.machine.id),
-      source: each.source,
-      parts_charge: each.parts_charge,
-      strands: outlook.strands[at],
-      unit: Flat(labels.unit(each.pairing.unit.id)),
-      leaves_open: own_units_left[at].map(id => labels.unit(id)),
-    }
-  })
+fn as_open_unit(unit: Unit) -> OpenUnit {
+  OpenUnit { unit: unit.for_swaps(), rent: unit.schedule(), part_prices: unit.part_prices.value }
+}
 
-  left_open = chosen.left_open.map(id => labels.unit(id))
-  stranded = outlook.stranded.map(each => StrandedUnit {
-    serial: labels.serial(each.machine.id),
-    unit: Flat(labels.unit(each.unit.id)),
-  })
+fn Free.if_ready(self) -> ReadyMachine? {
+  ReadyMachine { machine: try @machine.if_ready(), starts_on: @starts_on }
+}
 
+// ## Showing their advice
+
+fn Advice.proposal(self, legend: Legend, window: Window) -> Proposal {
+  proposed = @proposed_returns(legend)
+  left_open = @chosen.left_open.map(id => legend.unit(id))
   Proposal {
     on: window.on,
     due_by: window.due_by,
     overdue_daily_rent_stopped: proposed.sum(each => each.unit.value.overdue_rent_running()),
     overdue_daily_rent_left: left_open.sum(unit => unit.overdue_rent_running()),
     parts_charge: proposed.sum(each => each.parts_charge),
-    stranded_daily_rent_before: outlook.rent_before,
-    stranded_daily_rent_after: outlook.rent_after,
+    stranded_daily_rent_before: @outlook.rent_before,
+    stranded_daily_rent_after: @outlook.rent_after,
     returns: proposed,
     left_open,
-    stranded,
+    stranded: @stranded_units(legend),
   }
 }
 
-// How each machine and unit is shown. The rules only know them by their ids.
-data Labels { serials: Map<MachineId, Serial>, units: Map<UnitId, DueUnit> }
+fn Advice.proposed_returns(self, legend: Legend) -> List<ProposedReturn> {
+  List.filled_by(@chosen.matches.size, at => {
+    each = @chosen.matches[at]
+    ProposedReturn {
+      serial: legend.serial(each.pairing.machine.id),
+      source: each.source,
+      parts_charge: each.parts_charge,
+      strands: @outlook.strands[at],
+      unit: Flat(legend.unit(each.pairing.unit.id)),
+      leaves_open: @own_units_left[at].map(id => legend.unit(id)),
+    }
+  })
+}
 
-fn Labels.serial(self, id: MachineId) -> Serial {
+fn Advice.stranded_units(self, legend: Legend) -> List<StrandedUnit> {
+  @outlook.stranded.map(each => StrandedUnit {
+    serial: legend.serial(each.machine.id),
+    unit: Flat(legend.unit(each.unit.id)),
+  })
+}
+
+// How each machine and unit is shown. The rules only know them by their ids.
+data Legend { serials: Map<MachineId, Serial>, units: Map<UnitId, ShownUnit> }
+
+fn Legend.new(open: [Unit], free: [Free], on: Date) -> Legend {
+  Legend {
+    serials: Map.of(free, each => (each.machine.id, each.machine.serial)),
+    units: Map.of(open, unit => (unit.id, show(unit, on))),
+  }
+}
+
+fn Legend.serial(self, id: MachineId) -> Serial {
   @serials.get(id) else panic("the rules were given this machine")
 }
 
-fn Labels.unit(self, id: UnitId) -> DueUnit {
+fn Legend.unit(self, id: UnitId) -> ShownUnit {
   @units.get(id) else panic("the rules were given this unit")
 }
 
-fn show(unit: Unit, on: Date) -> DueUnit {
-  DueUnit {
+fn show(unit: Unit, on: Date) -> ShownUnit {
+  ShownUnit {
     unit_id: unit.id,
     original_serial: unit.original_serial,
     reference: unit.reference,
@@ -167,6 +184,6 @@ fn show(unit: Unit, on: Date) -> DueUnit {
   }
 }
 
-fn DueUnit.overdue_rent_running(self) -> Money {
+fn ShownUnit.overdue_rent_running(self) -> Money {
   if @is_overdue { @overdue_daily_rent } else { 0 }
 }
