@@ -26,10 +26,10 @@ pub fn add_routes(edit router: http.Router<Text>) {
 // A proposal's time grows with the cube of this, and has to fit in its route's time limit.
 pub const max_machines = 3_000
 
-type Label = Text where 1 <= it.char_count() <= 200
+type ShortText = Text where 1 <= it.char_count() <= 200
 
 data NewLease is Json {
-  reference: Label,
+  reference: ShortText,
   terms: Terms,
   starts_on: Date,
   due_on: Date,
@@ -37,7 +37,7 @@ data NewLease is Json {
 }
 
 data NewLine {
-  description: Label,
+  description: ShortText,
   minimums: Equipment,
   daily_rent: Price,
   overdue_daily_rent: Price? = none,  // If it's left out, the daily rent carries on.
@@ -110,7 +110,10 @@ fn add_machines(finance: Finance, edit tx: Tx, lines: [NewLine]) -> List<List<Ma
   var unclaimed = Map.of(added, machine => (machine.serial, machine.id))
   var ids = List.filled(lines.size, List<MachineId>())
   for line_at, line in lines {
-    error.check(not line.description.has(0), "a value is invalid")  // Postgres can't store a NUL.
+    // Postgres can't store a NUL, but wouldn't refuse one until the lines are saved. It's checked
+    // in this loop so that the first faulty line is refused, and not a later one's serial number.
+    error.check(not line.description.has(0), "a value is invalid")
+
     for at, serial in line.serials {
       id = unclaimed.swap_remove(serial) else {
         taken = error.conflict("has been entered already", code: "serial_taken")

@@ -24,7 +24,7 @@ pub fn add_routes(edit router: http.Router<Text>) {
 }
 
 type Days = Int where it >= 0
-data Wanted is http.Query { on: Date? = none, within_days: Days = 30 }
+data Horizon is http.Query { on: Date? = none, within_days: Days = 30 }
 
 data Proposal is Json {
   on: Date,
@@ -67,9 +67,9 @@ data ShownUnit {
 // have been closed already.
 data Free is Row { machine: Machine, starts_on: Date }
 
-fn propose(_: Finance, request: http.Request, wanted: Wanted) -> Proposal {
-  on = wanted.on else time.date(Clock.now())
-  due_by = error.check_field("within_days", on.plus_days(wanted.within_days), "is too many")
+fn propose(_: Finance, request: http.Request, horizon: Horizon) -> Proposal {
+  on = horizon.on else time.date(Clock.now())
+  due_by = error.check_field("within_days", on.plus_days(horizon.within_days), "is too many")
   (open, free) = db.snapshot(
     tx => (
       tx.all<Unit>("""

@@ -112,9 +112,9 @@ pub fn all() -> sql.Rows<Return> {
 
 pub fn find(edit tx: Tx, id: Int) -> Return { error.found(tx.find<Return>(all(), id)) }
 
-type Charge = Money where it >= 0
+type ChargeLimit = Money where it >= 0
 
-data Entry { serial: Serial, unit_id: UnitId, parts_charge: Charge? = none }
+data Entry { serial: Serial, unit_id: UnitId, parts_charge: ChargeLimit? = none }
 
 Entry is holds.Named {
   fn serial(self) -> Serial { @serial }

@@ -48,10 +48,8 @@ pub fn of_unit(rent: Schedule, on: Date, ended_on: Date?, charge: Charge) -> Fig
     result.overdue_rent == rent.overdue_daily_rent * max(end - rent.due_on.day_number(), 0)
   }
 
-  // A part is never charged both as expected and as inspected.
-  claim result.expected_parts_charge == 0 or result.inspected_parts_charge == 0
-
-  // The charge is shown in full, under its own heading alone, whatever the day.
+  // The charge is shown in full, under its own heading alone, whatever the day. So a part is never
+  // charged both as expected and as inspected.
   claim result.charges() == match charge {
     :unknown => (0, 0, 0, 0)
     :expected(amount) => (amount, 0, 0, 0)
