@@ -119,7 +119,7 @@ Each return's `source` is `original`, `swapped`, or `borrowed` from a unit that 
 ### 4. Finance reads its warnings
 **A proposal doesn't plan for units that aren't due.** It may borrow the only machine that could close one, and it only warns of that, in two ways.
 
-The first warning is each return's `leaves_open`. That's the machine's own unit, if it's open and none of the proposal's returns closes it, whether it's due or not. Otherwise it's null. **Before booking, compare the two units' rents,** and when they fall due. The service can't know when another machine will be ready, so it may stop 1.00 a day with a machine whose own unit costs 1,000.00 from the next.
+The first warning is each return's `leaves_open`. That's the machine's own unit, shown as in `left_open`, if it's open and none of the proposal's returns closes it, whether it's due or not. Otherwise it's null. **Before booking, compare the two units' rents,** and when they fall due. The service can't know when another machine will be ready, so it may stop 1.00 a day with a machine whose own unit costs 1,000.00 from the next.
 
 This only covers a machine's own unit, and not any other that it could have closed. It also supposes that the whole proposal is booked, so booking half of a swap leaves a unit open that it didn't show.
 
